@@ -1,0 +1,23 @@
+# Notes
+
+## Open questions
+SPEC.md is silent on these. Each has the answer that the package gives today.
+
+- **Is a node that's over the size limit by itself an error?** No. The limit is on merges, so that node gets a stage of its own.
+- **Is the test of kinds about neighbors, or about a whole stage?** A whole stage. Every two nodes in it have to pass, in both orders, even if they're of the same kind. So the test can't say "a map may follow a reduce, but not come before one".
+- **Is a refused edge tried again?** Yes. Once the steps in the middle have joined one of its ends, it goes ahead of every cheaper edge.
+- **Do several edges between two groups count as one costlier edge?** No. Each is ranked by its own cost, though a merge saves them all.
+- **Are a stage's inputs and outputs edges or values?** Edges, since those have the costs. A node that feeds three nodes in other stages makes three outputs.
+
+## Rules that must always hold
+1. I can run the stages, and the nodes in each, in the order given. Nothing waits for something later, so stages never wait on each other.
+2. Each of my nodes is in exactly one stage.
+3. No stage of several nodes is over my size limit.
+4. No stage has two nodes whose kinds my test keeps apart.
+5. The saving that I'm told of is the total cost of the edges inside stages.
+6. Every edge between two stages is an output of one and an input of the other, and has a reason that's true of those stages.
+7. Each merge is across the costliest edge that can be fused at that point, and merging goes on until there's none.
+
+## Other rules
+- The same arguments always give the same plan.
+- If the input has several faults, the first one is reported, in this order: the limit, the nodes, the edges, a cycle.
