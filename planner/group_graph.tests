@@ -1,0 +1,46 @@
+// The nodes run in the order of their numbers.
+fn graph_of(node_count: Size, pairs: [(Int, Int)]) -> GroupGraph {
+  edges = pairs.map(((from, to)) => Edge { from, to, cost: 1 })
+  GroupGraph.new(edges, List.filled_by(node_count, node => u32(node)))
+}
+
+test "a detour blocks a merge until all of it has joined the ends" {
+  var graph = graph_of(4, [(0, 3), (0, 1), (1, 2), (2, 3)])
+  expect graph.try_merge(0, 3, kept: 0) is none
+  expect graph.try_merge(0, 1, kept: 1) is some([])
+  expect graph.find_detour(1, 3) == 2
+  expect graph.try_merge(2, 3, kept: 2) is some([0])
+  expect graph.find_detour(1, 2) is none
+}
+
+test "a merge can make a detour where the nodes had no path" {
+  var graph = graph_of(4, [(0, 2), (0, 3), (1, 2), (1, 3)])
+  kept = each(0, 2)
+  expect graph.find_detour(1, 3) is none
+  expect graph.try_merge(0, 2, kept) is not none
+  expect graph.find_detour(1, 3) == kept
+}
+
+test "parallel edges are one link, and not a detour" {
+  var graph = graph_of(2, [(0, 1), (0, 1)])
+  expect graph.first_edge(0, 1) == 0 and graph.first_edge(1, 0) is none
+  expect graph.try_merge(0, 1, kept: 0) is some([])
+  expect graph.first_edge(0, 0) is none
+}
+
+type Small = Int where 0 <= it < 8
+
+test "every link leads to a later group, whatever is merged" (drawn: List<(Small, Small, Bool)>) {
+  steps = drawn.filter(((a, b, _)) => a != b)
+  pairs = steps.map(((a, b, _)) => (Int(min(a, b)), Int(max(a, b))))
+  var graph = graph_of(8, pairs), group_of = List.filled_by(8, node => node)
+  for at, (a, b) in pairs {
+    (from, to) = (group_of[a], group_of[b])
+    kept = if steps[at].2 { from } else { to }
+    if from == to or graph.try_merge(from, to, kept) is none { continue }
+    group_of = group_of.map(group => if group == from or group == to { kept } else { group })
+    for (start, end) in pairs.map(((x, y)) => (group_of[x], group_of[y])) {
+      expect start == end or graph.order.label(start) < graph.order.label(end)
+    }
+  }
+}
