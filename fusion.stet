@@ -3,11 +3,48 @@
 
 pub module
 
+import ./planner/input
+import ./planner/merging
+import ./planner/reasons
+import ./planner/staging
+
 // One step of the work. Its size is in the same unit as the limit on a stage.
 pub data Node<Kind> { kind: Kind, size: Int }
 
 // Node `to` waits for node `from`. The cost is saved if the two share a stage.
 pub data Edge { from: Int, to: Int, cost: Int }
+
+pub data Plan {
+  stages: List<Stage>,         // These are in an order that they can run in.
+  stage_of: List<Int>,         // Each node's stage.
+  unfused: List<UnfusedEdge>,  // All the edges between stages, in the order that they were given.
+  saving: i128,                // The total cost of the other edges, which may not fit in an Int.
+}
+
+pub data Stage {
+  nodes: List<Int>,  // These are in an order that they can run in.
+  size: Int,
+  inputs: List<Int> = [],   // The edges that come from earlier stages.
+  outputs: List<Int> = [],  // The edges that go to later stages.
+}
+
+pub data UnfusedEdge { edge: Int, reason: Reason }
+
+// Why the stages at the two ends of an edge can't merge. If several apply, the first is given.
+pub type Reason =
+  | too_large
+  | incompatible(Int, Int)  // A node of the earlier stage, and one of the later.
+  | would_cycle(Int)        // A third stage, which has to run between them.
+
+pub Reason is Shown {
+  fn text(self) -> Text {
+    match self {
+      :too_large => "the merged stage would be over the size limit"
+      :incompatible(earlier, later) => "nodes {earlier} and {later} can't share a stage"
+      :would_cycle(stage) => "stage {stage} has to run in between"
+    }
+  }
+}
 
 pub type InvalidInput =
   | negative_limit
@@ -28,4 +65,27 @@ pub InvalidInput is Shown {
       :graph_too_large => "the graph has more than 2^30 nodes or edges"
     }
   }
+}
+
+// Merges across the costliest edges first, until no more can be fused. A tie goes to the edge
+// that's listed first. A node that's over `max_size` by itself gets a stage of its own.
+//
+// Every two nodes of a stage have to pass `can_share` in both orders, even if they're of one kind.
+pub fn fuse<Kind: Equal>(
+  nodes: [Node<Kind>],
+  edges: [Edge],
+  max_size: Int,
+  can_share: pure fn(Kind, Kind) -> Bool,
+) -> Plan fails InvalidInput {
+  input.check_ranges(nodes, edges, max_size)
+  run_order = input.run_order(nodes.size, edges)
+  var (partition, graph) = merging.merge_all(nodes, edges, run_order, max_size, can_share)
+
+  group_order = staging.order_groups(partition, edges)
+  stage_of = staging.number_stages(partition, group_order)
+  var stages = staging.make_stages(partition, group_order, run_order)
+  staging.connect(edit stages, edges, stage_of)
+  unfused = reasons.list_unfused(nodes, edges, partition, edit graph, stage_of, max_size, can_share)
+  saving = staging.saving(edges, stage_of)
+  Plan { stages, stage_of, unfused, saving }
 }

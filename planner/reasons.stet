@@ -1,0 +1,38 @@
+// Says why each edge between stages wasn't fused. That's worked out once merging has finished,
+// since a group that was in the way at the time may have joined one of the edge's ends later.
+
+import ../fusion { Edge, Node, Reason, UnfusedEdge }
+import ./group_graph { GroupGraph }
+import ./groups { Partition }
+
+pub fn list_unfused<Kind>(
+  nodes: [Node<Kind>],
+  edges: [Edge],
+  partition: Partition,
+  edit graph: GroupGraph,
+  stage_of: [Int],
+  max_size: Int,
+  can_share: pure fn(Kind, Kind) -> Bool,
+) -> List<UnfusedEdge> {
+  var unfused = List<UnfusedEdge>(), known = Map<(Int, Int), Reason>()
+  for index, edge in edges {
+    if stage_of[edge.from] == stage_of[edge.to] { continue }
+    from = partition.group_of[edge.from]
+    to = partition.group_of[edge.to]
+    reason = known.get_or_insert_by((from, to), () => {
+      producer = partition.groups[from]
+      consumer = partition.groups[to]
+      if not producer.fits_with(consumer, max_size) { return :too_large }
+      if producer.clash_with(consumer, nodes, can_share) is some((earlier, later)) {
+        return :incompatible(earlier, later)
+      }
+
+      middle = graph.find_detour(from, to) else panic("an edge that could be fused was left")
+      :would_cycle(stage_of[partition.groups[middle].members[0]])
+    })
+
+    unfused.push(UnfusedEdge { edge: index, reason })
+  }
+
+  unfused
+}
