@@ -1,0 +1,159 @@
+// Compares the package with a slow, plain version, and tests each plan against the rules in
+// NOTES.md.
+
+import fusion { Edge, Node, Plan }
+import random
+
+// Kinds are 0 to 3, and each ordered pair of them has a bit in `clashes`.
+data Problem { nodes: List<Node<Int>>, edges: List<Edge>, max_size: Int, clashes: Int }
+
+fn Problem.allows(self, a: Int, b: Int) -> Bool { (@clashes >> (a * 4 + b)) & 1 == 0 }
+
+fn Problem.can_pair(self, a: Int, b: Int) -> Bool {
+  @allows(@nodes[a].kind, @nodes[b].kind) and @allows(@nodes[b].kind, @nodes[a].kind)
+}
+
+fn indexes(count: Size) -> List<Int> { List.filled_by(count, index => index) }
+
+fn Problem.has_path(self, stage_of: [Int], start: Int, goal: Int) -> Bool {
+  var pending: List<Int> = [start], seen = Set<Int>()
+  while pending.pop() is some(stage) {
+    for edge in @edges {
+      next = stage_of[edge.to]
+      if stage_of[edge.from] == stage and next != stage and seen.add(next) { pending.push(next) }
+    }
+  }
+
+  seen.has(goal)
+}
+
+fn Problem.is_legal(self, stage_of: [Int], stage: Int) -> Bool {
+  members = indexes(@nodes.size).filter(node => stage_of[node] == stage)
+  (members.size == 1 or members.sum(node => @nodes[node].size) <= @max_size)
+    and members.all(a => members.all(b => a == b or @can_pair(a, b)))
+    and not @has_path(stage_of, stage, stage)
+}
+
+// Makes each merge to see whether it's legal, and returns the result of the costliest one that is.
+fn Problem.best_merge(self, stage_of: [Int]) -> List<Int>? {
+  var best: List<Int>? = none, best_cost = -1
+  for edge in @edges {
+    (from, to) = (stage_of[edge.from], stage_of[edge.to])
+    if from == to or edge.cost <= best_cost { continue }
+    merged = stage_of.map(stage => if stage == to { from } else { stage })
+    if @is_legal(merged, from) {
+      best = merged
+      best_cost = edge.cost
+    }
+  }
+
+  best
+}
+
+fn expect_same_as_model(problem: Problem, plan: Plan) {
+  var model = indexes(problem.nodes.size)
+  while problem.best_merge(model) is some(merged) { model = merged }
+  expect model.map(stage => model.find(stage))
+    == plan.stage_of.map(stage => plan.stage_of.find(stage))
+}
+
+fn expect_sound_stages(problem: Problem, plan: Plan) {
+  schedule = plan.stages.flat_map(stage => stage.nodes)
+  expect schedule.sorted() == indexes(problem.nodes.size)
+  expect problem.edges.all(
+    edge => schedule.find(edge.to) is some(at) and schedule[..at].has(edge.from)
+  )
+
+  var saving = 0
+  for index, stage in plan.stages {
+    expect not stage.nodes.is_empty() and stage.nodes.all(node => plan.stage_of[node] == index)
+    expect problem.is_legal(plan.stage_of, index)
+    expect stage.size == stage.nodes.sum(node => problem.nodes[node].size)
+
+    starting = indexes(problem.edges.size).filter(edge => stage.nodes.has(problem.edges[edge].from))
+    ending = indexes(problem.edges.size).filter(edge => stage.nodes.has(problem.edges[edge].to))
+    expect stage.inputs == ending.filter(edge => not starting.has(edge))
+    expect stage.outputs == starting.filter(edge => not ending.has(edge))
+    saving += starting.filter(edge => ending.has(edge)).sum(edge => problem.edges[edge].cost)
+  }
+
+  expect plan.saving == saving
+}
+
+fn expect_true_reasons(problem: Problem, plan: Plan) {
+  expect plan.unfused.map(left => left.edge) == plan.stages.flat_map(stage => stage.inputs).sorted()
+  for left in plan.unfused {
+    from = plan.stage_of[problem.edges[left.edge].from]
+    to = plan.stage_of[problem.edges[left.edge].to]
+    (earlier, later) = (plan.stages[from], plan.stages[to])
+    fits = earlier.size + later.size <= problem.max_size
+    expect match left.reason {
+      :too_large => not fits
+      :incompatible(a, b) =>
+        fits and earlier.nodes.has(a) and later.nodes.has(b) and not problem.can_pair(a, b)
+      :would_cycle(middle) => fits
+        and earlier.nodes.all(a => later.nodes.all(b => problem.can_pair(a, b)))
+        and problem.has_path(plan.stage_of, from, middle)
+        and problem.has_path(plan.stage_of, middle, to)
+    }
+  }
+}
+
+fn expect_right_plan(problem: Problem) {
+  plan = fusion.fuse(problem.nodes, problem.edges, problem.max_size, (a, b) => problem.allows(a, b))
+  expect_sound_stages(problem, plan)
+  expect_true_reasons(problem, plan)
+  expect_same_as_model(problem, plan)
+}
+
+// The nodes are numbered in no particular order, and there are ties, zeros and parallel edges.
+fn random_problem(seed: Int, node_count: Size) -> Problem {
+  var rng = random.new(seed), numbering = indexes(node_count), edges = List<Edge>(), clashes = 0
+  rng.shuffle(edit numbering)
+  longest_edge = 1 + rng.below(node_count)
+  for _ in 0..rng.below(3 * node_count) {
+    from = rng.below(node_count - 1)
+    to = from + 1 + rng.below(min(longest_edge, node_count - from - 1))
+    edges.push(Edge { from: numbering[from], to: numbering[to], cost: rng.below(12) })
+  }
+
+  for _ in 0..rng.below(4) { clashes |= 1 << rng.below(16) }
+  nodes = List.filled_by(node_count, _ => Node<Int> { kind: rng.below(4), size: rng.below(4) })
+  Problem { nodes, edges, max_size: rng.below(2 * node_count), clashes }
+}
+
+test "small random graphs" {
+  for seed in 0..2_000 { expect_right_plan(random_problem(seed, 2 + seed % 12)) }
+}
+
+test "larger random graphs" {
+  for seed in 0..60 { expect_right_plan(random_problem(seed, 60)) }
+}
+
+// Each of the six possible edges is missing or has one of three costs.
+test "every graph of four nodes" {
+  (max_size, clashes) = each((2, 0), (3, 0), (4, 1 << 1), (4, 1 << 6))
+  nodes = indexes(4).map(kind => Node { kind, size: 1 })
+  for code in 0..1 << 12 {
+    var edges = List<Edge>()
+    for at, (from, to) in [(0, 1), (0, 2), (0, 3), (1, 2), (1, 3), (2, 3)] {
+      cost = (code >> (2 * at)) & 3
+      if cost > 0 { edges.push(Edge { from, to, cost }) }
+    }
+
+    expect_right_plan(Problem { nodes, edges, max_size, clashes })
+  }
+}
+
+type Small = Int where 0 <= it < 6
+
+test "a graph is refused only with a real cycle to show" (drawn: List<(Small, Small, u8)>) {
+  edges = drawn.map(((from, to, cost)) => Edge { from, to, cost })
+  nodes = List.filled(6, Node { kind: 0, size: 1 })
+  expect_right_plan(Problem { nodes, edges, max_size: 3, clashes: 0 }) catch :cyclic(cycle) {
+    expect not cycle.is_empty()
+    for at, node in cycle {
+      expect edges.any(edge => edge.from == node and edge.to == cycle[(at + 1) % cycle.size])
+    }
+  }
+}
