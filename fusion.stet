@@ -77,6 +77,12 @@ pub fn fuse<Kind: Equal>(
   max_size: Int,
   can_share: pure fn(Kind, Kind) -> Bool,
 ) -> Plan fails InvalidInput {
+  claim if succeeds {
+    result.saving == edges.sum(edge => if result.is_fused(edge) { edge.cost } else { 0 })
+  }
+
+  claim if succeeds { result.lists_handoffs(edges) }
+
   input.check_ranges(nodes, edges, max_size)
   run_order = input.run_order(nodes.size, edges)
   var (partition, graph) = merging.merge_all(nodes, edges, run_order, max_size, can_share)
@@ -88,4 +94,22 @@ pub fn fuse<Kind: Equal>(
   unfused = reasons.list_unfused(nodes, edges, partition, edit graph, stage_of, max_size, can_share)
   saving = staging.saving(edges, stage_of)
   Plan { stages, stage_of, unfused, saving }
+}
+
+// The claims above are written in terms of these definitions.
+
+pub spec fn Plan.is_fused(self, edge: Edge) -> Bool {
+  @stage_of.get(edge.from) == @stage_of.get(edge.to)
+}
+
+// An edge is listed as unfused, and as an output and an input of its stages, just if it leads from
+// one to another.
+pub spec fn Plan.lists_handoffs(self, edges: [Edge]) -> Bool {
+  every index, edge in edges {
+    (any left in @unfused { left.edge == index }) == not @is_fused(edge)
+      and every at, stage in @stages {
+        stage.outputs.has(index) == (not @is_fused(edge) and @stage_of.get(edge.from) == at)
+          and stage.inputs.has(index) == (not @is_fused(edge) and @stage_of.get(edge.to) == at)
+      }
+  }
 }

@@ -14,8 +14,18 @@ pub fn list_unfused<Kind>(
   max_size: Int,
   can_share: pure fn(Kind, Kind) -> Bool,
 ) -> List<UnfusedEdge> {
+  claim every index, edge in edges {
+    (any left in result { left.edge == index })
+      == (stage_of.get(edge.from) != stage_of.get(edge.to))
+  }
+
   var unfused = List<UnfusedEdge>(), known = Map<(Int, Int), Reason>()
   for index, edge in edges {
+    invariant every at, other in edges {
+      (any left in unfused { left.edge == at })
+        == (at < index and stage_of.get(other.from) != stage_of.get(other.to))
+    }
+
     if stage_of[edge.from] == stage_of[edge.to] { continue }
     from = partition.group_of[edge.from]
     to = partition.group_of[edge.to]

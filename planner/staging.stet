@@ -26,6 +26,8 @@ pub fn number_stages(partition: Partition, group_order: [u32]) -> List<Int> {
 }
 
 pub fn make_stages(partition: Partition, group_order: [u32], run_order: [u32]) -> List<Stage> {
+  claim every stage in result { stage.inputs.is_empty() and stage.outputs.is_empty() }
+
   turn = positions(run_order, run_order.size)
   group_order.map(index => {
     group = partition.groups[index]
@@ -35,7 +37,12 @@ pub fn make_stages(partition: Partition, group_order: [u32], run_order: [u32]) -
 
 // Fills in the stages' inputs and outputs.
 pub fn connect(edit stages: [Stage], edges: [Edge], stage_of: [Int]) {
+  proved require every stage in stages { stage.inputs.is_empty() and stage.outputs.is_empty() }
+  claim are_connected(stages, edges, stage_of, edges.size)
+
   for index, edge in edges {
+    invariant are_connected(stages, edges, stage_of, index)
+
     if stage_of[edge.from] == stage_of[edge.to] { continue }
     stages[stage_of[edge.from]].outputs.push(index)
     stages[stage_of[edge.to]].inputs.push(index)
@@ -43,6 +50,12 @@ pub fn connect(edit stages: [Stage], edges: [Edge], stage_of: [Int]) {
 }
 
 pub fn saving(edges: [Edge], stage_of: [Int]) -> i128 {
+  claim result == edges.sum(edge => if stage_of.get(edge.from) == stage_of.get(edge.to) {
+    edge.cost
+  } else {
+    0
+  })
+
   var total: i128 = 0
   for edge in edges {
     if stage_of[edge.from] == stage_of[edge.to] { total += edge.cost }
@@ -56,4 +69,16 @@ fn positions(order: [u32], count: Size) -> List<Int> {
   var position_of = List.filled(count, -1)
   for position, item in order { position_of[item] = position }
   position_of
+}
+
+// The stages' inputs and outputs are the handoffs among the first `count` edges.
+spec fn are_connected(stages: [Stage], edges: [Edge], stage_of: [Int], count: Int) -> Bool {
+  every index, edge in edges {
+    every at, stage in stages {
+      starts_here = stage_of.get(edge.from) == at
+      ends_here = stage_of.get(edge.to) == at
+      stage.outputs.has(index) == (index < count and starts_here and not ends_here)
+        and stage.inputs.has(index) == (index < count and ends_here and not starts_here)
+    }
+  }
 }
