@@ -77,6 +77,11 @@ pub fn fuse<Kind: Equal>(
   max_size: Int,
   can_share: pure fn(Kind, Kind) -> Bool,
 ) -> Plan fails InvalidInput {
+  claim if succeeds { result.has_each_node_once(nodes.size) }
+  claim if succeeds {
+    every edge in edges { result.runs_in_order(edge) }
+  }
+
   claim if succeeds {
     result.saving == edges.sum(edge => if result.is_fused(edge) { edge.cost } else { 0 })
   }
@@ -97,6 +102,31 @@ pub fn fuse<Kind: Equal>(
 }
 
 // The claims above are written in terms of these definitions.
+
+// Each node appears once in the stage that `stage_of` names, and the stages hold nothing else.
+pub spec fn Plan.has_each_node_once(self, node_count: Int) -> Bool {
+  @stage_of.size == node_count
+    and (every at in @stage_of { 0 <= at < @stages.size })
+    and every at, stage in @stages {
+      every node: Int {
+        stage.nodes.count_of(node) == if @stage_of.get(node) == at { 1 } else { 0 }
+      }
+    }
+}
+
+// The edge leads to a later stage, or to a later node of its own stage. If all do, there's no
+// cycle.
+pub spec fn Plan.runs_in_order(self, edge: Edge) -> Bool {
+  from = @stage_of.get(edge.from) else return false
+  to = @stage_of.get(edge.to) else return false
+  from <= to and every stage in @stages {
+    every i, producer in stage.nodes {
+      every j, consumer in stage.nodes {
+        if producer == edge.from and consumer == edge.to { i < j }
+      }
+    }
+  }
+}
 
 pub spec fn Plan.is_fused(self, edge: Edge) -> Bool {
   @stage_of.get(edge.from) == @stage_of.get(edge.to)

@@ -11,8 +11,17 @@ pub data Group {
 
 // Node n starts in group n. A group that has been absorbed stays in the list, with no members.
 pub type Partition { pub readonly groups: List<Group>, pub readonly group_of: List<Int> }
+  claim @groups.size == @group_of.size
+  claim every index in @group_of { 0 <= index < @groups.size }
+  claim every index, group in @groups {
+    every node: Int {
+      group.members.count_of(node) == if @group_of.get(node) == index { 1 } else { 0 }
+    }
+  }
 
 pub fn Partition.new<Kind>(nodes: [Node<Kind>]) -> Partition {
+  claim result.groups.size == nodes.size
+
   groups = List.filled_by(nodes.size, node => Group {
     members: [node],
     size: nodes[node].size,
@@ -47,9 +56,22 @@ pub fn Group.clash_with<Kind>(
 // Moves every member of one group to another.
 pub fn Partition.merge<Kind: Equal>(edit self, kept: Int, absorbed: Int, nodes: [Node<Kind>]) {
   require kept != absorbed
+  claim @groups.size == old @groups.size
 
   moved = replace(edit @groups[absorbed], Group { members: [], size: 0, samples: [] })
-  for node in moved.members { @group_of[node] = kept }
+  for at, node in moved.members {
+    invariant @group_of.size == old @group_of.size
+    invariant every other, group in @group_of {
+      group == if moved.members[..at].has(other) { kept } else { (old @group_of)[other] }
+    }
+
+    @group_of[node] = kept
+  }
+
+  prove every node, group in old @group_of {
+    @group_of[node] == if group == absorbed { kept } else { group }
+  }
+
   @groups[kept].absorb(moved, nodes)
 }
 

@@ -17,9 +17,56 @@ pub fn check_ranges<Kind>(nodes: [Node<Kind>], edges: [Edge], max_size: Int) fai
 
 // Returns all the nodes, each after those that it waits for.
 pub fn run_order(node_count: Size, edges: [Edge]) -> List<u32> fails InvalidInput {
+  claim if succeeds { lists_each_once(result, node_count) }
+  claim if succeeds {
+    every edge in edges { comes_before(result, edge.from, edge.to) }
+  }
+
   waits = edges.map(edge => (edge.to, edge.from))
   dependencies = Graph.from_edges(node_count, waits) else fail :graph_too_large
-  dependencies.reverse_toposort() catch cycle {
+  order = dependencies.reverse_toposort() catch cycle {
     fail :cyclic(cycle.nodes.reversed().map(node => Int(node)))
   }
+
+  prove every at, edge in edges { comes_before(order, edge.from, edge.to) } by {
+    prove waits[at] == (edge.to, edge.from)
+    prove 0 <= edge.from < node_count and 0 <= edge.to < node_count
+    prove dependencies.has_edge(edge.to, u32(edge.from))
+    prove is_listed(order, edge.to)
+    prove dependencies.all_successors_in(edge.to, order, first_position(order, edge.to))
+    prove any i in 0..first_position(order, edge.to) { order[i] == edge.from }
+  }
+
+  proof has_no_room_for_repeats(order)
+  order
+}
+
+pub spec fn is_listed(order: [u32], node: Int) -> Bool {
+  any item in order { item == node }
+}
+
+pub spec fn lists_each_once(order: [u32], count: Int) -> Bool {
+  order.size == count
+    and order.all_distinct(node => node)
+    and every node in 0..count { is_listed(order, node) }
+}
+
+pub spec fn comes_before(order: [u32], earlier: Int, later: Int) -> Bool {
+  any j in 0..order.size {
+    order[j] == later and any i in 0..j { order[i] == earlier }
+  }
+}
+
+spec fn first_position(order: [u32], node: Int) -> Int {
+  claim if is_listed(order, node) { 0 <= result < order.size and order[result] == node }
+
+  order.find_where(item => item == node) else -1
+}
+
+proof fn has_no_room_for_repeats(order: [u32]) {
+  require every node in 0..order.size { is_listed(order, node) }
+  claim order.all_distinct(node => node)
+
+  pigeonhole_in_range(range_list(0, order.size), node => first_position(order, node), 0, order.size)
+  prove every at, node in order { first_position(order, node) == at }
 }

@@ -11,6 +11,8 @@ pub fn merge_all<Kind: Equal>(
   max_size: Int,
   can_share: pure fn(Kind, Kind) -> Bool,
 ) -> (Partition, GroupGraph) {
+  claim result.0.groups.size == nodes.size
+
   // An edge's rank is its position here. The sort is stable, so a tie goes to the earlier edge.
   ranked = edges.sorted_by(edge => -edge.cost)
   var partition = Partition.new(nodes), graph = GroupGraph.new(ranked, run_order), due = Heap<Int>()

@@ -2,14 +2,29 @@
 
 import ../fusion { Edge, Stage }
 import ./groups { Partition }
-import ./input
+import ./input { comes_before, is_listed, lists_each_once }
 
 // Returns the groups that have members, each after those that it waits for. It sorts them afresh
 // from the caller's edges, so that a fault in the search for detours could never get a cycle into a
 // plan.
 pub fn order_groups(partition: Partition, edges: [Edge]) -> List<u32> {
+  claim result.all_distinct(group => group)
+  claim every group in partition.group_of { is_listed(result, group) }
+  claim every edge in edges {
+    partition.group_of.get(edge.from) is some(from)
+      and partition.group_of.get(edge.to) is some(to)
+      and (from == to or comes_before(result, from, to))
+  }
+
   var handoffs = List<Edge>()
-  for edge in edges {
+  for at, edge in edges {
+    invariant every done in edges[..at] {
+      partition.group_of.get(done.from) is some(start)
+        and partition.group_of.get(done.to) is some(end)
+        and (start == end
+          or any handoff in handoffs { handoff.from == start and handoff.to == end })
+    }
+
     from = partition.group_of[edge.from]
     to = partition.group_of[edge.to]
     if from != to { handoffs.push(Edge { ..edge, from, to }) }
@@ -21,11 +36,26 @@ pub fn order_groups(partition: Partition, edges: [Edge]) -> List<u32> {
 
 // Returns each node's stage.
 pub fn number_stages(partition: Partition, group_order: [u32]) -> List<Int> {
+  proved require every group in partition.group_of { is_listed(group_order, group) }
+  claim result.size == partition.group_of.size
+  claim every node, stage in result {
+    0 <= stage < group_order.size and group_order[stage] == partition.group_of[node]
+  }
+
   stage_of_group = positions(group_order, partition.groups.size)
   partition.group_of.map(group => stage_of_group[group])
 }
 
 pub fn make_stages(partition: Partition, group_order: [u32], run_order: [u32]) -> List<Stage> {
+  proved require lists_each_once(run_order, partition.group_of.size)
+  claim result.size == group_order.size
+  claim every at, stage in result {
+    partition.groups.get(group_order[at]) is some(group)
+      and is_permutation(stage.nodes, group.members)
+      and stage.size == group.size
+  }
+
+  claim every stage in result { follows(stage.nodes, run_order) }
   claim every stage in result { stage.inputs.is_empty() and stage.outputs.is_empty() }
 
   turn = positions(run_order, run_order.size)
@@ -38,9 +68,11 @@ pub fn make_stages(partition: Partition, group_order: [u32], run_order: [u32]) -
 // Fills in the stages' inputs and outputs.
 pub fn connect(edit stages: [Stage], edges: [Edge], stage_of: [Int]) {
   proved require every stage in stages { stage.inputs.is_empty() and stage.outputs.is_empty() }
+  claim have_same_nodes(stages, old stages)
   claim are_connected(stages, edges, stage_of, edges.size)
 
   for index, edge in edges {
+    invariant have_same_nodes(stages, old stages)
     invariant are_connected(stages, edges, stage_of, index)
 
     if stage_of[edge.from] == stage_of[edge.to] { continue }
@@ -66,6 +98,11 @@ pub fn saving(edges: [Edge], stage_of: [Int]) -> i128 {
 
 // Returns where each number below `count` is in the order, or -1 if it isn't there.
 fn positions(order: [u32], count: Size) -> List<Int> {
+  claim result.size == count
+  claim every item, position in result {
+    if is_listed(order, item) { 0 <= position < order.size and order[position] == item }
+  }
+
   var position_of = List.filled(count, -1)
   for position, item in order { position_of[item] = position }
   position_of
@@ -80,5 +117,19 @@ spec fn are_connected(stages: [Stage], edges: [Edge], stage_of: [Int], count: In
       stage.outputs.has(index) == (index < count and starts_here and not ends_here)
         and stage.inputs.has(index) == (index < count and ends_here and not starts_here)
     }
+  }
+}
+
+spec fn follows(nodes: [Int], run_order: [u32]) -> Bool {
+  every i, earlier in nodes {
+    every j, later in nodes {
+      if comes_before(run_order, earlier, later) { i < j }
+    }
+  }
+}
+
+spec fn have_same_nodes(stages: [Stage], others: [Stage]) -> Bool {
+  stages.size == others.size and every at, stage in stages {
+    stage.nodes == others[at].nodes and stage.size == others[at].size
   }
 }
