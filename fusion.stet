@@ -79,6 +79,17 @@ pub fn fuse<Kind: Equal>(
 ) -> Plan fails InvalidInput {
   claim if succeeds { result.has_each_node_once(nodes.size) }
   claim if succeeds {
+    every stage in result.stages {
+      stage.size == total_size(stage.nodes, nodes)
+        and (stage.nodes.size <= 1 or stage.size <= max_size)
+    }
+  }
+
+  claim if succeeds {
+    every stage in result.stages { are_compatible(stage.nodes, nodes, can_share) }
+  }
+
+  claim if succeeds {
     every edge in edges { result.runs_in_order(edge) }
   }
 
@@ -95,6 +106,11 @@ pub fn fuse<Kind: Equal>(
   group_order = staging.order_groups(partition, edges)
   stage_of = staging.number_stages(partition, group_order)
   var stages = staging.make_stages(partition, group_order, run_order)
+  prove every at, stage in stages { stage.size == total_size(stage.nodes, nodes) } by {
+    members = partition.groups[group_order[at]].members
+    permutation_sum(stage.nodes, members, member => nodes.get(member)?.size else 0)
+  }
+
   staging.connect(edit stages, edges, stage_of)
   unfused = reasons.list_unfused(nodes, edges, partition, edit graph, stage_of, max_size, can_share)
   saving = staging.saving(edges, stage_of)
@@ -112,6 +128,22 @@ pub spec fn Plan.has_each_node_once(self, node_count: Int) -> Bool {
         stage.nodes.count_of(node) == if @stage_of.get(node) == at { 1 } else { 0 }
       }
     }
+}
+
+pub spec fn total_size<Kind>(members: [Int], nodes: [Node<Kind>]) -> Int {
+  members.sum(member => nodes.get(member)?.size else 0)
+}
+
+pub spec fn are_compatible<Kind>(
+  members: [Int],
+  nodes: [Node<Kind>],
+  can_share: pure fn(Kind, Kind) -> Bool,
+) -> Bool {
+  every a, first in nodes {
+    every b, second in nodes {
+      if a != b and members.has(a) and members.has(b) { can_share(first.kind, second.kind) }
+    }
+  }
 }
 
 // The edge leads to a later stage, or to a later node of its own stage. If all do, there's no

@@ -1,6 +1,6 @@
 // Tracks which nodes have been merged, and what the rules on sizes and kinds need to know of them.
 
-import ../fusion { Node }
+import ../fusion { Node, are_compatible, total_size }
 
 pub data Group {
   members: List<Int>,
@@ -19,8 +19,9 @@ pub type Partition { pub readonly groups: List<Group>, pub readonly group_of: Li
     }
   }
 
-pub fn Partition.new<Kind>(nodes: [Node<Kind>]) -> Partition {
+pub fn Partition.new<Kind: Equal>(nodes: [Node<Kind>]) -> Partition {
   claim result.groups.size == nodes.size
+  claim every node, group in result.groups { group.members == [node] and group.is_accurate(nodes) }
 
   groups = List.filled_by(nodes.size, node => Group {
     members: [node],
@@ -36,14 +37,26 @@ pub fn Group.fits_with(self, other: Group, max_size: Int) -> Bool {
 }
 
 // Returns a member of this group and one of the other that can't share a stage, if there are any.
-pub fn Group.clash_with<Kind>(
+pub fn Group.clash_with<Kind: Equal>(
   self,
   other: Group,
   nodes: [Node<Kind>],
   can_share: pure fn(Kind, Kind) -> Bool,
 ) -> (Int, Int)? {
-  for ours in @samples {
-    for theirs in other.samples {
+  claim if result is none and @is_accurate(nodes) and other.is_accurate(nodes) {
+    every ours in @members {
+      every theirs in other.members { can_pair(ours, theirs, nodes, can_share) }
+    }
+  }
+
+  for i, ours in @samples {
+    invariant every done in @samples[..i] {
+      every sample in other.samples { can_pair(done, sample, nodes, can_share) }
+    }
+
+    for j, theirs in other.samples {
+      invariant every done in other.samples[..j] { can_pair(ours, done, nodes, can_share) }
+
       a = nodes[ours].kind
       b = nodes[theirs].kind
       if not (can_share(a, b) and can_share(b, a)) { return (ours, theirs) }
@@ -55,8 +68,16 @@ pub fn Group.clash_with<Kind>(
 
 // Moves every member of one group to another.
 pub fn Partition.merge<Kind: Equal>(edit self, kept: Int, absorbed: Int, nodes: [Node<Kind>]) {
-  require kept != absorbed
+  require kept != absorbed, 0 <= kept < @groups.size, 0 <= absorbed < @groups.size
+  proved require every group in @groups { group.is_accurate(nodes) }
   claim @groups.size == old @groups.size
+  claim every group in @groups { group.is_accurate(nodes) }
+  claim @groups[kept].members == old @groups[kept].members + old @groups[absorbed].members
+  claim @groups[kept].size == old @groups[kept].size + old @groups[absorbed].size
+  claim @groups[absorbed].members.is_empty()
+  claim every index, group in @groups {
+    index == kept or index == absorbed or identical(group, (old @groups)[index])
+  }
 
   moved = replace(edit @groups[absorbed], Group { members: [], size: 0, samples: [] })
   for at, node in moved.members {
@@ -76,9 +97,70 @@ pub fn Partition.merge<Kind: Equal>(edit self, kept: Int, absorbed: Int, nodes: 
 }
 
 fn Group.absorb<Kind: Equal>(edit self, other: Group, nodes: [Node<Kind>]) {
+  proved require @is_accurate(nodes) and other.is_accurate(nodes)
+  claim @is_accurate(nodes)
+  claim @members == old @members + other.members and @size == old @size + other.size
+
   @members.extend(other.members)
   @size += other.size
-  for theirs in other.samples {
+  for at, theirs in other.samples {
+    invariant every node in old @members { has_kind_of(@samples, node, nodes) }
+    invariant every node in other.samples[..at] { has_kind_of(@samples, node, nodes) }
+
     if not @samples.any(ours => nodes[ours].kind == nodes[theirs].kind) { @samples.push(theirs) }
   }
+}
+
+// The size is the members' total, and each member's kind has a sample.
+pub spec fn Group.is_accurate<Kind: Equal>(self, nodes: [Node<Kind>]) -> Bool {
+  @size == total_size(@members, nodes)
+    and every node in @members { has_kind_of(@samples, node, nodes) }
+}
+
+spec fn has_kind_of<Kind: Equal>(samples: [Int], node: Int, nodes: [Node<Kind>]) -> Bool {
+  any sample in samples {
+    sample == node
+      or (nodes.get(sample) is some(ours)
+        and nodes.get(node) is some(theirs)
+        and ours.kind == theirs.kind)
+  }
+}
+
+pub spec fn Group.is_legal<Kind: Equal>(
+  self,
+  nodes: [Node<Kind>],
+  max_size: Int,
+  can_share: pure fn(Kind, Kind) -> Bool,
+) -> Bool {
+  @is_accurate(nodes)
+    and (@members.size <= 1 or @size <= max_size)
+    and are_compatible(@members, nodes, can_share)
+}
+
+pub spec fn can_pair<Kind>(
+  a: Int,
+  b: Int,
+  nodes: [Node<Kind>],
+  can_share: pure fn(Kind, Kind) -> Bool,
+) -> Bool {
+  if nodes.get(a) is some(first) and nodes.get(b) is some(second) {
+    can_share(first.kind, second.kind) and can_share(second.kind, first.kind)
+  } else {
+    false
+  }
+}
+
+pub proof fn union_is_compatible<Kind>(
+  ours: [Int],
+  theirs: [Int],
+  nodes: [Node<Kind>],
+  can_share: pure fn(Kind, Kind) -> Bool,
+) {
+  require are_compatible(ours, nodes, can_share), are_compatible(theirs, nodes, can_share)
+  require every a in ours {
+    every b in theirs { can_pair(a, b, nodes, can_share) }
+  }
+
+  claim are_compatible(ours + theirs, nodes, can_share)
+  claim are_compatible(theirs + ours, nodes, can_share)
 }

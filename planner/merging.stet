@@ -12,13 +12,20 @@ pub fn merge_all<Kind: Equal>(
   can_share: pure fn(Kind, Kind) -> Bool,
 ) -> (Partition, GroupGraph) {
   claim result.0.groups.size == nodes.size
+  claim every group in result.0.groups { group.is_legal(nodes, max_size, can_share) }
 
   // An edge's rank is its position here. The sort is stable, so a tie goes to the earlier edge.
   ranked = edges.sorted_by(edge => -edge.cost)
   var partition = Partition.new(nodes), graph = GroupGraph.new(ranked, run_order), due = Heap<Int>()
   for newest in 0..ranked.size {
+    invariant partition.groups.size == nodes.size
+    invariant every group in partition.groups { group.is_legal(nodes, max_size, can_share) }
+
     due.push(newest, is_better)
     while due.pop(is_better) is some(rank) {
+      invariant partition.groups.size == nodes.size
+      invariant every group in partition.groups { group.is_legal(nodes, max_size, can_share) }
+
       from = partition.group_of[ranked[rank].from]
       to = partition.group_of[ranked[rank].to]
 
@@ -28,6 +35,7 @@ pub fn merge_all<Kind: Equal>(
       consumer = partition.groups[to]
       if not producer.fits_with(consumer, max_size) { continue }
       if producer.clash_with(consumer, nodes, can_share) is not none { continue }
+      proof groups.union_is_compatible(producer.members, consumer.members, nodes, can_share)
 
       // The smaller group is the one that moves, so no node moves more than log n times.
       (kept, absorbed) = if producer.members.size >= consumer.members.size {

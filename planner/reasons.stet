@@ -5,7 +5,7 @@ import ../fusion { Edge, Node, Reason, UnfusedEdge }
 import ./group_graph { GroupGraph }
 import ./groups { Partition }
 
-pub fn list_unfused<Kind>(
+pub fn list_unfused<Kind: Equal>(
   nodes: [Node<Kind>],
   edges: [Edge],
   partition: Partition,
