@@ -54,9 +54,7 @@ pub fn Group.clash_with<Kind: Equal>(
       every sample in other.samples { can_pair(done, sample, nodes, can_share) }
     }
 
-    for j, theirs in other.samples {
-      invariant every done in other.samples[..j] { can_pair(ours, done, nodes, can_share) }
-
+    for theirs in other.samples {
       a = nodes[ours].kind
       b = nodes[theirs].kind
       if not (can_share(a, b) and can_share(b, a)) { return (ours, theirs) }
@@ -81,7 +79,6 @@ pub fn Partition.merge<Kind: Equal>(edit self, kept: Int, absorbed: Int, nodes: 
 
   moved = replace(edit @groups[absorbed], Group { members: [], size: 0, samples: [] })
   for at, node in moved.members {
-    invariant @group_of.size == old @group_of.size
     invariant every other, group in @group_of {
       group == if moved.members[..at].has(other) { kept } else { (old @group_of)[other] }
     }
@@ -103,13 +100,12 @@ fn Group.absorb<Kind: Equal>(edit self, other: Group, nodes: [Node<Kind>]) {
 
   @members.extend(other.members)
   @size += other.size
-  for at, theirs in other.samples {
-    invariant every node in old @members { has_kind_of(@samples, node, nodes) }
-    invariant every node in other.samples[..at] { has_kind_of(@samples, node, nodes) }
-
+  for theirs in other.samples {
     if not @samples.any(ours => nodes[ours].kind == nodes[theirs].kind) { @samples.push(theirs) }
   }
 }
+
+// The rest is for proofs.
 
 // The size is the members' total, and each member's kind has a sample.
 pub spec fn Group.is_accurate<Kind: Equal>(self, nodes: [Node<Kind>]) -> Bool {

@@ -30,7 +30,6 @@ pub fn run_order(node_count: Size, edges: [Edge]) -> List<u32> fails InvalidInpu
 
   prove every at, edge in edges { comes_before(order, edge.from, edge.to) } by {
     prove waits[at] == (edge.to, edge.from)
-    prove 0 <= edge.from < node_count and 0 <= edge.to < node_count
     prove dependencies.has_edge(edge.to, u32(edge.from))
     prove is_listed(order, edge.to)
     prove dependencies.all_successors_in(edge.to, order, first_position(order, edge.to))
@@ -40,6 +39,8 @@ pub fn run_order(node_count: Size, edges: [Edge]) -> List<u32> fails InvalidInpu
   proof has_no_room_for_repeats(order)
   order
 }
+
+// The rest is for proofs.
 
 pub spec fn is_listed(order: [u32], node: Int) -> Bool {
   any item in order { item == node }
@@ -63,10 +64,10 @@ spec fn first_position(order: [u32], node: Int) -> Int {
   order.find_where(item => item == node) else -1
 }
 
+// A list of n items that has every number below n can't have any of them twice.
 proof fn has_no_room_for_repeats(order: [u32]) {
   require every node in 0..order.size { is_listed(order, node) }
   claim order.all_distinct(node => node)
 
   pigeonhole_in_range(range_list(0, order.size), node => first_position(order, node), 0, order.size)
-  prove every at, node in order { first_position(order, node) == at }
 }

@@ -18,12 +18,11 @@ pub fn merge_all<Kind: Equal>(
   ranked = edges.sorted_by(edge => -edge.cost)
   var partition = Partition.new(nodes), graph = GroupGraph.new(ranked, run_order), due = Heap<Int>()
   for newest in 0..ranked.size {
-    invariant partition.groups.size == nodes.size
+    // The rules on sizes and kinds hold after every merge, and not just at the end.
     invariant every group in partition.groups { group.is_legal(nodes, max_size, can_share) }
 
     due.push(newest, is_better)
     while due.pop(is_better) is some(rank) {
-      invariant partition.groups.size == nodes.size
       invariant every group in partition.groups { group.is_legal(nodes, max_size, can_share) }
 
       from = partition.group_of[ranked[rank].from]

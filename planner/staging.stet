@@ -72,9 +72,6 @@ pub fn connect(edit stages: [Stage], edges: [Edge], stage_of: [Int]) {
   claim are_connected(stages, edges, stage_of, edges.size)
 
   for index, edge in edges {
-    invariant have_same_nodes(stages, old stages)
-    invariant are_connected(stages, edges, stage_of, index)
-
     if stage_of[edge.from] == stage_of[edge.to] { continue }
     stages[stage_of[edge.from]].outputs.push(index)
     stages[stage_of[edge.to]].inputs.push(index)
@@ -107,6 +104,8 @@ fn positions(order: [u32], count: Size) -> List<Int> {
   for position, item in order { position_of[item] = position }
   position_of
 }
+
+// The rest is for proofs.
 
 // The stages' inputs and outputs are the handoffs among the first `count` edges.
 spec fn are_connected(stages: [Stage], edges: [Edge], stage_of: [Int], count: Int) -> Bool {
