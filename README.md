@@ -1,2 +1,78 @@
 # fusion
-A Stet package that merges neighboring nodes of an acyclic graph into larger stages to save handoff costs. SPEC.md describes it, and NOTES.md has its rules.
+A Stet package that merges neighboring nodes of an acyclic graph into larger stages, to save the cost of handing data between them. It merges across the costliest edges first, and refuses any merge that would be too large, join incompatible kinds or make stages wait on each other.
+
+Add it with `stet add PATH_TO_THIS_FOLDER local/fusion`.
+
+```stet
+import local/fusion { Edge, Node }
+
+type Device = cpu | gpu
+
+fn main() {
+  nodes = [Device.gpu, :cpu, :gpu, :gpu].map(kind => Node { kind, size: 1 })
+  edges = [
+    Edge { from: 0, to: 1, cost: 1 },
+    Edge { from: 1, to: 2, cost: 1 },
+    Edge { from: 0, to: 2, cost: 90 },
+    Edge { from: 2, to: 3, cost: 40 },
+  ]
+
+  plan = fusion.fuse(nodes, edges, max_size: 8, (a, b) => a == b)
+  for stage in plan.stages { Console.print("run {stage.nodes}") }
+  for left in plan.unfused { Console.print("edge {left.edge}: {left.reason}") }
+  Console.print("saved {plan.saving}")
+}
+```
+```text
+run [0]
+run [1]
+run [2, 3]
+edge 0: nodes 0 and 1 can't share a stage
+edge 1: nodes 1 and 2 can't share a stage
+edge 2: stage 1 has to run in between
+saved 40
+```
+
+demo/main.stet is a longer example, which plans a neural network's kernels. Build it with `stet build demo/main.stet -o tmp/demo`, and run `tmp/demo`.
+
+## Using it
+There's one function, `fuse(nodes, edges, max_size, can_share)`. Nodes, edges and stages are known by their positions in their lists.
+
+- A kind is any type that has `==`. Every two nodes in a stage have to pass `can_share` in both orders, even if they're of the same kind. So a test can say "at most one matrix product in a stage". It has to treat equal kinds alike.
+- A stage's size is the sum of its nodes' sizes, and may equal `max_size`. A node that's over the limit by itself gets a stage of its own.
+- Of two edges with the same cost, the one that's listed first is tried first. Parallel edges are allowed, and edges that cost nothing are fused last.
+- The choice is greedy, so another plan may save more.
+
+| In the `Plan` | What it holds |
+|-|-|
+| `stages` | The stages, in an order that they can run in. Each has its `nodes`, also in running order, its `size`, and the edges that are its `inputs` and `outputs`. |
+| `stage_of` | Each node's stage. |
+| `unfused` | Each `edge` that leads from one stage to another, with its `reason`. |
+| `saving` | The total cost of the edges inside stages, as an i128. |
+
+A reason is about the finished stages at the edge's two ends, and is the first of these that applies.
+
+| Reason | What it means |
+|-|-|
+| `:too_large` | Together they'd be over the limit. |
+| `:incompatible(a, b)` | Node `a` of the earlier stage can't be with node `b` of the later one. |
+| `:would_cycle(stage)` | That third stage has to run between them. |
+
+`fuse` fails with an `InvalidInput` if a size, a cost or the limit is negative, if an edge names a node that doesn't exist, if the graph has a cycle (which it lists), or if there are over 2^30 nodes or edges, which is the limit of Stet's graph library.
+
+## Speed
+Each shape of graph in test/large_graphs.stet takes under half a second at 50,000 nodes. At a million nodes, chains, fans and residual networks take 1 to 3 seconds, a grid about 18, and a graph with random edges from anywhere about 70.
+
+Two things can make it quadratic. The search for a stage in the middle may visit everything between an edge's two ends. And `can_share` is asked about each pair of different kinds in the two groups, so don't put a node's name or id in its kind.
+
+## What's proved
+These hold of every plan that `fuse` returns. They're proved for Int kinds with any test (proved.stet), and for the demo's kinds and test.
+- Every node is in exactly one stage, which is the one that `stage_of` names.
+- A stage's size is the sum of its nodes' sizes, and no stage of several nodes is over the limit.
+- Every two nodes in a stage pass `can_share`, in both orders.
+- The saving is the total cost of the edges inside stages.
+- An edge is listed as unfused, as an output of its first node's stage and as an input of its second's, just if those stages differ. No other stage lists it.
+
+**Checked on every call:** the stages have no cycle. `fuse` sorts the finished stages afresh, and would panic if it met one. From that check, it's proved that every edge of a returned plan leads to a later stage, or to a later node of its own stage.
+
+**Only tested:** that valid input always gets a plan, with no panic or endless loop; that invalid input gets the right failure; that merges go costliest first, until no edge can be fused; and that each reason is true. The tests compare plans with a slow, plain version's, on every graph of four nodes with three levels of cost, and on about 2,000 random graphs.
