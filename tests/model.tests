@@ -126,6 +126,11 @@ test "small random graphs" {
   for seed in 0..2_000 { expect_right_plan(random_problem(seed, 2 + seed % 12)) }
 }
 
+// The seed is a parameter here, so that `stet test --for` goes on to new graphs.
+test "a random graph from any seed" (seed: u32) {
+  expect_right_plan(random_problem(seed, 2 + seed % 30))
+}
+
 test "larger random graphs" {
   for seed in 0..60 { expect_right_plan(random_problem(seed, 60)) }
 }

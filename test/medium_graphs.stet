@@ -1,0 +1,85 @@
+// Compares plans with a plain version's, on graphs that are too large for the model in tests/. Only
+// these are large enough for long searches, and for the order of the groups to run out of labels.
+
+import fusion { Edge, Node }
+import random
+import ./shapes { Shape }
+
+const node_count = 1_000
+
+// Kinds 1 and 2 can't be together, and nor can two nodes of kind 3.
+fn can_share(a: Int, b: Int) -> Bool { (a, b) != (1, 2) and (a, b) != (3, 3) }
+
+data Stage { size: Int = 0, kinds: Set<Int> = Set(), successors: List<Int> = [] }
+
+fn describe_stages(nodes: [Node<Int>], edges: [Edge], stage_of: [Int]) -> List<Stage> {
+  var stages = List.filled(nodes.size, Stage {})
+  for index, node in nodes {
+    stages[stage_of[index]].size += node.size
+    _ = stages[stage_of[index]].kinds.add(node.kind)
+  }
+
+  for edge in edges {
+    (from, to) = (stage_of[edge.from], stage_of[edge.to])
+    if from != to { stages[from].successors.push(to) }
+  }
+
+  stages
+}
+
+fn has_detour(stages: [Stage], from: Int, to: Int) -> Bool {
+  var pending = stages[from].successors.filter(next => next != to)
+  var is_seen = List.filled(stages.size, false)
+  while pending.pop() is some(stage) {
+    if stage == to { return true }
+    if not replace(edit is_seen[stage], true) { pending.extend(stages[stage].successors) }
+  }
+
+  false
+}
+
+fn can_merge(stages: [Stage], from: Int, to: Int, max_size: Int) -> Bool {
+  from != to
+    and stages[from].size + stages[to].size <= max_size
+    and stages[from].kinds.all(a => stages[to].kinds.all(b => can_share(a, b) and can_share(b, a)))
+    and not has_detour(stages, from, to)
+}
+
+// After each merge, it starts again from the costliest edge, and remembers nothing.
+fn plain_stages(nodes: [Node<Int>], edges: [Edge], max_size: Int) -> List<Int> {
+  ranked = edges.sorted_by(edge => -edge.cost)
+  var stage_of = List.filled_by(nodes.size, node => node)
+  loop {
+    stages = describe_stages(nodes, edges, stage_of)
+    best = ranked.first_where(
+      edge => can_merge(stages, stage_of[edge.from], stage_of[edge.to], max_size)
+    ) else return stage_of
+    (from, to) = (stage_of[best.from], stage_of[best.to])
+    stage_of = stage_of.map(stage => if stage == to { from } else { stage })
+  }
+}
+
+// Names each node's stage by the first node in it.
+fn first_nodes(stage_of: [Int]) -> List<Int?> { stage_of.map(stage => stage_of.find(stage)) }
+
+fn compare(shape: Shape, max_size: Int) {
+  var rng = random.new(max_size), numbering = List.filled_by(node_count, node => node)
+  rng.shuffle(edit numbering)
+  edges = shape.edges(node_count)
+    .map(edge => Edge { ..edge, from: numbering[edge.from], to: numbering[edge.to] })
+  nodes = List.filled_by(node_count, _ => Node<Int> {
+    kind: if rng.below(20) == 0 { 1 + rng.below(3) } else { 0 },
+    size: rng.below(4),
+  })
+
+  plan = fusion.fuse(nodes, edges, max_size, can_share)
+  if first_nodes(plan.stage_of) != first_nodes(plain_stages(nodes, edges, max_size)) {
+    panic("the stages differ for {shape}, with a limit of {max_size}")
+  }
+}
+
+fn main() {
+  for shape in Shape.all {
+    for max_size in [8, 100, 3 * node_count] { compare(shape, max_size) }
+  }
+}
