@@ -79,6 +79,10 @@ pub fn fuse<Kind: Equal>(
 ) -> Plan fails InvalidInput {
   claim if succeeds { result.has_each_node_once(nodes.size) }
   claim if succeeds {
+    every stage in result.stages { not stage.nodes.is_empty() }
+  }
+
+  claim if succeeds {
     every stage in result.stages {
       stage.size == total_size(stage.nodes, nodes)
         and (stage.nodes.size <= 1 or stage.size <= max_size)
@@ -98,6 +102,15 @@ pub fn fuse<Kind: Equal>(
   }
 
   claim if succeeds { result.lists_handoffs(edges) }
+  claim if succeeds {
+    are_edges_in_order(result.unfused.map(left => left.edge), edges.size)
+  }
+
+  claim if succeeds {
+    every stage in result.stages {
+      are_edges_in_order(stage.inputs, edges.size) and are_edges_in_order(stage.outputs, edges.size)
+    }
+  }
 
   input.check_ranges(nodes, edges, max_size)
   run_order = input.run_order(nodes.size, edges)
@@ -173,5 +186,12 @@ pub spec fn Plan.lists_handoffs(self, edges: [Edge]) -> Bool {
         stage.outputs.has(index) == (not @is_fused(edge) and @stage_of.get(edge.from) == at)
           and stage.inputs.has(index) == (not @is_fused(edge) and @stage_of.get(edge.to) == at)
       }
+  }
+}
+
+// Each number is that of one of the first `count` edges, and is higher than those before it.
+pub spec fn are_edges_in_order(listed: [Int], count: Int) -> Bool {
+  every j, later in listed {
+    0 <= later < count and every i in 0..j { listed[i] < later }
   }
 }

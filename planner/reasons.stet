@@ -1,7 +1,7 @@
 // Says why each edge between stages wasn't fused. That's worked out once merging has finished,
 // since a group that was in the way at the time may have joined one of the edge's ends later.
 
-import ../fusion { Edge, Node, Reason, UnfusedEdge }
+import ../fusion { Edge, Node, Reason, UnfusedEdge, are_edges_in_order }
 import ./group_graph { GroupGraph }
 import ./groups { Partition }
 
@@ -19,12 +19,16 @@ pub fn list_unfused<Kind: Equal>(
       == (stage_of.get(edge.from) != stage_of.get(edge.to))
   }
 
+  claim are_edges_in_order(result.map(left => left.edge), edges.size)
+
   var unfused = List<UnfusedEdge>(), known = Map<(Int, Int), Reason>()
   for index, edge in edges {
     invariant every at, other in edges {
       (any left in unfused { left.edge == at })
         == (at < index and stage_of.get(other.from) != stage_of.get(other.to))
     }
+
+    invariant are_edges_in_order(unfused.map(left => left.edge), index)
 
     if stage_of[edge.from] == stage_of[edge.to] { continue }
     from = partition.group_of[edge.from]

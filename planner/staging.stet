@@ -1,6 +1,6 @@
 // Turns the finished groups into ordered stages.
 
-import ../fusion { Edge, Stage }
+import ../fusion { Edge, Stage, are_edges_in_order }
 import ./groups { Partition }
 import ./input { comes_before, is_listed, lists_each_once }
 
@@ -10,6 +10,10 @@ import ./input { comes_before, is_listed, lists_each_once }
 pub fn order_groups(partition: Partition, edges: [Edge]) -> List<u32> {
   claim result.all_distinct(group => group)
   claim every group in partition.group_of { is_listed(result, group) }
+  claim every index in result {
+    partition.groups.get(index) is some(group) and not group.members.is_empty()
+  }
+
   claim every edge in edges {
     partition.group_of.get(edge.from) is some(from)
       and partition.group_of.get(edge.to) is some(to)
@@ -70,8 +74,11 @@ pub fn connect(edit stages: [Stage], edges: [Edge], stage_of: [Int]) {
   proved require every stage in stages { stage.inputs.is_empty() and stage.outputs.is_empty() }
   claim have_same_nodes(stages, old stages)
   claim are_connected(stages, edges, stage_of, edges.size)
+  claim have_edges_in_order(stages, edges.size)
 
   for index, edge in edges {
+    invariant have_edges_in_order(stages, index)
+
     if stage_of[edge.from] == stage_of[edge.to] { continue }
     stages[stage_of[edge.from]].outputs.push(index)
     stages[stage_of[edge.to]].inputs.push(index)
@@ -116,6 +123,12 @@ spec fn are_connected(stages: [Stage], edges: [Edge], stage_of: [Int], count: In
       stage.outputs.has(index) == (index < count and starts_here and not ends_here)
         and stage.inputs.has(index) == (index < count and ends_here and not starts_here)
     }
+  }
+}
+
+spec fn have_edges_in_order(stages: [Stage], count: Int) -> Bool {
+  every stage in stages {
+    are_edges_in_order(stage.inputs, count) and are_edges_in_order(stage.outputs, count)
   }
 }
 
