@@ -20,4 +20,4 @@ SPEC.md is silent on these. Each has the answer that the package gives today.
 
 ## Other rules
 - The same arguments always give the same plan.
-- If the input has several faults, the first one is reported, in this order: the limit, the nodes, the edges, a cycle.
+- If the input has several faults, the first one is reported, in this order: the limit, the nodes, the edges, the graph's size, a cycle. An edge that dangles and has a negative cost is reported as dangling.

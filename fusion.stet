@@ -77,6 +77,11 @@ pub fn fuse<Kind: Equal>(
   max_size: Int,
   can_share: pure fn(Kind, Kind) -> Bool,
 ) -> Plan fails InvalidInput {
+  claim succeeds
+    == (are_in_range(nodes, edges, max_size)
+      and every cycle: List<Int> { not is_cycle(cycle, edges) })
+  claim if fails fault { is_first_fault(fault, nodes, edges, max_size) }
+
   claim if succeeds { result.has_each_node_once(nodes.size) }
   claim if succeeds {
     every stage in result.stages { not stage.nodes.is_empty() }
@@ -114,6 +119,7 @@ pub fn fuse<Kind: Equal>(
 
   input.check_ranges(nodes, edges, max_size)
   run_order = input.run_order(nodes.size, edges)
+  proof input.ordered_graph_is_acyclic(edges, run_order)
   var (partition, graph) = merging.merge_all(nodes, edges, run_order, max_size, can_share)
 
   group_order = staging.order_groups(partition, edges)
@@ -131,6 +137,56 @@ pub fn fuse<Kind: Equal>(
 }
 
 // The claims above are written in terms of these definitions.
+
+pub spec fn are_in_range<Kind>(nodes: [Node<Kind>], edges: [Edge], max_size: Int) -> Bool {
+  have_valid_numbers(nodes, edges, max_size) and nodes.size <= 1 << 30 and edges.size <= 1 << 30
+}
+
+spec fn have_valid_numbers<Kind>(nodes: [Node<Kind>], edges: [Edge], max_size: Int) -> Bool {
+  max_size >= 0
+    and (every node in nodes { node.size >= 0 })
+    and every edge in edges { not edge.dangles(nodes.size) and edge.cost >= 0 }
+}
+
+spec fn Edge.dangles(self, node_count: Int) -> Bool {
+  not (0 <= @from < node_count and 0 <= @to < node_count)
+}
+
+// The input has this fault, and none that would be reported before it.
+pub spec fn is_first_fault<Kind>(
+  fault: InvalidInput,
+  nodes: [Node<Kind>],
+  edges: [Edge],
+  max_size: Int,
+) -> Bool {
+  match fault {
+    :negative_limit => max_size < 0
+    :negative_size(at) =>
+      0 <= at < nodes.size and have_valid_numbers(nodes[..at], [], max_size) and nodes[at].size < 0
+    :dangling_edge(at) => 0 <= at < edges.size
+      and have_valid_numbers(nodes, edges[..at], max_size)
+      and edges[at].dangles(nodes.size)
+    :negative_cost(at) => 0 <= at < edges.size
+      and have_valid_numbers(nodes, edges[..at], max_size)
+      and not edges[at].dangles(nodes.size)
+      and edges[at].cost < 0
+    :graph_too_large =>
+      have_valid_numbers(nodes, edges, max_size) and not are_in_range(nodes, edges, max_size)
+    :cyclic(cycle) => are_in_range(nodes, edges, max_size) and is_cycle(cycle, edges)
+  }
+}
+
+pub spec fn has_edge(edges: [Edge], from: Int, to: Int) -> Bool {
+  any edge in edges { edge.from == from and edge.to == to }
+}
+
+// No node is listed twice. Each has an edge to the next, and the last has one to the first.
+pub spec fn is_cycle(cycle: [Int], edges: [Edge]) -> Bool {
+  cycle.size > 0
+    and cycle.all_distinct(node => node)
+    and (every i in 1..cycle.size { has_edge(edges, cycle[i - 1], cycle[i]) })
+    and has_edge(edges, cycle[cycle.size - 1], cycle[0])
+}
 
 // Each node appears once in the stage that `stage_of` names, and the stages hold nothing else.
 pub spec fn Plan.has_each_node_once(self, node_count: Int) -> Bool {

@@ -55,3 +55,19 @@ test "reasons and failures read as sentences" {
   expect "{Reason.would_cycle(2)}" == "stage 2 has to run in between"
   expect "{InvalidInput.cyclic([1, 0])}" == "nodes [1, 0] form a cycle"
 }
+
+test "each failure names its place" {
+  expect "{InvalidInput.negative_limit}" == "the size limit is negative"
+  expect "{InvalidInput.negative_size(3)}" == "node 3 has a negative size"
+  expect "{InvalidInput.negative_cost(4)}" == "edge 4 has a negative cost"
+  expect "{InvalidInput.dangling_edge(5)}" == "edge 5 refers to a node that doesn't exist"
+  expect "{InvalidInput.graph_too_large}" == "the graph has more than 2^30 nodes or edges"
+}
+
+test "of several faults, the first is reported" {
+  edges = [edge(0, 0, 1), edge(0, 1, -1), edge(0, 2, -1)]
+  expect fuse(sized([-1, -1]), edges, -1, any_kinds) fails :negative_limit
+  expect fuse(sized([-1, -1]), edges, 0, any_kinds) fails :negative_size(0)
+  expect fuse(sized([1, 1]), edges, 0, any_kinds) fails :negative_cost(1)
+  expect fuse(sized([1]), edges, 0, any_kinds) fails :dangling_edge(1)
+}

@@ -2,12 +2,13 @@
 
 import ../fusion { Edge, Stage, are_edges_in_order }
 import ./groups { Partition }
-import ./input { comes_before, is_listed, lists_each_once }
+import ./input { are_among, comes_before, is_listed, lists_each_once }
 
 // Returns the groups that have members, each after those that it waits for. It sorts them afresh
 // from the caller's edges, so that a fault in the search for detours could never get a cycle into a
 // plan.
 pub fn order_groups(partition: Partition, edges: [Edge]) -> List<u32> {
+  proved require partition.groups.size <= input.max_count
   claim result.all_distinct(group => group)
   claim every group in partition.group_of { is_listed(result, group) }
   claim every index in result {
@@ -22,6 +23,7 @@ pub fn order_groups(partition: Partition, edges: [Edge]) -> List<u32> {
 
   var handoffs = List<Edge>()
   for at, edge in edges {
+    invariant are_among(handoffs, partition.groups.size)
     invariant every done in edges[..at] {
       partition.group_of.get(done.from) is some(start)
         and partition.group_of.get(done.to) is some(end)
@@ -35,7 +37,16 @@ pub fn order_groups(partition: Partition, edges: [Edge]) -> List<u32> {
   }
 
   order = input.run_order(partition.groups.size, handoffs) catch _ { panic("a merge made a cycle") }
-  order.filter(group => not partition.groups[group].members.is_empty())
+  occupied = order.filter(group => not partition.groups[group].members.is_empty())
+
+  // This step only makes the proof quicker.
+  prove every node, group in partition.group_of {
+    partition.groups[group].members.count_of(node) == 1
+      and is_listed(order, group)
+      and is_listed(occupied, group)
+  }
+
+  occupied
 }
 
 // Returns each node's stage.
