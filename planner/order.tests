@@ -21,6 +21,8 @@ test "it agrees with a plain list" (moves: List<Move>) {
     }
 
     expect has_rising_labels(order, model)
+    expect order.is_between(model[2], model[0], model[3])
+    expect not order.is_between(model[2], model[2], model[3])
   }
 }
 
