@@ -77,9 +77,7 @@ pub fn fuse<Kind: Equal>(
   max_size: Int,
   can_share: pure fn(Kind, Kind) -> Bool,
 ) -> Plan fails InvalidInput {
-  claim succeeds
-    == (are_in_range(nodes, edges, max_size)
-      and every cycle: List<Int> { not is_cycle(cycle, edges) })
+  claim succeeds == (are_in_range(nodes, edges, max_size) and is_acyclic(edges))
   claim if fails fault { is_first_fault(fault, nodes, edges, max_size) }
 
   claim if succeeds { result.has_each_node_once(nodes.size) }
@@ -186,6 +184,10 @@ pub spec fn is_cycle(cycle: [Int], edges: [Edge]) -> Bool {
     and cycle.all_distinct(node => node)
     and (every i in 1..cycle.size { has_edge(edges, cycle[i - 1], cycle[i]) })
     and has_edge(edges, cycle[cycle.size - 1], cycle[0])
+}
+
+pub spec fn is_acyclic(edges: [Edge]) -> Bool {
+  every cycle: List<Int> { not is_cycle(cycle, edges) }
 }
 
 // Each node appears once in the stage that `stage_of` names, and the stages hold nothing else.

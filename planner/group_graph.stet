@@ -4,12 +4,15 @@
 // through a third. The groups are kept in an order that they can run in, so a search for a detour
 // only has to look between its two ends.
 
-import ../fusion { Edge }
+part proofs/group_graph
+
+import ../fusion { Edge, is_acyclic }
+import ./input { are_among, comes_before, lists_each_once, max_count }
 import ./order { Order }
 
 // A group's neighbors on one side. All the edges between two groups count as one link, which holds
 // the position of the first of them.
-type Links = Map<Int, Int>
+type Links = Map<Int, Size>
 
 // The links in one direction, and the state of the latest search along them.
 type Side {
@@ -20,20 +23,45 @@ type Side {
   work: Int = 0,            // How many links that was.
 }
 
-pub type GroupGraph { forward: Side, backward: Side, order: Order }
+pub type GroupGraph {
+  forward: Side,
+  backward: Side,
+  order: Order,
+  // The links stand for these edges, with the nodes in these groups.
+  pub readonly edges: ProofOnly<List<Edge>>,
+  pub readonly group_of: ProofOnly<List<Int>>,
+}
 
 // A search that finds no detour ends as soon as one side has reached all that it can.
 type Outcome = detour(Int) | forward_ended | backward_ended
 
 // Makes a group for each node. Every edge has to lead to a later node in the run order.
 pub fn GroupGraph.new(edges: [Edge], run_order: [u32]) -> GroupGraph {
+  proved require run_order.size <= max_count, lists_each_once(run_order, run_order.size)
+  proved require are_among(edges, run_order.size)
+  proved require every edge in edges { comes_before(run_order, edge.from, edge.to) }
+  claim never panics
+  claim result.is_valid() and result.edges == edges
+  claim result.group_of == range_list(0, run_order.size)
+
   var forward = Side.new(run_order.size), backward = Side.new(run_order.size)
+  spec group_of = range_list(0, run_order.size)
   for position, edge in edges {
+    invariant forward.is_tidy(run_order.size) and backward.is_tidy(run_order.size)
+    invariant are_mirrored(forward.links, backward.links)
+    invariant stand_for(forward.links, edges[..position], group_of)
+
     _ = forward.links[edge.from].get_or_insert(edge.to, position)
     _ = backward.links[edge.to].get_or_insert(edge.from, position)
   }
 
-  GroupGraph { forward, backward, order: Order.new(run_order) }
+  GroupGraph {
+    forward,
+    backward,
+    order: Order.new(run_order),
+    edges: proof_only(edges),
+    group_of: proof_only(group_of),
+  }
 }
 
 // The position of the first edge that leads from one group to another.
@@ -41,29 +69,73 @@ pub fn GroupGraph.first_edge(self, from: Int, to: Int) -> Int? { @forward.links[
 
 // Returns a group that has to run after `from` and before `to`, if there is one.
 pub fn GroupGraph.find_detour(edit self, from: Int, to: Int) -> Int? {
+  proved require @is_valid(), @has_link(from, to)
+  claim @is_valid() and @edges == old @edges and @group_of == old @group_of
+
   if @search(from, to) is :detour(group) { group } else { none }
 }
 
 // Merges two linked groups into `kept`, which is one of them. Returns the first edge of each link
 // that now stands for two. If there's a detour, it returns none and merges nothing.
-pub fn GroupGraph.try_merge(edit self, from: Int, to: Int, kept: Int) -> List<Int>? {
+pub fn GroupGraph.try_merge(edit self, from: Int, to: Int, kept: Int) -> List<Size>? {
   require kept == from or kept == to
+  proved require @is_valid(), @has_link(from, to)
+  claim never panics
+  claim @is_valid() and @edges == old @edges
+  claim @group_of
+    == if result is none { old @group_of } else { merged(old @group_of, from, to, kept) }
 
   // One end moves next to the other, and takes along all that has to stay on its side.
   match @search(from, to) {
     :detour(_) => return none
-    :forward_ended => @order.move_after(@forward.reached, to)
-    :backward_ended => @order.move_before(@backward.reached, from)
+    :forward_ended => {
+      spec before = @order
+      @order.move_after(@forward.reached, to)
+      proof meets_after_forward(@forward, @backward, before, @order, from, to)
+    }
+    :backward_ended => {
+      spec before = @order
+      @order.move_before(@backward.reached, from)
+      proof meets_after_backward(@forward, @backward, before, @order, from, to)
+    }
   }
+
+  @join(from, to, kept)
+}
+
+// Merges two linked groups that are next to each other in the order.
+fn GroupGraph.join(edit self, from: Int, to: Int, kept: Int) -> List<Size> {
+  proved require @is_consistent(), @has_link(from, to), kept == from or kept == to
+  proved require can_join(@forward.links, @order, from, to), not @has_link(to, from)
+  claim never panics
+  claim @is_valid() and @edges == old @edges and @group_of == merged(old @group_of, from, to, kept)
 
   absorbed = if kept == from { to } else { from }
   @order.remove(absorbed)
   @forward.links[from].swap_remove(to)
   @backward.links[to].swap_remove(from)
 
-  var combined = List<Int>()
+  var combined = List<Size>()
+  spec unlinked = @forward.links
+  prove are_unlinked(unlinked, old @forward.links, kept, absorbed)
   move_links(edit @forward.links, edit @backward.links, kept, absorbed, edit combined)
+  spec halfway = @forward.links
+  spec halfway_back = @backward.links
   move_links(edit @backward.links, edit @forward.links, kept, absorbed, edit combined)
+  @group_of = proof_only(merged(@group_of, from, to, kept))
+
+  proof both_moves_join(
+    old @forward.links,
+    unlinked,
+    halfway,
+    halfway_back,
+    @backward.links,
+    @forward.links,
+    kept,
+    absorbed,
+  )
+  proof still_stand_for(@forward.links, old self, from, to, kept)
+  proof still_lead_forward(@forward.links, old @forward.links, @order, old @order, kept, absorbed)
   combined
 }
 
@@ -72,9 +144,36 @@ fn move_links(
   edit opposite: [Links],
   kept: Int,
   absorbed: Int,
-  edit combined: List<Int>,
+  edit combined: List<Size>,
 ) {
-  for neighbor, edge in replace(edit links[absorbed], Map()) {
+  proved require are_mirrored(links, opposite), 0 <= kept < links.size, 0 <= absorbed < links.size
+  proved require kept != absorbed
+  claim never panics
+  claim are_mirrored(links, opposite)
+  claim are_moved(links, old links, kept, absorbed)
+
+  moved = replace(edit links[absorbed], Map())
+  for neighbor, edge in moved {
+    invariant every a: Int {
+      every b: Int {
+        link(links, a, b)
+          == if a == absorbed {
+            none
+          } else if a == kept and not _rest.has(b) {
+            earliest(link(old links, kept, b), link(old links, absorbed, b))
+          } else {
+            link(old links, a, b)
+          }
+      }
+    }
+
+    invariant every a: Int {
+      every b: Int {
+        link(opposite, b, a)
+          == if a == absorbed and _rest.has(b) { moved.get(b) } else { link(links, a, b) }
+      }
+    }
+
     var first = edge
     if links[kept].get(neighbor) is some(other) {
       first = min(edge, other)
@@ -90,17 +189,29 @@ fn move_links(
 // Searches from both ends. The side with less work goes next, so that a group with very many links
 // is cheap to test against one with few.
 fn GroupGraph.search(edit self, from: Int, to: Int) -> Outcome {
-  low = @order.label(from)
-  high = @order.label(to)
+  proved require @is_valid(), @has_link(from, to)
+  claim never panics
+  claim terminates
+  claim @is_valid() and @edges == old @edges and @group_of == old @group_of
+  claim identical(@forward.links, old @forward.links)
+  claim if result is :forward_ended { @forward.has_ended(@backward.links, @order, from, to) }
+  claim if result is :backward_ended { @backward.has_ended(@forward.links, @order, to, from) }
+
   @forward.restart(from)
   @backward.restart(to)
   loop {
+    invariant identical(@forward.links, old @forward.links)
+    invariant identical(@backward.links, old @backward.links)
+    invariant @forward.is_searching(@backward.links, @order, from, to)
+    invariant @backward.is_searching(@forward.links, @order, to, from)
+    decreases 2 * max_count + 2 - @forward.expanded - @backward.expanded
+
     forward_work = @forward.work_after_next() else return :forward_ended
     backward_work = @backward.work_after_next() else return :backward_ended
     meeting = if forward_work <= backward_work {
-      @forward.expand(@backward, group => low < @order.label(group) < high)
+      @forward.expand(@backward, @order)
     } else {
-      @backward.expand(@forward, group => low < @order.label(group) < high)
+      @backward.expand(@forward, @order)
     }
 
     if meeting is some(group) { return :detour(group) }
@@ -115,6 +226,12 @@ fn Side.new(group_count: Size) -> Side {
 }
 
 fn Side.restart(edit self, start: Int) {
+  proved require @is_tidy(@links.size)
+  claim never panics
+  claim identical(@links, old @links) and @is_reached.size == @links.size
+  claim every is_reached in @is_reached { not is_reached }
+  claim @reached == [start] and @expanded == 0 and @work == 0
+
   for group in @reached { @is_reached[group] = false }
   @reached.clear()
   @reached.push(start)
@@ -127,12 +244,35 @@ fn Side.work_after_next(self) -> Int? { @work + @links[try @reached.get(@expande
 
 // Follows the next group's links. Returns a group that the other side can reach too, if it meets
 // one.
-fn Side.expand(edit self, other: Side, is_between: fn(Int) -> Bool) -> Int? {
+fn Side.expand(edit self, other: Side, order: Order) -> Int? {
+  spec start = (old @reached)[0]
+  spec goal = other.reached[0]
+  proved require @expanded < @reached.size, other.reached.size > 0, order.is_valid()
+  proved require @is_searching(other.links, order, start, goal), other.is_tidy(@links.size)
+  proved require every a: Int {
+    every b: Int { link(@links, a, b) is none or order.has(b) }
+  }
+
+  claim never panics
+  claim identical(@links, old @links) and @is_tidy(@links.size)
+  claim if result is none {
+    @is_searching(other.links, order, start, goal) and @expanded == old @expanded + 1
+  }
+
   group = @reached[@expanded]
   @expanded += 1
-  @work += @links[group].size
-  for neighbor, _ in @links[group] {
-    if @is_reached[neighbor] or not is_between(neighbor) { continue }
+  links = @links[group]
+  @work += links.size
+  for neighbor, _ in links {
+    invariant @has_marked(other.links, order, start, goal) and (old @reached).is_prefix_of(@reached)
+    invariant every at, was_reached in old @is_reached { @is_reached[at] or not was_reached }
+    invariant every done, _ in links {
+      _rest.has(done) or not order.lies_between(done, start, goal) or @is_reached.get(done) == true
+    }
+
+    if @is_reached[neighbor] or not order.is_between(neighbor, @reached[0], other.reached[0]) {
+      continue
+    }
 
     // The second test finds a short detour at once, even if both ends have very many links.
     if other.is_reached[neighbor] or other.links[other.reached[0]].has(neighbor) { return neighbor }
@@ -141,4 +281,45 @@ fn Side.expand(edit self, other: Side, is_between: fn(Int) -> Bool) -> Int? {
   }
 
   none
+}
+
+// Callers' proofs use these definitions.
+
+// The links are those of the edges, and each leads to a later group. So there's no cycle.
+pub spec fn GroupGraph.is_valid(self) -> Bool {
+  opaque
+  @is_consistent() and lead_forward(@forward.links, @order)
+}
+
+pub spec fn GroupGraph.has_link(self, from: Int, to: Int) -> Bool {
+  link(@forward.links, from, to) is not none
+}
+
+pub spec fn merged(group_of: [Int], from: Int, to: Int, kept: Int) -> [Int] {
+  group_of.map(group => if group == from or group == to { kept } else { group })
+}
+
+// The edges between groups, with groups in place of their nodes.
+pub spec fn handoffs(edges: [Edge], group_of: [Int]) -> [Edge] {
+  edges
+    .map(edge => Edge {
+      ..edge,
+      from: group_of.get(edge.from) else 0,
+      to: group_of.get(edge.to) else 0,
+    })
+    .filter(edge => edge.from != edge.to)
+}
+
+pub proof fn has_no_cycle(graph: GroupGraph, edges: [Edge]) {
+  require graph.is_valid(), every edge in edges { graph.edges.has(edge) }
+  claim is_acyclic(handoffs(edges, graph.group_of))
+
+  input.rules_out_cycles(handoffs(edges, graph.group_of), group => graph.order.place(group))
+}
+
+pub proof fn links_edge(graph: GroupGraph, edge: Edge) {
+  require graph.is_valid(), graph.edges.has(edge)
+  claim graph.group_of.get(edge.from) is some(from)
+    and graph.group_of.get(edge.to) is some(to)
+    and (from == to or graph.has_link(from, to))
 }

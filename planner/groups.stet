@@ -73,6 +73,7 @@ pub fn Partition.merge<Kind: Equal>(edit self, kept: Int, absorbed: Int, nodes: 
   claim @groups[kept].members == old @groups[kept].members + old @groups[absorbed].members
   claim @groups[kept].size == old @groups[kept].size + old @groups[absorbed].size
   claim @groups[absorbed].members.is_empty()
+  claim @group_of == (old @group_of).map(group => if group == absorbed { kept } else { group })
   claim every index, group in @groups {
     index == kept or index == absorbed or identical(group, (old @groups)[index])
   }

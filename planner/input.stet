@@ -1,6 +1,8 @@
 // Checks what the caller passed in, and puts the nodes in an order that they can run in.
 
-import ../fusion { Edge, InvalidInput, Node, are_in_range, has_edge, is_cycle, is_first_fault }
+import ../fusion {
+  Edge, InvalidInput, Node, are_in_range, has_edge, is_acyclic, is_cycle, is_first_fault,
+}
 
 // The most nodes or edges that a graph may have. An Order has enough labels for this many items.
 pub const max_count = 1 << 30
@@ -152,7 +154,9 @@ spec fn are_ready(visits: [Visit], sources: [List<Int>], ready: [Int]) -> Bool {
 // A graph has no cycle if its nodes have times that rise along every edge.
 pub proof fn rules_out_cycles(edges: [Edge], time: fn(Int) -> Int) {
   require every edge in edges { time(edge.from) < time(edge.to) }
-  claim every cycle: List<Int> { not is_cycle(cycle, edges) } by {
+  claim is_acyclic(edges)
+
+  prove every cycle: List<Int> { not is_cycle(cycle, edges) } by {
     if is_cycle(cycle, edges) {
       prove every i in 0..cycle.size { time(cycle[0]) <= time(cycle[i]) }
     }
@@ -162,7 +166,7 @@ pub proof fn rules_out_cycles(edges: [Edge], time: fn(Int) -> Int) {
 pub proof fn ordered_graph_is_acyclic(edges: [Edge], order: [u32]) {
   require order.all_distinct(node => node)
   require every edge in edges { comes_before(order, edge.from, edge.to) }
-  claim every cycle: List<Int> { not is_cycle(cycle, edges) }
+  claim is_acyclic(edges)
 
   rules_out_cycles(edges, node => order.find_where(item => item == node) else -1)
 }

@@ -1,8 +1,9 @@
 // Chooses the merges: always across the costliest edge that can be fused, until there's none.
 
-import ../fusion { Edge, Node }
+import ../fusion { Edge, Node, is_acyclic }
 import ./group_graph { GroupGraph }
 import ./groups { Partition }
+import ./input { are_among, comes_before, lists_each_once, max_count }
 
 pub fn merge_all<Kind: Equal>(
   nodes: [Node<Kind>],
@@ -11,6 +12,12 @@ pub fn merge_all<Kind: Equal>(
   max_size: Int,
   can_share: pure fn(Kind, Kind) -> Bool,
 ) -> (Partition, GroupGraph) {
+  proved require nodes.size <= max_count, are_among(edges, nodes.size)
+  proved require lists_each_once(run_order, nodes.size)
+  proved require every edge in edges { comes_before(run_order, edge.from, edge.to) }
+  claim result.1.is_valid() and result.1.group_of == result.0.group_of
+  claim is_permutation(result.1.edges, edges)
+  claim is_acyclic(group_graph.handoffs(edges, result.0.group_of))
   claim result.0.groups.size == nodes.size
   claim every group in result.0.groups { group.is_legal(nodes, max_size, can_share) }
 
@@ -20,10 +27,12 @@ pub fn merge_all<Kind: Equal>(
   for newest in 0..ranked.size {
     // The rules on sizes and kinds hold after every merge, and not just at the end.
     invariant every group in partition.groups { group.is_legal(nodes, max_size, can_share) }
+    invariant graph.is_valid() and graph.edges == ranked and graph.group_of == partition.group_of
 
     due.push(newest, is_better)
     while due.pop(is_better) is some(rank) {
       invariant every group in partition.groups { group.is_legal(nodes, max_size, can_share) }
+      invariant graph.is_valid() and graph.edges == ranked and graph.group_of == partition.group_of
 
       from = partition.group_of[ranked[rank].from]
       to = partition.group_of[ranked[rank].to]
@@ -55,6 +64,7 @@ pub fn merge_all<Kind: Equal>(
     }
   }
 
+  proof group_graph.has_no_cycle(graph, edges)
   (partition, graph)
 }
 

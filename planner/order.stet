@@ -52,13 +52,14 @@ pub fn Order.new(items: [u32]) -> Order {
 // An earlier item has a smaller label. Any move may change any label.
 pub fn Order.label(self, item: Int) -> Int { @entries[item].label }
 
-// Whether the item comes after `from` and before `to`.
-pub fn Order.is_between(self, item: Int, from: Int, to: Int) -> Bool {
-  proved require @is_valid(), @has(item), @has(from), @has(to)
+// The two ends may be given in either order.
+pub fn Order.is_between(self, item: Int, one_end: Int, other_end: Int) -> Bool {
+  proved require @is_valid(), @has(item), @has(one_end), @has(other_end)
   claim never panics
-  claim result == (@place(from) < @place(item) < @place(to))
+  claim result == @lies_between(item, one_end, other_end)
 
-  @label(from) < @label(item) < @label(to)
+  (a, b) = (@label(one_end), @label(other_end))
+  min(a, b) < @label(item) < max(a, b)
 }
 
 // Moves the items to just after the anchor, which isn't one of them. They keep their own order.
@@ -108,10 +109,7 @@ pub fn Order.move_before(edit self, items: [Int], anchor: Int) {
 pub fn Order.remove(edit self, item: Int) {
   proved require @is_valid(), @has(item)
   claim never panics
-  claim @is_valid() and @capacity() == (old self).capacity()
-  claim every other in 0..@capacity() + 2 {
-    @place(other) == after_removing((old self).place(other), (old self).place(item))
-  }
+  claim @is_valid() and @has_removed(old self, item)
 
   Entry { previous, next, .. } = @entries[item]
   @entries[previous].next = next
@@ -231,11 +229,23 @@ pub spec fn Order.place(self, item: Int) -> Int { @places.get(item) else -1 }
 
 pub spec fn Order.has(self, item: Int) -> Bool { 0 <= item < @capacity() and @place(item) >= 0 }
 
+pub spec fn Order.lies_between(self, item: Int, one_end: Int, other_end: Int) -> Bool {
+  @place(one_end) < @place(item) < @place(other_end)
+    or @place(other_end) < @place(item) < @place(one_end)
+}
+
 pub spec fn Order.is_valid(self) -> Bool {
+  opaque
   @is_linked() and every a, earlier in @places {
     every b, later in @places {
       if 0 <= earlier < later { @label_of(a) < @label_of(b) }
     }
+  }
+}
+
+pub spec fn Order.has_removed(self, before: Order, item: Int) -> Bool {
+  @capacity() == before.capacity() and every other in 0..@capacity() + 2 {
+    @place(other) == after_removing(before.place(other), before.place(item))
   }
 }
 
@@ -263,4 +273,14 @@ pub spec fn Order.has_moved(
         }
       }
     }
+}
+
+pub proof fn places_differ(order: Order) {
+  require order.is_valid()
+  claim order.capacity() <= max_count
+  claim every a: Int {
+    every b: Int {
+      if order.has(a) and order.place(a) == order.place(b) { a == b }
+    }
+  }
 }

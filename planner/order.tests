@@ -22,6 +22,7 @@ test "it agrees with a plain list" (moves: List<Move>) {
 
     expect has_rising_labels(order, model)
     expect order.is_between(model[2], model[0], model[3])
+      and order.is_between(model[2], model[3], model[0])
     expect not order.is_between(model[2], model[2], model[3])
   }
 }

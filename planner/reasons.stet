@@ -14,6 +14,12 @@ pub fn list_unfused<Kind: Equal>(
   max_size: Int,
   can_share: pure fn(Kind, Kind) -> Bool,
 ) -> List<UnfusedEdge> {
+  proved require graph.is_valid(), graph.group_of == partition.group_of
+  proved require is_permutation(graph.edges, edges)
+  proved require every a, group in partition.group_of {
+    every b, other in partition.group_of { group != other or stage_of.get(a) == stage_of.get(b) }
+  }
+
   claim every index, edge in edges {
     (any left in result { left.edge == index })
       == (stage_of.get(edge.from) != stage_of.get(edge.to))
@@ -23,6 +29,9 @@ pub fn list_unfused<Kind: Equal>(
 
   var unfused = List<UnfusedEdge>(), known = Map<(Int, Int), Reason>()
   for index, edge in edges {
+    invariant graph.is_valid()
+      and graph.edges == old graph.edges
+      and graph.group_of == partition.group_of
     invariant every at, other in edges {
       (any left in unfused { left.edge == at })
         == (at < index and stage_of.get(other.from) != stage_of.get(other.to))
@@ -33,6 +42,7 @@ pub fn list_unfused<Kind: Equal>(
     if stage_of[edge.from] == stage_of[edge.to] { continue }
     from = partition.group_of[edge.from]
     to = partition.group_of[edge.to]
+    proof group_graph.links_edge(graph, edge)
     reason = known.get_or_insert_by((from, to), () => {
       producer = partition.groups[from]
       consumer = partition.groups[to]

@@ -1,14 +1,16 @@
 // Turns the finished groups into ordered stages.
 
-import ../fusion { Edge, Stage, are_edges_in_order }
+import ../fusion { Edge, Stage, are_edges_in_order, is_acyclic }
+import ./group_graph
 import ./groups { Partition }
 import ./input { are_among, comes_before, is_listed, lists_each_once }
 
 // Returns the groups that have members, each after those that it waits for. It sorts them afresh
-// from the caller's edges, so that a fault in the search for detours could never get a cycle into a
-// plan.
+// from the caller's edges, so the order doesn't depend on how the searches for detours went.
 pub fn order_groups(partition: Partition, edges: [Edge]) -> List<u32> {
-  proved require partition.groups.size <= input.max_count
+  proved require partition.groups.size <= input.max_count, are_among(edges, partition.groups.size)
+  proved require is_acyclic(group_graph.handoffs(edges, partition.group_of))
+  claim never panics
   claim result.all_distinct(group => group)
   claim every group in partition.group_of { is_listed(result, group) }
   claim every index in result {
@@ -23,6 +25,7 @@ pub fn order_groups(partition: Partition, edges: [Edge]) -> List<u32> {
 
   var handoffs = List<Edge>()
   for at, edge in edges {
+    invariant handoffs == group_graph.handoffs(edges[..at], partition.group_of)
     invariant are_among(handoffs, partition.groups.size)
     invariant every done in edges[..at] {
       partition.group_of.get(done.from) is some(start)

@@ -1,0 +1,257 @@
+// The definitions and lemmas that show that a GroupGraph never has a cycle.
+
+part of group_graph
+
+spec fn link(links: [Links], from: Int, to: Int) -> Int? {
+  if 0 <= from < links.size and links[from].get(to) is some(first) { first } else { none }
+}
+
+spec fn earliest(a: Int?, b: Int?) -> Int? {
+  if a is some(x) and b is some(y) { min(x, y) } else { a else b }
+}
+
+// This is all that's true of a graph, whatever order its groups are in.
+spec fn GroupGraph.is_consistent(self) -> Bool {
+  count = @group_of.size
+  @order.is_valid()
+    and @order.capacity() == count <= max_count
+    and @forward.is_tidy(count)
+    and @backward.is_tidy(count)
+    and (every group in @group_of { @order.has(group) and @group_of.get(group) == group })
+    and are_mirrored(@forward.links, @backward.links)
+    and stand_for(@forward.links, @edges, @group_of)
+}
+
+spec fn are_mirrored(links: [Links], opposite: [Links]) -> Bool {
+  links.size == opposite.size and every a: Int {
+    every b: Int { link(links, a, b) == link(opposite, b, a) }
+  }
+}
+
+// Each edge between two groups has a link, and each link holds the first of its edges.
+spec fn stand_for(links: [Links], edges: [Edge], group_of: [Int]) -> Bool {
+  (every position, edge in edges {
+    group_of.get(edge.from) is some(a)
+      and group_of.get(edge.to) is some(b)
+      and (a == b or (link(links, a, b) is some(first) and first <= position))
+  })
+    and every a: Int {
+      every b: Int {
+        if link(links, a, b) is some(first) {
+          a != b
+            and edges.get(first) is some(edge)
+            and group_of.get(edge.from) == a
+            and group_of.get(edge.to) == b
+        }
+      }
+    }
+}
+
+spec fn lead_forward(links: [Links], order: Order) -> Bool {
+  every a: Int {
+    every b: Int {
+      if link(links, a, b) is not none {
+        order.has(a) and order.has(b) and order.place(a) < order.place(b)
+      }
+    }
+  }
+}
+
+// Searching
+
+// Every mark can be found from `reached`, and so can be cleared.
+spec fn Side.is_tidy(self, group_count: Int) -> Bool {
+  @links.size == group_count
+    and @is_reached.size == group_count
+    and (every group in @reached { 0 <= group < group_count })
+    and every group, is_reached in @is_reached { not is_reached or @reached.has(group) }
+}
+
+// What's been reached from the start is marked, lies between the ends, and has no link to the goal.
+spec fn Side.has_marked(self, opposite: [Links], order: Order, start: Int, goal: Int) -> Bool {
+  @is_tidy(opposite.size)
+    and opposite.size == order.capacity() <= max_count
+    and order.has(start)
+    and order.has(goal)
+    and @reached.size == 1 + @is_reached.count(is_reached => is_reached)
+    and @reached.first() == start
+    and every i in 1..@reached.size {
+      group = @reached[i]
+      @is_reached.get(group) == true
+        and order.lies_between(group, start, goal)
+        and link(opposite, goal, group) is none
+    }
+}
+
+// Also, an expanded group's neighbors have been reached, if they lie between the ends.
+spec fn Side.is_searching(self, opposite: [Links], order: Order, start: Int, goal: Int) -> Bool {
+  @has_marked(opposite, order, start, goal)
+    and @expanded <= @reached.size
+    and 0 <= @work <= @expanded * (1 << 32)
+    and every i in 0..@expanded {
+      every neighbor: Int {
+        if link(@links, @reached[i], neighbor) is not none
+            and order.lies_between(neighbor, start, goal) {
+          @is_reached.get(neighbor) == true
+        }
+      }
+    }
+}
+
+// No link leads out of what's been reached to a group between the ends, and only the start has one
+// to the goal.
+spec fn Side.has_ended(self, opposite: [Links], order: Order, start: Int, goal: Int) -> Bool {
+  @reached.has(start) and every group in @reached {
+    order.has(group)
+      and (group == start
+        or (order.lies_between(group, start, goal) and link(opposite, goal, group) is none))
+      and every neighbor: Int {
+        if link(@links, group, neighbor) is not none and order.lies_between(neighbor, start, goal) {
+          @reached.has(neighbor)
+        }
+      }
+  }
+}
+
+// Merging
+
+// No group is between these two, and every link but their own leads forward.
+spec fn can_join(links: [Links], order: Order, one: Int, other: Int) -> Bool {
+  (every group: Int {
+    if order.has(group) { not order.lies_between(group, one, other) }
+  })
+    and order.has(one)
+    and order.has(other)
+    and every a: Int {
+      every b: Int {
+        if link(links, a, b) is not none {
+          order.has(a)
+            and order.has(b)
+            and (order.place(a) < order.place(b)
+              or (a == one and b == other)
+              or (a == other and b == one))
+        }
+      }
+    }
+}
+
+proof fn meets_after_forward(
+  forward: Side,
+  backward: Side,
+  before: Order,
+  after: Order,
+  from: Int,
+  to: Int,
+) {
+  require before.is_valid(), are_mirrored(forward.links, backward.links)
+  require lead_forward(forward.links, before), link(forward.links, from, to) is not none
+  require forward.has_ended(backward.links, before, from, to)
+  require after.has_moved(before, forward.reached, to, true)
+  claim can_join(forward.links, after, from, to)
+
+  order.places_differ(before)
+}
+
+proof fn meets_after_backward(
+  forward: Side,
+  backward: Side,
+  before: Order,
+  after: Order,
+  from: Int,
+  to: Int,
+) {
+  require before.is_valid(), are_mirrored(forward.links, backward.links)
+  require lead_forward(forward.links, before), link(forward.links, from, to) is not none
+  require backward.has_ended(forward.links, before, to, from)
+  require after.has_moved(before, backward.reached, from, false)
+  claim can_join(forward.links, after, from, to)
+
+  order.places_differ(before)
+}
+
+// The absorbed group's links are now the kept one's, and there's none between the two.
+spec fn are_joined(links: [Links], before: [Links], kept: Int, absorbed: Int) -> Bool {
+  every a: Int {
+    every b: Int {
+      link(links, a, b)
+        == if a == absorbed or b == absorbed or (a == kept and b == kept) {
+          none
+        } else if a == kept {
+          earliest(link(before, kept, b), link(before, absorbed, b))
+        } else if b == kept {
+          earliest(link(before, a, kept), link(before, a, absorbed))
+        } else {
+          link(before, a, b)
+        }
+    }
+  }
+}
+
+spec fn are_unlinked(links: [Links], before: [Links], one: Int, other: Int) -> Bool {
+  every a: Int {
+    every b: Int {
+      link(links, a, b)
+        == if (a == one and b == other) or (a == other and b == one) {
+          none
+        } else {
+          link(before, a, b)
+        }
+    }
+  }
+}
+
+// The links from the absorbed group are now from the kept one.
+spec fn are_moved(links: [Links], before: [Links], kept: Int, absorbed: Int) -> Bool {
+  every a: Int {
+    every b: Int {
+      link(links, a, b)
+        == if a == absorbed {
+          none
+        } else if a == kept {
+          earliest(link(before, kept, b), link(before, absorbed, b))
+        } else {
+          link(before, a, b)
+        }
+    }
+  }
+}
+
+proof fn both_moves_join(
+  before: [Links],
+  unlinked: [Links],
+  halfway: [Links],
+  halfway_back: [Links],
+  after_back: [Links],
+  after: [Links],
+  kept: Int,
+  absorbed: Int,
+) {
+  require kept != absorbed,
+    link(before, kept, kept) is none,
+    link(before, absorbed, absorbed) is none
+  require are_unlinked(unlinked, before, kept, absorbed)
+  require are_moved(halfway, unlinked, kept, absorbed), are_mirrored(halfway, halfway_back)
+  require are_moved(after_back, halfway_back, kept, absorbed), are_mirrored(after_back, after)
+  claim are_joined(after, before, kept, absorbed)
+}
+
+proof fn still_stand_for(links: [Links], before: GroupGraph, from: Int, to: Int, kept: Int) {
+  require from != to, kept == from or kept == to, before.is_consistent()
+  require are_joined(links, before.forward.links, kept, if kept == from { to } else { from })
+  claim stand_for(links, before.edges, merged(before.group_of, from, to, kept))
+}
+
+proof fn still_lead_forward(
+  links: [Links],
+  before: [Links],
+  after: Order,
+  earlier: Order,
+  kept: Int,
+  absorbed: Int,
+) {
+  require kept != absorbed, earlier.is_valid(), can_join(before, earlier, kept, absorbed)
+  require are_joined(links, before, kept, absorbed), after.has_removed(earlier, absorbed)
+  claim lead_forward(links, after)
+
+  order.places_differ(earlier)
+}
