@@ -3,6 +3,8 @@
 
 pub module
 
+part definitions
+
 import ./planner/input
 import ./planner/merging
 import ./planner/reasons
@@ -132,124 +134,4 @@ pub fn fuse<Kind: Equal>(
   unfused = reasons.list_unfused(nodes, edges, partition, edit graph, stage_of, max_size, can_share)
   saving = staging.saving(edges, stage_of)
   Plan { stages, stage_of, unfused, saving }
-}
-
-// The claims above are written in terms of these definitions.
-
-pub spec fn are_in_range<Kind>(nodes: [Node<Kind>], edges: [Edge], max_size: Int) -> Bool {
-  have_valid_numbers(nodes, edges, max_size) and nodes.size <= 1 << 30 and edges.size <= 1 << 30
-}
-
-spec fn have_valid_numbers<Kind>(nodes: [Node<Kind>], edges: [Edge], max_size: Int) -> Bool {
-  max_size >= 0
-    and (every node in nodes { node.size >= 0 })
-    and every edge in edges { not edge.dangles(nodes.size) and edge.cost >= 0 }
-}
-
-spec fn Edge.dangles(self, node_count: Int) -> Bool {
-  not (0 <= @from < node_count and 0 <= @to < node_count)
-}
-
-// The input has this fault, and none that would be reported before it.
-pub spec fn is_first_fault<Kind>(
-  fault: InvalidInput,
-  nodes: [Node<Kind>],
-  edges: [Edge],
-  max_size: Int,
-) -> Bool {
-  match fault {
-    :negative_limit => max_size < 0
-    :negative_size(at) =>
-      0 <= at < nodes.size and have_valid_numbers(nodes[..at], [], max_size) and nodes[at].size < 0
-    :dangling_edge(at) => 0 <= at < edges.size
-      and have_valid_numbers(nodes, edges[..at], max_size)
-      and edges[at].dangles(nodes.size)
-    :negative_cost(at) => 0 <= at < edges.size
-      and have_valid_numbers(nodes, edges[..at], max_size)
-      and not edges[at].dangles(nodes.size)
-      and edges[at].cost < 0
-    :graph_too_large =>
-      have_valid_numbers(nodes, edges, max_size) and not are_in_range(nodes, edges, max_size)
-    :cyclic(cycle) => are_in_range(nodes, edges, max_size) and is_cycle(cycle, edges)
-  }
-}
-
-pub spec fn has_edge(edges: [Edge], from: Int, to: Int) -> Bool {
-  any edge in edges { edge.from == from and edge.to == to }
-}
-
-// No node is listed twice. Each has an edge to the next, and the last has one to the first.
-pub spec fn is_cycle(cycle: [Int], edges: [Edge]) -> Bool {
-  cycle.size > 0
-    and cycle.all_distinct(node => node)
-    and (every i in 1..cycle.size { has_edge(edges, cycle[i - 1], cycle[i]) })
-    and has_edge(edges, cycle[cycle.size - 1], cycle[0])
-}
-
-pub spec fn is_acyclic(edges: [Edge]) -> Bool {
-  every cycle: List<Int> { not is_cycle(cycle, edges) }
-}
-
-// Each node appears once in the stage that `stage_of` names, and the stages hold nothing else.
-pub spec fn Plan.has_each_node_once(self, node_count: Int) -> Bool {
-  @stage_of.size == node_count
-    and (every at in @stage_of { 0 <= at < @stages.size })
-    and every at, stage in @stages {
-      every node: Int {
-        stage.nodes.count_of(node) == if @stage_of.get(node) == at { 1 } else { 0 }
-      }
-    }
-}
-
-pub spec fn total_size<Kind>(members: [Int], nodes: [Node<Kind>]) -> Int {
-  members.sum(member => nodes.get(member)?.size else 0)
-}
-
-pub spec fn are_compatible<Kind>(
-  members: [Int],
-  nodes: [Node<Kind>],
-  can_share: pure fn(Kind, Kind) -> Bool,
-) -> Bool {
-  every a, first in nodes {
-    every b, second in nodes {
-      if a != b and members.has(a) and members.has(b) { can_share(first.kind, second.kind) }
-    }
-  }
-}
-
-// The edge leads to a later stage, or to a later node of its own stage. If all do, there's no
-// cycle.
-pub spec fn Plan.runs_in_order(self, edge: Edge) -> Bool {
-  from = @stage_of.get(edge.from) else return false
-  to = @stage_of.get(edge.to) else return false
-  from <= to and every stage in @stages {
-    every i, producer in stage.nodes {
-      every j, consumer in stage.nodes {
-        if producer == edge.from and consumer == edge.to { i < j }
-      }
-    }
-  }
-}
-
-pub spec fn Plan.is_fused(self, edge: Edge) -> Bool {
-  @stage_of.get(edge.from) == @stage_of.get(edge.to)
-}
-
-// An edge is listed as unfused, and as an output and an input of its stages, just if it leads from
-// one to another.
-pub spec fn Plan.lists_handoffs(self, edges: [Edge]) -> Bool {
-  every index, edge in edges {
-    (any left in @unfused { left.edge == index }) == not @is_fused(edge)
-      and every at, stage in @stages {
-        stage.outputs.has(index) == (not @is_fused(edge) and @stage_of.get(edge.from) == at)
-          and stage.inputs.has(index) == (not @is_fused(edge) and @stage_of.get(edge.to) == at)
-      }
-  }
-}
-
-// Each number is that of one of the first `count` edges, and is higher than those before it.
-pub spec fn are_edges_in_order(listed: [Int], count: Int) -> Bool {
-  every j, later in listed {
-    0 <= later < count and every i in 0..j { listed[i] < later }
-  }
 }
