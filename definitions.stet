@@ -119,3 +119,39 @@ pub spec fn are_edges_in_order(listed: [Int], count: Int) -> Bool {
     0 <= later < count and every i in 0..j { listed[i] < later }
   }
 }
+
+// From here on, `stage_of` may be any way to put the nodes in stages, and not just a plan's.
+
+// An edge leads from a node of one stage to a node of the other.
+pub spec fn feeds(edges: [Edge], stage_of: [Int], from: Int, to: Int) -> Bool {
+  any edge in edges {
+    stage_of.get(edge.from) == from and stage_of.get(edge.to) == to
+  }
+}
+
+pub spec data Route { stages: List<Int> }
+
+// Each stage on the route feeds the next, unless they're the same stage.
+pub spec fn is_route(route: Route, edges: [Edge], stage_of: [Int], from: Int, to: Int) -> Bool {
+  stages = route.stages
+  stages.first() == from and stages.last() == to and every i in 1..stages.size {
+    stages[i - 1] == stages[i] or feeds(edges, stage_of, stages[i - 1], stages[i])
+  }
+}
+
+pub spec fn leads_to(edges: [Edge], stage_of: [Int], from: Int, to: Int) -> Bool {
+  opaque
+  any route: Route { is_route(route, edges, stage_of, from, to) }
+}
+
+// The middle stage is a third one, which waits for `from` and which `to` waits for.
+pub spec fn runs_between(edges: [Edge], stage_of: [Int], from: Int, middle: Int, to: Int) -> Bool {
+  middle != from
+    and middle != to
+    and leads_to(edges, stage_of, from, middle)
+    and leads_to(edges, stage_of, middle, to)
+}
+
+pub spec fn has_detour(edges: [Edge], stage_of: [Int], from: Int, to: Int) -> Bool {
+  any middle in stage_of { runs_between(edges, stage_of, from, middle, to) }
+}

@@ -6,9 +6,10 @@
 
 part proofs/group_graph
 
-import ../fusion { Edge, is_acyclic }
+import ../fusion { Edge, has_detour, is_acyclic, leads_to, runs_between }
 import ./input { are_among, comes_before, lists_each_once, max_count }
 import ./order { Order }
+import ./paths
 
 // A group's neighbors on one side. All the edges between two groups count as one link, which holds
 // the position of the first of them.
@@ -71,6 +72,9 @@ pub fn GroupGraph.first_edge(self, from: Int, to: Int) -> Int? { @forward.links[
 pub fn GroupGraph.find_detour(edit self, from: Int, to: Int) -> Int? {
   proved require @is_valid(), @has_link(from, to)
   claim @is_valid() and @edges == old @edges and @group_of == old @group_of
+  claim never panics
+  claim (result is not none) == has_detour(@edges, @group_of, from, to)
+  claim if result is some(middle) { @is_detour(from, middle, to) }
 
   if @search(from, to) is :detour(group) { group } else { none }
 }
@@ -82,6 +86,7 @@ pub fn GroupGraph.try_merge(edit self, from: Int, to: Int, kept: Int) -> List<Si
   proved require @is_valid(), @has_link(from, to)
   claim never panics
   claim @is_valid() and @edges == old @edges
+  claim (result is none) == has_detour(@edges, old @group_of, from, to)
   claim @group_of
     == if result is none { old @group_of } else { merged(old @group_of, from, to, kept) }
 
@@ -194,9 +199,12 @@ fn GroupGraph.search(edit self, from: Int, to: Int) -> Outcome {
   claim terminates
   claim @is_valid() and @edges == old @edges and @group_of == old @group_of
   claim identical(@forward.links, old @forward.links)
+  claim (result is :detour(_)) == has_detour(@edges, @group_of, from, to)
+  claim if result is :detour(middle) { @is_detour(from, middle, to) }
   claim if result is :forward_ended { @forward.has_ended(@backward.links, @order, from, to) }
   claim if result is :backward_ended { @backward.has_ended(@forward.links, @order, to, from) }
 
+  proof follows_links(self, from, to)
   @forward.restart(from)
   @backward.restart(to)
   loop {
@@ -204,8 +212,11 @@ fn GroupGraph.search(edit self, from: Int, to: Int) -> Outcome {
     invariant identical(@backward.links, old @backward.links)
     invariant @forward.is_searching(@backward.links, @order, from, to)
     invariant @backward.is_searching(@forward.links, @order, to, from)
+    invariant every group in @forward.reached { leads_to(@edges, @group_of, from, group) }
+    invariant every group in @backward.reached { leads_to(@edges, @group_of, group, to) }
     decreases 2 * max_count + 2 - @forward.expanded - @backward.expanded
 
+    proof ending_rules_out_detours(self, from, to)
     forward_work = @forward.work_after_next() else return :forward_ended
     backward_work = @backward.work_after_next() else return :backward_ended
     meeting = if forward_work <= backward_work {
@@ -259,12 +270,24 @@ fn Side.expand(edit self, other: Side, order: Order) -> Int? {
     @is_searching(other.links, order, start, goal) and @expanded == old @expanded + 1
   }
 
+  spec expanding = (old @reached)[old @expanded]
+  claim every group in @reached {
+    (old @reached).has(group) or link(@links, expanding, group) is not none
+  }
+
+  claim if result is some(group) {
+    link(@links, expanding, group) is not none
+      and order.lies_between(group, start, goal)
+      and (other.reached.has(group) or link(other.links, goal, group) is not none)
+  }
+
   group = @reached[@expanded]
   @expanded += 1
   links = @links[group]
   @work += links.size
   for neighbor, _ in links {
     invariant @has_marked(other.links, order, start, goal) and (old @reached).is_prefix_of(@reached)
+    invariant every found in @reached { (old @reached).has(found) or links.has(found) }
     invariant every at, was_reached in old @is_reached { @is_reached[at] or not was_reached }
     invariant every done, _ in links {
       _rest.has(done) or not order.lies_between(done, start, goal) or @is_reached.get(done) == true
@@ -293,6 +316,10 @@ pub spec fn GroupGraph.is_valid(self) -> Bool {
 
 pub spec fn GroupGraph.has_link(self, from: Int, to: Int) -> Bool {
   link(@forward.links, from, to) is not none
+}
+
+pub spec fn GroupGraph.is_detour(self, from: Int, middle: Int, to: Int) -> Bool {
+  @group_of.get(middle) == middle and runs_between(@edges, @group_of, from, middle, to)
 }
 
 pub spec fn merged(group_of: [Int], from: Int, to: Int, kept: Int) -> [Int] {

@@ -113,6 +113,95 @@ spec fn Side.has_ended(self, opposite: [Links], order: Order, start: Int, goal: 
   }
 }
 
+// A path from `from` goes on along any link, and so does a path to `to`, backward.
+proof fn follows_links(graph: GroupGraph, from: Int, to: Int) {
+  spec edges = graph.edges
+  spec group_of = graph.group_of
+
+  require graph.is_consistent()
+
+  claim leads_to(edges, group_of, from, from) and leads_to(edges, group_of, to, to)
+  claim every a: Int {
+    every b: Int {
+      if graph.has_link(a, b) {
+        (if leads_to(edges, group_of, from, a) { leads_to(edges, group_of, from, b) })
+          and if leads_to(edges, group_of, b, to) { leads_to(edges, group_of, a, to) }
+      }
+    }
+  } by {
+    paths.takes_one_step(edges, group_of, a, b)
+    if leads_to(edges, group_of, from, a) { paths.joins_up(edges, group_of, from, a, b) }
+    if leads_to(edges, group_of, b, to) { paths.joins_up(edges, group_of, a, b, to) }
+  }
+
+  paths.starts_anywhere(edges, group_of, from)
+  paths.starts_anywhere(edges, group_of, to)
+}
+
+// When a side ends, every other group can run either before both ends or after both.
+proof fn ending_rules_out_detours(graph: GroupGraph, from: Int, to: Int) {
+  spec is_forward = graph.forward.has_ended(graph.backward.links, graph.order, from, to)
+  spec is_backward = graph.backward.has_ended(graph.forward.links, graph.order, to, from)
+
+  require graph.is_valid(), graph.has_link(from, to)
+
+  claim if is_forward or is_backward { not has_detour(graph.edges, graph.group_of, from, to) }
+
+  order.places_differ(graph.order)
+  if is_forward {
+    splits_in_two(
+      graph,
+      from,
+      to,
+      group => graph.forward.reached.has(group) or graph.order.place(group) > graph.order.place(to),
+    )
+  }
+
+  if is_backward {
+    splits_in_two(
+      graph,
+      from,
+      to,
+      group => not graph.backward.reached.has(group)
+        and graph.order.place(group) > graph.order.place(from),
+    )
+  }
+}
+
+proof fn splits_in_two(graph: GroupGraph, from: Int, to: Int, is_later: fn(Int) -> Bool) {
+  require graph.is_consistent()
+  require every a: Int {
+    every b: Int {
+      if graph.has_link(a, b) {
+        turn(a, from, to, is_later(a)) <= turn(b, from, to, is_later(b))
+      }
+    }
+  }
+
+  claim every middle in graph.group_of {
+    not runs_between(graph.edges, graph.group_of, from, middle, to)
+  } by {
+    paths.keeps_time(
+      graph.edges,
+      graph.group_of,
+      from,
+      middle,
+      group => turn(group, from, to, is_later(group)),
+    )
+    paths.keeps_time(
+      graph.edges,
+      graph.group_of,
+      middle,
+      to,
+      group => turn(group, from, to, is_later(group)),
+    )
+  }
+}
+
+spec fn turn(group: Int, from: Int, to: Int, is_later: Bool) -> Int {
+  if group == from or group == to { 0 } else if is_later { 1 } else { -1 }
+}
+
 // Merging
 
 // No group is between these two, and every link but their own leads forward.

@@ -1,0 +1,54 @@
+// Lemmas about paths between groups of nodes. None of this is compiled.
+
+import ../fusion { Edge, Route, feeds, is_route, leads_to }
+
+pub proof fn starts_anywhere(edges: [Edge], group_of: [Int], group: Int) {
+  claim leads_to(edges, group_of, group, group)
+
+  is_witness(edges, group_of, Route { stages: [group] }, group, group)
+}
+
+pub proof fn takes_one_step(edges: [Edge], group_of: [Int], from: Int, to: Int) {
+  require feeds(edges, group_of, from, to)
+  claim leads_to(edges, group_of, from, to)
+
+  is_witness(edges, group_of, Route { stages: [from, to] }, from, to)
+}
+
+pub proof fn joins_up(edges: [Edge], group_of: [Int], from: Int, middle: Int, to: Int) {
+  require leads_to(edges, group_of, from, middle), leads_to(edges, group_of, middle, to)
+  claim leads_to(edges, group_of, from, to)
+
+  prove every first: Route {
+    every second: Route {
+      if is_route(first, edges, group_of, from, middle)
+          and is_route(second, edges, group_of, middle, to) {
+        leads_to(edges, group_of, from, to)
+      }
+    }
+  } by {
+    is_witness(edges, group_of, Route { stages: first.stages + second.stages }, from, to)
+  }
+}
+
+// If time never runs backward along an edge, it doesn't along a path.
+pub proof fn keeps_time(edges: [Edge], group_of: [Int], from: Int, to: Int, time: fn(Int) -> Int) {
+  require every edge in edges {
+    if group_of.get(edge.from) is some(a) and group_of.get(edge.to) is some(b) {
+      time(a) <= time(b)
+    }
+  }
+
+  claim if leads_to(edges, group_of, from, to) { time(from) <= time(to) }
+
+  prove every route: Route {
+    if is_route(route, edges, group_of, from, to) { time(from) <= time(to) }
+  } by {
+    prove every i in 0..route.stages.size { time(from) <= time(route.stages[i]) }
+  }
+}
+
+proof fn is_witness(edges: [Edge], group_of: [Int], route: Route, from: Int, to: Int) {
+  require is_route(route, edges, group_of, from, to)
+  claim leads_to(edges, group_of, from, to)
+}
