@@ -155,3 +155,83 @@ pub spec fn runs_between(edges: [Edge], stage_of: [Int], from: Int, middle: Int,
 pub spec fn has_detour(edges: [Edge], stage_of: [Int], from: Int, to: Int) -> Bool {
   any middle in stage_of { runs_between(edges, stage_of, from, middle, to) }
 }
+
+pub spec fn UnfusedEdge.is_explained<Kind>(
+  self,
+  stage_of: [Int],
+  nodes: [Node<Kind>],
+  edges: [Edge],
+  max_size: Int,
+  can_share: pure fn(Kind, Kind) -> Bool,
+) -> Bool {
+  edges.get(@edge) is some(edge)
+    and stage_of.get(edge.from) is some(from)
+    and stage_of.get(edge.to) is some(to)
+    and is_first_reason(@reason, from, to, stage_of, nodes, edges, max_size, can_share)
+}
+
+// The reason is true of the two stages, and none that would be given before it is.
+pub spec fn is_first_reason<Kind>(
+  reason: Reason,
+  from: Int,
+  to: Int,
+  stage_of: [Int],
+  nodes: [Node<Kind>],
+  edges: [Edge],
+  max_size: Int,
+  can_share: pure fn(Kind, Kind) -> Bool,
+) -> Bool {
+  opaque
+  fits = stage_size(nodes, stage_of, from) + stage_size(nodes, stage_of, to) <= max_size
+  match reason {
+    :too_large => not fits
+    :incompatible(a, b) => fits
+      and stage_of.get(a) == from
+      and stage_of.get(b) == to
+      and not can_pair(a, b, nodes, can_share)
+    :would_cycle(middle) => fits
+      and can_mix(nodes, stage_of, from, to, can_share)
+      and stage_of.has(middle)
+      and runs_between(edges, stage_of, from, middle, to)
+  }
+}
+
+pub spec fn stage_size<Kind>(nodes: [Node<Kind>], stage_of: [Int], stage: Int) -> Int {
+  range_list(0, nodes.size)
+    .sum(node => if stage_of.get(node) == stage { nodes.get(node)?.size else 0 } else { 0 })
+}
+
+// Every node of one stage can be with every node of the other.
+pub spec fn can_mix<Kind>(
+  nodes: [Node<Kind>],
+  stage_of: [Int],
+  from: Int,
+  to: Int,
+  can_share: pure fn(Kind, Kind) -> Bool,
+) -> Bool {
+  every a, first in stage_of {
+    every b, second in stage_of {
+      if first == from and second == to { can_pair(a, b, nodes, can_share) }
+    }
+  }
+}
+
+pub spec fn can_pair<Kind>(
+  a: Int,
+  b: Int,
+  nodes: [Node<Kind>],
+  can_share: pure fn(Kind, Kind) -> Bool,
+) -> Bool {
+  if nodes.get(a) is some(first) and nodes.get(b) is some(second) {
+    can_share(first.kind, second.kind) and can_share(second.kind, first.kind)
+  } else {
+    false
+  }
+}
+
+// The two lists put the same nodes together, though they may number the stages differently.
+pub spec fn are_same_stages(stage_of: [Int], other: [Int]) -> Bool {
+  stage_of.size == other.size and every a, first in stage_of {
+    every b, second in stage_of { (first == second) == (other[a] == other[b]) }
+  }
+}

@@ -344,6 +344,12 @@ pub proof fn has_no_cycle(graph: GroupGraph, edges: [Edge]) {
   input.rules_out_cycles(handoffs(edges, graph.group_of), group => graph.order.place(group))
 }
 
+// Each group has the number of one of its nodes.
+pub proof fn names_groups(graph: GroupGraph) {
+  require graph.is_valid()
+  claim every group in graph.group_of { graph.group_of.get(group) == group }
+}
+
 pub proof fn links_edge(graph: GroupGraph, edge: Edge) {
   require graph.is_valid(), graph.edges.has(edge)
   claim graph.group_of.get(edge.from) is some(from)

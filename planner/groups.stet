@@ -1,6 +1,6 @@
 // Tracks which nodes have been merged, and what the rules on sizes and kinds need to know of them.
 
-import ../fusion { Node, are_compatible, total_size }
+import ../fusion { Node, are_compatible, can_pair, stage_size, total_size }
 
 pub data Group {
   members: List<Int>,
@@ -33,6 +33,8 @@ pub fn Partition.new<Kind: Equal>(nodes: [Node<Kind>]) -> Partition {
 }
 
 pub fn Group.fits_with(self, other: Group, max_size: Int) -> Bool {
+  claim result == (@size + other.size <= max_size)
+
   i128(@size) + other.size <= max_size
 }
 
@@ -47,6 +49,12 @@ pub fn Group.clash_with<Kind: Equal>(
     every ours in @members {
       every theirs in other.members { can_pair(ours, theirs, nodes, can_share) }
     }
+  }
+
+  claim if result is some((ours, theirs)) {
+    @samples.has(ours)
+      and other.samples.has(theirs)
+      and not can_pair(ours, theirs, nodes, can_share)
   }
 
   for i, ours in @samples {
@@ -108,9 +116,10 @@ fn Group.absorb<Kind: Equal>(edit self, other: Group, nodes: [Node<Kind>]) {
 
 // The rest is for proofs.
 
-// The size is the members' total, and each member's kind has a sample.
+// The size is the members' total, each sample is a member, and each member's kind has a sample.
 pub spec fn Group.is_accurate<Kind: Equal>(self, nodes: [Node<Kind>]) -> Bool {
   @size == total_size(@members, nodes)
+    and (every sample in @samples { @members.has(sample) })
     and every node in @members { has_kind_of(@samples, node, nodes) }
 }
 
@@ -121,6 +130,10 @@ spec fn has_kind_of<Kind: Equal>(samples: [Int], node: Int, nodes: [Node<Kind>])
         and nodes.get(node) is some(theirs)
         and ours.kind == theirs.kind)
   }
+}
+
+pub spec fn Partition.is_accurate<Kind: Equal>(self, nodes: [Node<Kind>]) -> Bool {
+  @groups.size == nodes.size and every group in @groups { group.is_accurate(nodes) }
 }
 
 pub spec fn Group.is_legal<Kind: Equal>(
@@ -134,17 +147,26 @@ pub spec fn Group.is_legal<Kind: Equal>(
     and are_compatible(@members, nodes, can_share)
 }
 
-pub spec fn can_pair<Kind>(
-  a: Int,
-  b: Int,
+// A group's own records say the same as `group_of` does.
+pub proof fn agrees_with_group_of<Kind: Equal>(
+  partition: Partition,
+  index: Int,
   nodes: [Node<Kind>],
-  can_share: pure fn(Kind, Kind) -> Bool,
-) -> Bool {
-  if nodes.get(a) is some(first) and nodes.get(b) is some(second) {
-    can_share(first.kind, second.kind) and can_share(second.kind, first.kind)
-  } else {
-    false
+) {
+  spec group = partition.groups[index]
+
+  require 0 <= index < partition.groups.size,
+    partition.groups.size == nodes.size,
+    group.is_accurate(nodes)
+
+  claim group.size == stage_size(nodes, partition.group_of, index)
+  claim every node: Int {
+    group.members.has(node) == (partition.group_of.get(node) == index)
   }
+
+  listed = range_list(0, nodes.size).filter(node => partition.group_of.get(node) == index)
+  prove every node: Int { listed.count_of(node) == group.members.count_of(node) }
+  permutation_sum(listed, group.members, node => nodes.get(node)?.size else 0)
 }
 
 pub proof fn union_is_compatible<Kind>(

@@ -48,6 +48,40 @@ pub proof fn keeps_time(edges: [Edge], group_of: [Int], from: Int, to: Int, time
   }
 }
 
+// A path is still there after groups have been renamed or merged, or the edges put in another
+// order.
+pub proof fn survives(
+  edges: [Edge],
+  group_of: [Int],
+  new_edges: [Edge],
+  new_group_of: [Int],
+  rename: fn(Int) -> Int,
+) {
+  require every edge in edges { new_edges.has(edge) }
+  require every node, group in group_of { new_group_of.get(node) == rename(group) }
+  claim every from: Int {
+    every to: Int {
+      if leads_to(edges, group_of, from, to) {
+        leads_to(new_edges, new_group_of, rename(from), rename(to))
+      }
+    }
+  } by {
+    prove every route: Route {
+      if is_route(route, edges, group_of, from, to) {
+        leads_to(new_edges, new_group_of, rename(from), rename(to))
+      }
+    } by {
+      is_witness(
+        new_edges,
+        new_group_of,
+        Route { stages: route.stages.map(rename) },
+        rename(from),
+        rename(to),
+      )
+    }
+  }
+}
+
 proof fn is_witness(edges: [Edge], group_of: [Int], route: Route, from: Int, to: Int) {
   require is_route(route, edges, group_of, from, to)
   claim leads_to(edges, group_of, from, to)

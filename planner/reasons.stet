@@ -1,9 +1,13 @@
 // Says why each edge between stages wasn't fused. That's worked out once merging has finished,
 // since a group that was in the way at the time may have joined one of the edge's ends later.
 
-import ../fusion { Edge, Node, Reason, UnfusedEdge, are_edges_in_order }
+import ../fusion {
+  Edge, Node, Reason, UnfusedEdge, are_edges_in_order, are_same_stages, can_mix, is_first_reason,
+  runs_between, stage_size,
+}
 import ./group_graph { GroupGraph }
 import ./groups { Partition }
+import ./paths
 
 pub fn list_unfused<Kind: Equal>(
   nodes: [Node<Kind>],
@@ -15,18 +19,20 @@ pub fn list_unfused<Kind: Equal>(
   can_share: pure fn(Kind, Kind) -> Bool,
 ) -> List<UnfusedEdge> {
   proved require graph.is_valid(), graph.group_of == partition.group_of
-  proved require is_permutation(graph.edges, edges)
-  proved require every a, group in partition.group_of {
-    every b, other in partition.group_of { group != other or stage_of.get(a) == stage_of.get(b) }
-  }
-
+  proved require is_permutation(graph.edges, edges), are_same_stages(partition.group_of, stage_of)
+  proved require partition.is_accurate(nodes)
   claim every index, edge in edges {
     (any left in result { left.edge == index })
       == (stage_of.get(edge.from) != stage_of.get(edge.to))
   }
 
   claim are_edges_in_order(result.map(left => left.edge), edges.size)
+  claim every left in result {
+    left.is_explained(stage_of, nodes, edges, max_size, can_share)
+  }
 
+  proof group_graph.names_groups(graph)
+  given: ProofOnly<List<Edge>> = proof_only(edges)
   var unfused = List<UnfusedEdge>(), known = Map<(Int, Int), Reason>()
   for index, edge in edges {
     invariant graph.is_valid()
@@ -38,25 +44,90 @@ pub fn list_unfused<Kind: Equal>(
     }
 
     invariant are_edges_in_order(unfused.map(left => left.edge), index)
+    invariant every left in unfused {
+      left.is_explained(stage_of, nodes, edges, max_size, can_share)
+    }
 
+    invariant every ends, reason in known {
+      stage_of.get(ends.0) is some(from)
+        and stage_of.get(ends.1) is some(to)
+        and is_first_reason(reason, from, to, stage_of, nodes, edges, max_size, can_share)
+    }
+
+    proof group_graph.links_edge(graph, edge)
     if stage_of[edge.from] == stage_of[edge.to] { continue }
     from = partition.group_of[edge.from]
     to = partition.group_of[edge.to]
-    proof group_graph.links_edge(graph, edge)
     reason = known.get_or_insert_by((from, to), () => {
-      producer = partition.groups[from]
-      consumer = partition.groups[to]
-      if not producer.fits_with(consumer, max_size) { return :too_large }
-      if producer.clash_with(consumer, nodes, can_share) is some((earlier, later)) {
-        return :incompatible(earlier, later)
-      }
-
-      middle = graph.find_detour(from, to) else panic("an edge that could be fused was left")
-      :would_cycle(stage_of[partition.groups[middle].members[0]])
+      explain(from, to, nodes, given, partition, edit graph, stage_of, max_size, can_share)
     })
 
     unfused.push(UnfusedEdge { edge: index, reason })
   }
 
   unfused
+}
+
+// Returns the first reason that two linked groups can't merge.
+fn explain<Kind: Equal>(
+  from: Int,
+  to: Int,
+  nodes: [Node<Kind>],
+  edges: ProofOnly<List<Edge>>,
+  partition: Partition,
+  edit graph: GroupGraph,
+  stage_of: [Int],
+  max_size: Int,
+  can_share: pure fn(Kind, Kind) -> Bool,
+) -> Reason {
+  proved require graph.is_valid(), graph.group_of == partition.group_of, graph.has_link(from, to)
+  proved require is_permutation(graph.edges, edges), are_same_stages(partition.group_of, stage_of)
+  proved require partition.is_accurate(nodes)
+  proved require partition.group_of.get(from) == from, partition.group_of.get(to) == to
+  claim graph.is_valid() and graph.edges == old graph.edges and graph.group_of == partition.group_of
+  claim is_first_reason(
+    result,
+    stage_of[from],
+    stage_of[to],
+    stage_of,
+    nodes,
+    edges,
+    max_size,
+    can_share,
+  )
+
+  proof {
+    groups.agrees_with_group_of(partition, from, nodes)
+    groups.agrees_with_group_of(partition, to, nodes)
+    has_same_size(nodes, partition.group_of, stage_of, from)
+    has_same_size(nodes, partition.group_of, stage_of, to)
+  }
+
+  producer = partition.groups[from]
+  consumer = partition.groups[to]
+  if not producer.fits_with(consumer, max_size) { return :too_large }
+  if producer.clash_with(consumer, nodes, can_share) is some((earlier, later)) {
+    return :incompatible(earlier, later)
+  }
+
+  prove can_mix(nodes, partition.group_of, from, to, can_share)
+  prove can_mix(nodes, stage_of, stage_of[from], stage_of[to], can_share)
+  middle = graph.find_detour(from, to) else panic("an edge that could be fused was left")
+  proof group_graph.names_groups(graph)
+  proof paths.survives(
+    graph.edges,
+    partition.group_of,
+    edges,
+    stage_of,
+    group => stage_of.get(group) else 0,
+  )
+  prove runs_between(edges, stage_of, stage_of[from], stage_of[middle], stage_of[to])
+
+  // A group has the number of one of its nodes.
+  :would_cycle(stage_of[middle])
+}
+
+proof fn has_same_size<Kind>(nodes: [Node<Kind>], group_of: [Int], stage_of: [Int], group: Int) {
+  require are_same_stages(group_of, stage_of), group_of.get(group) == group
+  claim stage_size(nodes, group_of, group) == stage_size(nodes, stage_of, stage_of[group])
 }
