@@ -4,9 +4,9 @@
 // through a third. The groups are kept in an order that they can run in, so a search for a detour
 // only has to look between its two ends.
 
-part proofs/group_graph
+part proofs/group_graph, proofs/detours
 
-import ../fusion { Edge, has_detour, is_acyclic, leads_to, runs_between }
+import ../fusion { Edge, feeds, has_detour, is_acyclic, leads_to, runs_between }
 import ./input { are_among, comes_before, lists_each_once, max_count }
 import ./order { Order }
 import ./paths
@@ -66,7 +66,18 @@ pub fn GroupGraph.new(edges: [Edge], run_order: [u32]) -> GroupGraph {
 }
 
 // The position of the first edge that leads from one group to another.
-pub fn GroupGraph.first_edge(self, from: Int, to: Int) -> Int? { @forward.links[from].get(to) }
+pub fn GroupGraph.first_edge(self, from: Int, to: Int) -> Int? {
+  proved require @is_valid(), @group_of.has(from)
+  claim never panics
+  claim (result is not none) == @has_link(from, to)
+  claim every position, edge in @edges {
+    if @group_of.get(edge.from) == from and @group_of.get(edge.to) == to {
+      (result == position) == is_first_edge(@edges, @group_of, position)
+    }
+  }
+
+  @forward.links[from].get(to)
+}
 
 // Returns a group that has to run after `from` and before `to`, if there is one.
 pub fn GroupGraph.find_detour(edit self, from: Int, to: Int) -> Int? {
@@ -87,6 +98,7 @@ pub fn GroupGraph.try_merge(edit self, from: Int, to: Int, kept: Int) -> List<Si
   claim never panics
   claim @is_valid() and @edges == old @edges
   claim (result is none) == has_detour(@edges, old @group_of, from, to)
+  claim if result is some(combined) { keeps_detours(@edges, old @group_of, @group_of, combined) }
   claim @group_of
     == if result is none { old @group_of } else { merged(old @group_of, from, to, kept) }
 
@@ -105,7 +117,9 @@ pub fn GroupGraph.try_merge(edit self, from: Int, to: Int, kept: Int) -> List<Si
     }
   }
 
-  @join(from, to, kept)
+  combined = @join(from, to, kept)
+  proof detours_remain(old self, self, from, to, kept, combined)
+  combined
 }
 
 // Merges two linked groups that are next to each other in the order.
@@ -114,6 +128,7 @@ fn GroupGraph.join(edit self, from: Int, to: Int, kept: Int) -> List<Size> {
   proved require can_join(@forward.links, @order, from, to), not @has_link(to, from)
   claim never panics
   claim @is_valid() and @edges == old @edges and @group_of == merged(old @group_of, from, to, kept)
+  claim lists_combined(result, old @forward.links, from, to)
 
   absorbed = if kept == from { to } else { from }
   @order.remove(absorbed)
@@ -156,6 +171,12 @@ fn move_links(
   claim never panics
   claim are_mirrored(links, opposite)
   claim are_moved(links, old links, kept, absorbed)
+  claim every first in old combined { combined.has(first) }
+  claim every b: Int {
+    if link(old links, kept, b) is some(one) and link(old links, absorbed, b) is some(other) {
+      combined.has(min(one, other))
+    }
+  }
 
   moved = replace(edit links[absorbed], Map())
   for neighbor, edge in moved {
@@ -176,6 +197,13 @@ fn move_links(
       every b: Int {
         link(opposite, b, a)
           == if a == absorbed and _rest.has(b) { moved.get(b) } else { link(links, a, b) }
+      }
+    }
+
+    invariant every first in old combined { combined.has(first) }
+    invariant every b: Int {
+      if link(old links, kept, b) is some(one) and link(old links, absorbed, b) is some(other) {
+        _rest.has(b) or combined.has(min(one, other))
       }
     }
 
@@ -324,6 +352,31 @@ pub spec fn GroupGraph.is_detour(self, from: Int, middle: Int, to: Int) -> Bool 
 
 pub spec fn merged(group_of: [Int], from: Int, to: Int, kept: Int) -> [Int] {
   group_of.map(group => if group == from or group == to { kept } else { group })
+}
+
+// The edge leads from one group to another, and no earlier edge leads between the same two.
+pub spec fn is_first_edge(edges: [Edge], group_of: [Int], position: Int) -> Bool {
+  edges.get(position) is some(edge)
+    and group_of.get(edge.from) != group_of.get(edge.to)
+    and every i in 0..position {
+      group_of.get(edges[i].from) != group_of.get(edge.from)
+        or group_of.get(edges[i].to) != group_of.get(edge.to)
+    }
+}
+
+// A link that had a detour before a merge still has one after it, unless its first edge is listed.
+pub spec fn keeps_detours(edges: [Edge], before: [Int], after: [Int], listed: [Int]) -> Bool {
+  every position, edge in edges {
+    if is_first_edge(edges, after, position) and is_bypassed(edge, edges, before) {
+      is_bypassed(edge, edges, after) or listed.has(position)
+    }
+  }
+}
+
+pub spec fn is_bypassed(edge: Edge, edges: [Edge], group_of: [Int]) -> Bool {
+  group_of.get(edge.from) is some(from)
+    and group_of.get(edge.to) is some(to)
+    and has_detour(edges, group_of, from, to)
 }
 
 // The edges between groups, with groups in place of their nodes.

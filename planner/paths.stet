@@ -82,6 +82,44 @@ pub proof fn survives(
   }
 }
 
+pub proof fn has_first_step(edges: [Edge], group_of: [Int], from: Int, to: Int) {
+  spec has_step = any next in group_of {
+    next != from and feeds(edges, group_of, from, next) and leads_to(edges, group_of, next, to)
+  }
+
+  require from != to, leads_to(edges, group_of, from, to)
+
+  claim has_step
+
+  prove every route: Route {
+    if is_route(route, edges, group_of, from, to) { has_step }
+  } by {
+    at = route.stages.find_where(stage => stage != from) else 0
+    prove at > 0 and route.stages[at - 1] == from and feeds(edges, group_of, from, route.stages[at])
+    is_witness(edges, group_of, Route { stages: route.stages[at..] }, route.stages[at], to)
+  }
+}
+
+pub proof fn has_last_step(edges: [Edge], group_of: [Int], from: Int, to: Int) {
+  spec has_step = any previous in group_of {
+    previous != to
+      and feeds(edges, group_of, previous, to)
+      and leads_to(edges, group_of, from, previous)
+  }
+
+  require from != to, leads_to(edges, group_of, from, to)
+
+  claim has_step
+
+  prove every route: Route {
+    if is_route(route, edges, group_of, from, to) { has_step }
+  } by {
+    at = route.stages.find_where(stage => stage == to) else 0
+    prove at > 0 and route.stages[at] == to and feeds(edges, group_of, route.stages[at - 1], to)
+    is_witness(edges, group_of, Route { stages: route.stages[..at] }, from, route.stages[at - 1])
+  }
+}
+
 proof fn is_witness(edges: [Edge], group_of: [Int], route: Route, from: Int, to: Int) {
   require is_route(route, edges, group_of, from, to)
   claim leads_to(edges, group_of, from, to)
