@@ -235,3 +235,31 @@ pub spec fn are_same_stages(stage_of: [Int], other: [Int]) -> Bool {
     every b, second in stage_of { (first == second) == (other[a] == other[b]) }
   }
 }
+
+// The edge leads from one stage to another, and there's no reason to keep them apart.
+pub spec fn Edge.can_fuse<Kind>(
+  self,
+  stage_of: [Int],
+  nodes: [Node<Kind>],
+  edges: [Edge],
+  max_size: Int,
+  can_share: pure fn(Kind, Kind) -> Bool,
+) -> Bool {
+  stage_of.get(@from) is some(from)
+    and stage_of.get(@to) is some(to)
+    and from != to
+    and stage_size(nodes, stage_of, from) + stage_size(nodes, stage_of, to) <= max_size
+    and can_mix(nodes, stage_of, from, to, can_share)
+    and not has_detour(edges, stage_of, from, to)
+}
+
+// The stages at the edge's ends have become one, with the number of either. No other has changed.
+pub spec fn Edge.was_fused(self, before: [Int], after: [Int]) -> Bool {
+  before.get(@from) is some(from)
+    and before.get(@to) is some(to)
+    and (after == after_merge(before, from, to, from) or after == after_merge(before, from, to, to))
+}
+
+pub spec fn after_merge(stage_of: [Int], from: Int, to: Int, kept: Int) -> [Int] {
+  stage_of.map(stage => if stage == from or stage == to { kept } else { stage })
+}

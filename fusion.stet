@@ -79,6 +79,8 @@ pub fn fuse<Kind: Equal>(
   max_size: Int,
   can_share: pure fn(Kind, Kind) -> Bool,
 ) -> Plan fails InvalidInput {
+  claim never panics
+  claim terminates
   claim succeeds == (are_in_range(nodes, edges, max_size) and is_acyclic(edges))
   claim if fails fault { is_first_fault(fault, nodes, edges, max_size) }
 

@@ -6,7 +6,7 @@
 
 part proofs/group_graph, proofs/detours
 
-import ../fusion { Edge, feeds, has_detour, is_acyclic, leads_to, runs_between }
+import ../fusion { Edge, feeds, has_detour, is_acyclic, leads_to, after_merge, runs_between }
 import ./input { are_among, comes_before, lists_each_once, max_count }
 import ./order { Order }
 import ./paths
@@ -100,7 +100,7 @@ pub fn GroupGraph.try_merge(edit self, from: Int, to: Int, kept: Int) -> List<Si
   claim (result is none) == has_detour(@edges, old @group_of, from, to)
   claim if result is some(combined) { keeps_detours(@edges, old @group_of, @group_of, combined) }
   claim @group_of
-    == if result is none { old @group_of } else { merged(old @group_of, from, to, kept) }
+    == if result is none { old @group_of } else { after_merge(old @group_of, from, to, kept) }
 
   // One end moves next to the other, and takes along all that has to stay on its side.
   match @search(from, to) {
@@ -127,7 +127,9 @@ fn GroupGraph.join(edit self, from: Int, to: Int, kept: Int) -> List<Size> {
   proved require @is_consistent(), @has_link(from, to), kept == from or kept == to
   proved require can_join(@forward.links, @order, from, to), not @has_link(to, from)
   claim never panics
-  claim @is_valid() and @edges == old @edges and @group_of == merged(old @group_of, from, to, kept)
+  claim @is_valid()
+    and @edges == old @edges
+    and @group_of == after_merge(old @group_of, from, to, kept)
   claim lists_combined(result, old @forward.links, from, to)
 
   absorbed = if kept == from { to } else { from }
@@ -142,7 +144,7 @@ fn GroupGraph.join(edit self, from: Int, to: Int, kept: Int) -> List<Size> {
   spec halfway = @forward.links
   spec halfway_back = @backward.links
   move_links(edit @backward.links, edit @forward.links, kept, absorbed, edit combined)
-  @group_of = proof_only(merged(@group_of, from, to, kept))
+  @group_of = proof_only(after_merge(@group_of, from, to, kept))
 
   proof both_moves_join(
     old @forward.links,
@@ -350,8 +352,8 @@ pub spec fn GroupGraph.is_detour(self, from: Int, middle: Int, to: Int) -> Bool 
   @group_of.get(middle) == middle and runs_between(@edges, @group_of, from, middle, to)
 }
 
-pub spec fn merged(group_of: [Int], from: Int, to: Int, kept: Int) -> [Int] {
-  group_of.map(group => if group == from or group == to { kept } else { group })
+pub spec fn GroupGraph.is_for(self, edges: [Edge], group_of: [Int]) -> Bool {
+  @is_valid() and @edges == edges and @group_of == group_of
 }
 
 // The edge leads from one group to another, and no earlier edge leads between the same two.

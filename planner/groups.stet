@@ -75,12 +75,19 @@ pub fn Group.clash_with<Kind: Equal>(
 // Moves every member of one group to another.
 pub fn Partition.merge<Kind: Equal>(edit self, kept: Int, absorbed: Int, nodes: [Node<Kind>]) {
   require kept != absorbed, 0 <= kept < @groups.size, 0 <= absorbed < @groups.size
-  proved require every group in @groups { group.is_accurate(nodes) }
+  proved require @is_accurate(nodes)
+  proved require 0 <= @groups[kept].size + @groups[absorbed].size <= Int.max_value()
+  claim never panics
   claim @groups.size == old @groups.size
   claim every group in @groups { group.is_accurate(nodes) }
   claim @groups[kept].members == old @groups[kept].members + old @groups[absorbed].members
   claim @groups[kept].size == old @groups[kept].size + old @groups[absorbed].size
   claim @groups[absorbed].members.is_empty()
+  claim if not (old @groups)[kept].members.is_empty()
+      and not (old @groups)[absorbed].members.is_empty() {
+    @count() < (old self).count()
+  }
+
   claim @group_of == (old @group_of).map(group => if group == absorbed { kept } else { group })
   claim every index, group in @groups {
     index == kept or index == absorbed or identical(group, (old @groups)[index])
@@ -104,12 +111,17 @@ pub fn Partition.merge<Kind: Equal>(edit self, kept: Int, absorbed: Int, nodes: 
 
 fn Group.absorb<Kind: Equal>(edit self, other: Group, nodes: [Node<Kind>]) {
   proved require @is_accurate(nodes) and other.is_accurate(nodes)
+  proved require every node in @members + other.members { 0 <= node < nodes.size }
+  proved require 0 <= @size + other.size <= Int.max_value()
+  claim never panics
   claim @is_accurate(nodes)
   claim @members == old @members + other.members and @size == old @size + other.size
 
   @members.extend(other.members)
   @size += other.size
   for theirs in other.samples {
+    invariant every sample in @samples { 0 <= sample < nodes.size }
+
     if not @samples.any(ours => nodes[ours].kind == nodes[theirs].kind) { @samples.push(theirs) }
   }
 }
@@ -132,8 +144,21 @@ spec fn has_kind_of<Kind: Equal>(samples: [Int], node: Int, nodes: [Node<Kind>])
   }
 }
 
+// How many groups have members.
+pub spec fn Partition.count(self) -> Int { @groups.count(group => not group.members.is_empty()) }
+
 pub spec fn Partition.is_accurate<Kind: Equal>(self, nodes: [Node<Kind>]) -> Bool {
   @groups.size == nodes.size and every group in @groups { group.is_accurate(nodes) }
+}
+
+pub spec fn Partition.is_legal<Kind: Equal>(
+  self,
+  nodes: [Node<Kind>],
+  max_size: Int,
+  can_share: pure fn(Kind, Kind) -> Bool,
+) -> Bool {
+  @groups.size == nodes.size
+    and every group in @groups { group.is_legal(nodes, max_size, can_share) }
 }
 
 pub spec fn Group.is_legal<Kind: Equal>(

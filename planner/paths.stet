@@ -1,6 +1,6 @@
 // Lemmas about paths between groups of nodes. None of this is compiled.
 
-import ../fusion { Edge, Route, feeds, is_route, leads_to }
+import ../fusion { Edge, Route, feeds, has_detour, is_route, leads_to }
 
 pub proof fn starts_anywhere(edges: [Edge], group_of: [Int], group: Int) {
   claim leads_to(edges, group_of, group, group)
@@ -80,6 +80,18 @@ pub proof fn survives(
       )
     }
   }
+}
+
+pub proof fn ignores_order(edges: [Edge], others: [Edge], group_of: [Int]) {
+  require is_permutation(edges, others)
+  claim every from: Int {
+    every to: Int {
+      has_detour(edges, group_of, from, to) == has_detour(others, group_of, from, to)
+    }
+  }
+
+  survives(edges, group_of, others, group_of, group => group)
+  survives(others, group_of, edges, group_of, group => group)
 }
 
 pub proof fn has_first_step(edges: [Edge], group_of: [Int], from: Int, to: Int) {

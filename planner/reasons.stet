@@ -21,6 +21,11 @@ pub fn list_unfused<Kind: Equal>(
   proved require graph.is_valid(), graph.group_of == partition.group_of
   proved require is_permutation(graph.edges, edges), are_same_stages(partition.group_of, stage_of)
   proved require partition.is_accurate(nodes)
+  proved require every edge in edges {
+    not edge.can_fuse(partition.group_of, nodes, edges, max_size, can_share)
+  }
+
+  claim never panics
   claim every index, edge in edges {
     (any left in result { left.edge == index })
       == (stage_of.get(edge.from) != stage_of.get(edge.to))
@@ -84,6 +89,13 @@ fn explain<Kind: Equal>(
   proved require is_permutation(graph.edges, edges), are_same_stages(partition.group_of, stage_of)
   proved require partition.is_accurate(nodes)
   proved require partition.group_of.get(from) == from, partition.group_of.get(to) == to
+  proved require any edge in edges {
+    partition.group_of.get(edge.from) == from
+      and partition.group_of.get(edge.to) == to
+      and not edge.can_fuse(partition.group_of, nodes, edges, max_size, can_share)
+  }
+
+  claim never panics
   claim graph.is_valid() and graph.edges == old graph.edges and graph.group_of == partition.group_of
   claim is_first_reason(
     result,
@@ -112,6 +124,7 @@ fn explain<Kind: Equal>(
 
   prove can_mix(nodes, partition.group_of, from, to, can_share)
   prove can_mix(nodes, stage_of, stage_of[from], stage_of[to], can_share)
+  proof paths.ignores_order(graph.edges, edges, partition.group_of)
   middle = graph.find_detour(from, to) else panic("an edge that could be fused was left")
   proof group_graph.names_groups(graph)
   proof paths.survives(

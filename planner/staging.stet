@@ -55,6 +55,8 @@ pub fn order_groups(partition: Partition, edges: [Edge]) -> List<u32> {
 // Returns each node's stage.
 pub fn number_stages(partition: Partition, group_order: [u32]) -> List<Int> {
   proved require every group in partition.group_of { is_listed(group_order, group) }
+  proved require every group in group_order { group < partition.groups.size }
+  claim never panics
   claim result.size == partition.group_of.size
   claim every node, stage in result {
     0 <= stage < group_order.size and group_order[stage] == partition.group_of[node]
@@ -66,6 +68,8 @@ pub fn number_stages(partition: Partition, group_order: [u32]) -> List<Int> {
 
 pub fn make_stages(partition: Partition, group_order: [u32], run_order: [u32]) -> List<Stage> {
   proved require lists_each_once(run_order, partition.group_of.size)
+  proved require every group in group_order { group < partition.groups.size }
+  claim never panics
   claim result.size == group_order.size
   claim every at, stage in result {
     partition.groups.get(group_order[at]) is some(group)
@@ -86,6 +90,9 @@ pub fn make_stages(partition: Partition, group_order: [u32], run_order: [u32]) -
 // Fills in the stages' inputs and outputs.
 pub fn connect(edit stages: [Stage], edges: [Edge], stage_of: [Int]) {
   proved require every stage in stages { stage.inputs.is_empty() and stage.outputs.is_empty() }
+  proved require are_among(edges, stage_of.size),
+    every stage in stage_of { 0 <= stage < stages.size }
+  claim never panics
   claim have_same_nodes(stages, old stages)
   claim are_connected(stages, edges, stage_of, edges.size)
   claim have_edges_in_order(stages, edges.size)
@@ -100,6 +107,8 @@ pub fn connect(edit stages: [Stage], edges: [Edge], stage_of: [Int]) {
 }
 
 pub fn saving(edges: [Edge], stage_of: [Int]) -> i128 {
+  proved require are_among(edges, stage_of.size)
+  claim never panics
   claim result == edges.sum(edge => if stage_of.get(edge.from) == stage_of.get(edge.to) {
     edge.cost
   } else {
@@ -116,6 +125,8 @@ pub fn saving(edges: [Edge], stage_of: [Int]) -> i128 {
 
 // Returns where each number below `count` is in the order, or -1 if it isn't there.
 fn positions(order: [u32], count: Size) -> List<Int> {
+  proved require every item in order { item < count }
+  claim never panics
   claim result.size == count
   claim every item, position in result {
     if is_listed(order, item) { 0 <= position < order.size and order[position] == item }

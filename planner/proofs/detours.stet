@@ -26,7 +26,7 @@ proof fn detours_remain(
   spec edges = before.edges
 
   require before.is_valid(), before.has_link(from, to), kept == from or kept == to
-  require after.group_of == merged(before.group_of, from, to, kept)
+  require after.group_of == after_merge(before.group_of, from, to, kept)
   require lists_combined(combined, before.forward.links, from, to)
 
   claim keeps_detours(edges, before.group_of, after.group_of, combined)
@@ -48,7 +48,7 @@ proof fn detours_remain(
 // still, or has been combined with another link.
 proof fn detour_remains(graph: GroupGraph, start: Int, end: Int, from: Int, to: Int, kept: Int) {
   spec edges = graph.edges
-  spec after = merged(graph.group_of, from, to, kept)
+  spec after = after_merge(graph.group_of, from, to, kept)
   spec new_start = renamed(start, from, to, kept)
   spec new_end = renamed(end, from, to, kept)
   spec is_combined = (new_start == kept and graph.has_link(from, end) and graph.has_link(to, end))
@@ -112,7 +112,7 @@ proof fn stays_between(
   to: Int,
   kept: Int,
 ) {
-  spec after = merged(graph.group_of, from, to, kept)
+  spec after = after_merge(graph.group_of, from, to, kept)
   spec new_start = renamed(start, from, to, kept)
   spec new_middle = renamed(middle, from, to, kept)
   spec new_end = renamed(end, from, to, kept)

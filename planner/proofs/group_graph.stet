@@ -327,7 +327,7 @@ proof fn both_moves_join(
 proof fn still_stand_for(links: [Links], before: GroupGraph, from: Int, to: Int, kept: Int) {
   require from != to, kept == from or kept == to, before.is_consistent()
   require are_joined(links, before.forward.links, kept, if kept == from { to } else { from })
-  claim stand_for(links, before.edges, merged(before.group_of, from, to, kept))
+  claim stand_for(links, before.edges, after_merge(before.group_of, from, to, kept))
 }
 
 proof fn still_lead_forward(

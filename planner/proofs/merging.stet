@@ -1,0 +1,90 @@
+// Shows that merge_all never passes over an edge that could be fused.
+
+part of merging
+
+// The edge with this rank can be fused, and it's the best one between its two groups.
+spec fn is_open<Kind>(
+  rank: Int,
+  group_of: [Int],
+  nodes: [Node<Kind>],
+  ranked: [Edge],
+  max_size: Int,
+  can_share: pure fn(Kind, Kind) -> Bool,
+) -> Bool {
+  opaque
+  is_first_edge(ranked, group_of, rank)
+    and ranked.get(rank) is some(edge)
+    and edge.can_fuse(group_of, nodes, ranked, max_size, can_share)
+}
+
+// A merge makes no group smaller and takes away no kind, so it can only help by ending a detour.
+proof fn opens_only_combined<Kind>(
+  before: [Int],
+  from: Int,
+  to: Int,
+  kept: Int,
+  combined: [Int],
+  nodes: [Node<Kind>],
+  ranked: [Edge],
+  max_size: Int,
+  can_share: pure fn(Kind, Kind) -> Bool,
+) {
+  spec after = after_merge(before, from, to, kept)
+
+  require kept == from or kept == to, every node in nodes { node.size >= 0 }
+  require keeps_detours(ranked, before, after, combined)
+
+  claim every rank, edge in ranked {
+    if is_open(rank, after, nodes, ranked, max_size, can_share) {
+      before.get(edge.from) != from or before.get(edge.to) != to
+    }
+  }
+
+  claim every rank, edge in ranked {
+    if is_open(rank, after, nodes, ranked, max_size, can_share) and not combined.has(rank) {
+      is_open(rank, before, nodes, ranked, max_size, can_share)
+    }
+  } by {
+    prove is_first_edge(ranked, after, rank)
+      and edge.can_fuse(after, nodes, ranked, max_size, can_share)
+    prove is_first_edge(ranked, before, rank) and not is_bypassed(edge, ranked, before)
+    prove can_mix(nodes, before, before[edge.from], before[edge.to], can_share)
+    only_grows(nodes, before, after, before[edge.from], after[edge.from])
+    only_grows(nodes, before, after, before[edge.to], after[edge.to])
+  }
+}
+
+proof fn only_grows<Kind>(nodes: [Node<Kind>], before: [Int], after: [Int], part: Int, whole: Int) {
+  require every node in nodes { node.size >= 0 }
+  require every node, group in before { group != part or after.get(node) == whole }
+  claim stage_size(nodes, before, part) <= stage_size(nodes, after, whole)
+}
+
+// If none of the first `count` ranks is open, none of those edges can be fused.
+proof fn none_can_fuse<Kind>(
+  count: Int,
+  group_of: [Int],
+  nodes: [Node<Kind>],
+  ranked: [Edge],
+  edges: [Edge],
+  max_size: Int,
+  can_share: pure fn(Kind, Kind) -> Bool,
+) {
+  require 0 <= count <= ranked.size, is_permutation(ranked, edges)
+  require every rank in 0..count {
+    not is_open(rank, group_of, nodes, ranked, max_size, can_share)
+  }
+
+  claim every rank in 0..count {
+    not ranked[rank].can_fuse(group_of, nodes, edges, max_size, can_share)
+  } by {
+    edge = ranked[rank]
+    first = ranked.find_where(
+      other => group_of.get(other.from) == group_of.get(edge.from)
+        and group_of.get(other.to) == group_of.get(edge.to)
+    ) else 0
+    prove 0 <= first <= rank and is_first_edge(ranked, group_of, first)
+    prove not is_open(first, group_of, nodes, ranked, max_size, can_share)
+    paths.ignores_order(ranked, edges, group_of)
+  }
+}
