@@ -263,3 +263,54 @@ pub spec fn Edge.was_fused(self, before: [Int], after: [Int]) -> Bool {
 pub spec fn after_merge(stage_of: [Int], from: Int, to: Int, kept: Int) -> [Int] {
   stage_of.map(stage => if stage == from or stage == to { kept } else { stage })
 }
+
+// What `stage_of` was at first, and after each merge.
+pub spec data History { states: List<List<Int>> }
+
+// Starting from a stage for each node, the best merge at each point leads to these stages.
+pub spec fn is_greedy<Kind>(
+  stage_of: [Int],
+  nodes: [Node<Kind>],
+  edges: [Edge],
+  max_size: Int,
+  can_share: pure fn(Kind, Kind) -> Bool,
+) -> Bool {
+  any history: History {
+    history.is_greedy(nodes, edges, max_size, can_share)
+      and history.states.last() is some(end)
+      and are_same_stages(end, stage_of)
+  }
+}
+
+pub spec fn History.is_greedy<Kind>(
+  self,
+  nodes: [Node<Kind>],
+  edges: [Edge],
+  max_size: Int,
+  can_share: pure fn(Kind, Kind) -> Bool,
+) -> Bool {
+  @states.size > 0 and @states[0] == range_list(0, nodes.size) and every i in 1..@states.size {
+    is_best_merge(@states[i - 1], @states[i], nodes, edges, max_size, can_share)
+  }
+}
+
+// The merge is across the costliest edge that can be fused, or the first of those that tie.
+pub spec fn is_best_merge<Kind>(
+  before: [Int],
+  after: [Int],
+  nodes: [Node<Kind>],
+  edges: [Edge],
+  max_size: Int,
+  can_share: pure fn(Kind, Kind) -> Bool,
+) -> Bool {
+  opaque
+  any index, edge in edges {
+    edge.was_fused(before, after)
+      and edge.can_fuse(before, nodes, edges, max_size, can_share)
+      and every other, rival in edges {
+        if rival.cost > edge.cost or (rival.cost == edge.cost and other < index) {
+          not rival.can_fuse(before, nodes, edges, max_size, can_share)
+        }
+      }
+  }
+}

@@ -125,6 +125,10 @@ pub fn fuse<Kind: Equal>(
     }
   }
 
+  claim if succeeds {
+    is_greedy(result.stage_of, nodes, edges, max_size, can_share)
+  }
+
   input.check_ranges(nodes, edges, max_size)
   run_order = input.run_order(nodes.size, edges)
   proof input.ordered_graph_is_acyclic(edges, run_order)

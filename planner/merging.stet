@@ -3,7 +3,8 @@
 part proofs/merging
 
 import ../fusion {
-  Edge, Node, are_in_range, can_mix, has_detour, is_acyclic, after_merge, stage_size,
+  Edge, History, Node, is_best_merge, is_greedy, are_in_range, can_mix, has_detour, is_acyclic,
+  after_merge, stage_size,
 }
 import ./group_graph { GroupGraph, is_bypassed, is_first_edge, keeps_detours }
 import ./groups { Partition }
@@ -30,13 +31,17 @@ pub fn merge_all<Kind: Equal>(
     not edge.can_fuse(result.0.group_of, nodes, edges, max_size, can_share)
   }
 
-  // An edge's rank is its position here. The sort is stable, so a tie goes to the earlier edge.
-  ranked = edges.sorted_by(edge => -edge.cost)
+  claim is_greedy(result.0.group_of, nodes, edges, max_size, can_share)
+
+  (ranked, positions) = rank_edges(edges)
   var partition = Partition.new(nodes), graph = GroupGraph.new(ranked, run_order), due = Heap<Int>()
+  spec var history = History { states: [partition.group_of] }
   for newest in 0..ranked.size {
     // The rules on sizes and kinds hold after every merge, and not just at the end.
     invariant partition.is_legal(nodes, max_size, can_share)
     invariant graph.is_for(ranked, partition.group_of) and due.size == 0
+    invariant history.is_greedy(nodes, edges, max_size, can_share)
+      and history.states.last() == partition.group_of
     invariant every rank in 0..newest {
       not is_open(rank, partition.group_of, nodes, ranked, max_size, can_share)
     }
@@ -45,6 +50,9 @@ pub fn merge_all<Kind: Equal>(
     while due.pop(is_better) is some(rank) {
       invariant partition.is_legal(nodes, max_size, can_share)
       invariant graph.is_for(ranked, partition.group_of)
+      invariant history.is_greedy(nodes, edges, max_size, can_share)
+        and history.states.last() == partition.group_of
+      invariant is_heap(due.items(), is_better)
       invariant every waiting in due.items() { 0 <= waiting <= newest }
 
       // No edge that has had its turn is forgotten while it could be fused.
@@ -55,14 +63,25 @@ pub fn merge_all<Kind: Equal>(
 
       decreases (partition.count(), due.size)
 
+      spec before = partition.group_of
+      prove every better in 0..rank {
+        not is_open(better, before, nodes, ranked, max_size, can_share)
+      }
+
       combined =
         try_edge(rank, edit partition, edit graph, nodes, ranked, max_size, can_share) else continue
+
+      proof chose_best(
+        rank, before, partition.group_of, nodes, ranked, positions, edges, max_size, can_share,
+      )
+      spec history = History { states: history.states + [partition.group_of] }
 
       // Groups only grow, so a refusal for size or kinds is final. A detour ends when its last
       // group joins one of its ends, and that combines a link of the detour with the one that it
       // blocked.
       spec waiting = due.items()
       for at, earlier in combined {
+        invariant is_heap(due.items(), is_better)
         invariant every pushed in due.items() { 0 <= pushed <= newest }
         invariant every kept in waiting { due.items().has(kept) }
         invariant every done in combined[..at] { done > newest or due.items().has(done) }
@@ -75,6 +94,34 @@ pub fn merge_all<Kind: Equal>(
   proof group_graph.has_no_cycle(graph, edges)
   proof none_can_fuse(ranked.size, partition.group_of, nodes, ranked, edges, max_size, can_share)
   (partition, graph)
+}
+
+// Returns the edges with the costliest first, and where each came from. An edge's rank is its
+// position in that list.
+fn rank_edges(edges: [Edge]) -> (List<Edge>, ProofOnly<List<Int>>) {
+  proved require every edge in edges { edge.cost >= 0 }
+  claim never panics
+  claim is_permutation(result.0, edges) and is_ranking(result.0, result.1, edges)
+
+  // The sort is stable, so a tie goes to the earlier edge.
+  var positions = List.filled_by(edges.size, index => index)
+  spec indexes = positions
+  positions.sort_by(index => -edges[index].cost)
+  ranked = positions.map(index => edges[index])
+  proof permutation_map(positions, indexes, index => edges.get(index)
+    else Edge { from: 0, to: 0, cost: 0 })
+  prove every index in 0..edges.size { indexes[index] == index and positions.has(index) }
+  prove every j in 0..positions.size {
+    every i in 0..j { ranked[i].cost >= ranked[j].cost }
+  }
+
+  prove every j in 0..positions.size {
+    every i in 0..j {
+      ranked[i].cost != ranked[j].cost or positions[i] < positions[j]
+    }
+  }
+
+  (ranked, proof_only(positions))
 }
 
 // Merges the groups at an edge's ends, if they can be. Returns the first edge of each link that now

@@ -88,3 +88,53 @@ proof fn none_can_fuse<Kind>(
     paths.ignores_order(ranked, edges, group_of)
   }
 }
+
+// The ranked edges are at these positions among the caller's. The costliest are first, and those
+// that tie are in the same order.
+spec fn is_ranking(ranked: [Edge], positions: [Int], edges: [Edge]) -> Bool {
+  opaque
+  positions.size == ranked.size
+    and (every index in 0..edges.size { positions.has(index) })
+    and every j, index in positions {
+      edges.get(index) == ranked[j] and every i in 0..j {
+        ranked[i].cost > ranked[j].cost
+          or (ranked[i].cost == ranked[j].cost and positions[i] < index)
+      }
+    }
+}
+
+proof fn chose_best<Kind>(
+  rank: Int,
+  before: [Int],
+  after: [Int],
+  nodes: [Node<Kind>],
+  ranked: [Edge],
+  positions: [Int],
+  edges: [Edge],
+  max_size: Int,
+  can_share: pure fn(Kind, Kind) -> Bool,
+) {
+  require is_ranking(ranked, positions, edges),
+    is_permutation(ranked, edges),
+    0 <= rank < ranked.size
+  require every better in 0..rank {
+    not is_open(better, before, nodes, ranked, max_size, can_share)
+  }
+
+  require is_open(rank, before, nodes, ranked, max_size, can_share),
+    ranked[rank].was_fused(before, after)
+  claim is_best_merge(before, after, nodes, edges, max_size, can_share)
+
+  unfold is_ranking(ranked, positions, edges)
+  none_can_fuse(rank, before, nodes, ranked, edges, max_size, can_share)
+  paths.ignores_order(ranked, edges, before)
+  index = positions[rank]
+  prove edges.get(index) == ranked[rank]
+  prove ranked[rank].can_fuse(before, nodes, ranked, max_size, can_share)
+  prove edges[index].can_fuse(before, nodes, edges, max_size, can_share)
+  prove every other, rival in edges {
+    if rival.cost > edges[index].cost or (rival.cost == edges[index].cost and other < index) {
+      not rival.can_fuse(before, nodes, edges, max_size, can_share)
+    }
+  }
+}
