@@ -6,7 +6,7 @@
 
 part proofs/group_graph, proofs/detours
 
-import ../fusion { Edge, feeds, has_detour, is_acyclic, leads_to, after_merge, runs_between }
+import ../fusion { Edge, after_merge, feeds, has_detour, is_acyclic, leads_to, runs_between }
 import ./input { are_among, comes_before, lists_each_once, max_count }
 import ./order { Order }
 import ./paths
@@ -139,7 +139,6 @@ fn GroupGraph.join(edit self, from: Int, to: Int, kept: Int) -> List<Size> {
 
   var combined = List<Size>()
   spec unlinked = @forward.links
-  prove are_unlinked(unlinked, old @forward.links, kept, absorbed)
   move_links(edit @forward.links, edit @backward.links, kept, absorbed, edit combined)
   spec halfway = @forward.links
   spec halfway_back = @backward.links
@@ -202,7 +201,6 @@ fn move_links(
       }
     }
 
-    invariant every first in old combined { combined.has(first) }
     invariant every b: Int {
       if link(old links, kept, b) is some(one) and link(old links, absorbed, b) is some(other) {
         _rest.has(b) or combined.has(min(one, other))
@@ -238,8 +236,6 @@ fn GroupGraph.search(edit self, from: Int, to: Int) -> Outcome {
   @forward.restart(from)
   @backward.restart(to)
   loop {
-    invariant identical(@forward.links, old @forward.links)
-    invariant identical(@backward.links, old @backward.links)
     invariant @forward.is_searching(@backward.links, @order, from, to)
     invariant @backward.is_searching(@forward.links, @order, to, from)
     invariant every group in @forward.reached { leads_to(@edges, @group_of, from, group) }

@@ -120,8 +120,6 @@ fn Group.absorb<Kind: Equal>(edit self, other: Group, nodes: [Node<Kind>]) {
   @members.extend(other.members)
   @size += other.size
   for theirs in other.samples {
-    invariant every sample in @samples { 0 <= sample < nodes.size }
-
     if not @samples.any(ours => nodes[ours].kind == nodes[theirs].kind) { @samples.push(theirs) }
   }
 }

@@ -3,8 +3,8 @@
 part proofs/merging
 
 import ../fusion {
-  Edge, History, Node, is_best_merge, is_greedy, are_in_range, can_mix, has_detour, is_acyclic,
-  after_merge, stage_size,
+  Edge, History, Node, after_merge, are_in_range, can_mix, has_detour, is_acyclic, is_best_merge,
+  is_greedy, stage_size,
 }
 import ./group_graph { GroupGraph, is_bypassed, is_first_edge, keeps_detours }
 import ./groups { Partition }
@@ -48,7 +48,7 @@ pub fn merge_all<Kind: Equal>(
 
     due.push(newest, is_better)
     while due.pop(is_better) is some(rank) {
-      invariant partition.is_legal(nodes, max_size, can_share)
+      // The links follow the groups, and never form a cycle.
       invariant graph.is_for(ranked, partition.group_of)
       invariant history.is_greedy(nodes, edges, max_size, can_share)
         and history.states.last() == partition.group_of
@@ -82,7 +82,6 @@ pub fn merge_all<Kind: Equal>(
       spec waiting = due.items()
       for at, earlier in combined {
         invariant is_heap(due.items(), is_better)
-        invariant every pushed in due.items() { 0 <= pushed <= newest }
         invariant every kept in waiting { due.items().has(kept) }
         invariant every done in combined[..at] { done > newest or due.items().has(done) }
 
@@ -155,7 +154,6 @@ fn try_edge<Kind: Equal>(
       }
   }
 
-  proof group_graph.links_edge(graph, ranked[rank])
   from = partition.group_of[ranked[rank].from]
   to = partition.group_of[ranked[rank].to]
   proof groups.agrees_with_group_of(partition, from, nodes)

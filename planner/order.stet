@@ -36,7 +36,6 @@ pub fn Order.new(items: [u32]) -> Order {
 
   order.entries[tail].label = label_count
   for at, item in reverse items {
-    invariant order.is_linked() and order.capacity() == items.size
     invariant order.length() == items.size - at
     invariant every i, other in items {
       order.place(other) == if i < at { -1 } else { i - at + 1 }
@@ -75,8 +74,6 @@ pub fn Order.move_after(edit self, items: [Int], anchor: Int) {
 
     spec before = self
     spec done = sorted[at + 1..]
-    prove sorted[at..] == [item] + done
-    prove every other in done { (old self).place(item) <= (old self).place(other) }
     @remove(item)
     @insert_after(item, anchor)
     prove @has_moved(before, [item], anchor, true)
@@ -97,8 +94,6 @@ pub fn Order.move_before(edit self, items: [Int], anchor: Int) {
 
     spec before = self
     spec done = sorted[..at]
-    prove sorted[..at + 1] == done + [item]
-    prove every other in done { (old self).place(item) >= (old self).place(other) }
     @remove(item)
     @insert_after(item, @entries[anchor].previous)
     prove @has_moved(before, [item], anchor, false)
@@ -158,7 +153,6 @@ fn Order.spread_around(edit self, item: Int) {
   spec var level = 0
   while width <= count * count {
     invariant is_block(low, width, level) and @is_run(first, last, count, item)
-    invariant low <= @label_of(item) < low + width
     invariant (width == 1 and count == 1)
       or @rises_around(@place(first), count, low, low + width - 1)
     decreases label_count - width

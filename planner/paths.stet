@@ -90,7 +90,10 @@ pub proof fn ignores_order(edges: [Edge], others: [Edge], group_of: [Int]) {
     }
   }
 
+  // A path along one list is a path along the other.
   survives(edges, group_of, others, group_of, group => group)
+
+  // And the other way around.
   survives(others, group_of, edges, group_of, group => group)
 }
 

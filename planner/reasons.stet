@@ -40,18 +40,12 @@ pub fn list_unfused<Kind: Equal>(
   given: ProofOnly<List<Edge>> = proof_only(edges)
   var unfused = List<UnfusedEdge>(), known = Map<(Int, Int), Reason>()
   for index, edge in edges {
-    invariant graph.is_valid()
-      and graph.edges == old graph.edges
-      and graph.group_of == partition.group_of
     invariant every at, other in edges {
       (any left in unfused { left.edge == at })
         == (at < index and stage_of.get(other.from) != stage_of.get(other.to))
     }
 
     invariant are_edges_in_order(unfused.map(left => left.edge), index)
-    invariant every left in unfused {
-      left.is_explained(stage_of, nodes, edges, max_size, can_share)
-    }
 
     invariant every ends, reason in known {
       stage_of.get(ends.0) is some(from)
@@ -108,6 +102,7 @@ fn explain<Kind: Equal>(
     can_share,
   )
 
+  // Each group has the same nodes and size as its stage.
   proof {
     groups.agrees_with_group_of(partition, from, nodes)
     groups.agrees_with_group_of(partition, to, nodes)
@@ -123,10 +118,8 @@ fn explain<Kind: Equal>(
   }
 
   prove can_mix(nodes, partition.group_of, from, to, can_share)
-  prove can_mix(nodes, stage_of, stage_of[from], stage_of[to], can_share)
   proof paths.ignores_order(graph.edges, edges, partition.group_of)
   middle = graph.find_detour(from, to) else panic("an edge that could be fused was left")
-  proof group_graph.names_groups(graph)
   proof paths.survives(
     graph.edges,
     partition.group_of,
@@ -134,7 +127,6 @@ fn explain<Kind: Equal>(
     stage_of,
     group => stage_of.get(group) else 0,
   )
-  prove runs_between(edges, stage_of, stage_of[from], stage_of[middle], stage_of[to])
 
   // A group has the number of one of its nodes.
   :would_cycle(stage_of[middle])

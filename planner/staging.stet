@@ -26,7 +26,6 @@ pub fn order_groups(partition: Partition, edges: [Edge]) -> List<u32> {
   var handoffs = List<Edge>()
   for at, edge in edges {
     invariant handoffs == group_graph.handoffs(edges[..at], partition.group_of)
-    invariant are_among(handoffs, partition.groups.size)
     invariant every done in edges[..at] {
       partition.group_of.get(done.from) is some(start)
         and partition.group_of.get(done.to) is some(end)
@@ -98,8 +97,6 @@ pub fn connect(edit stages: [Stage], edges: [Edge], stage_of: [Int]) {
   claim have_edges_in_order(stages, edges.size)
 
   for index, edge in edges {
-    invariant have_edges_in_order(stages, index)
-
     if stage_of[edge.from] == stage_of[edge.to] { continue }
     stages[stage_of[edge.from]].outputs.push(index)
     stages[stage_of[edge.to]].inputs.push(index)

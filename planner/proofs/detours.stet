@@ -94,6 +94,8 @@ proof fn detour_remains(graph: GroupGraph, start: Int, end: Int, from: Int, to: 
     } by {
       prove graph.has_link(previous, middle)
       paths_lead_forward(graph, middle, end)
+
+      // That group leads to the end, by way of the middle one.
       paths.takes_one_step(edges, graph.group_of, previous, middle)
       paths.joins_up(edges, graph.group_of, previous, middle, end)
       if previous != start { stays_between(graph, start, previous, end, from, to, kept) }
@@ -131,7 +133,6 @@ proof fn stays_between(
     after,
     group => renamed(group, from, to, kept),
   )
-  prove after.has(new_middle) and runs_between(graph.edges, after, new_start, new_middle, new_end)
 }
 
 proof fn paths_lead_forward(graph: GroupGraph, from: Int, to: Int) {

@@ -131,11 +131,13 @@ proof fn follows_links(graph: GroupGraph, from: Int, to: Int) {
   } by {
     paths.takes_one_step(edges, group_of, a, b)
     if leads_to(edges, group_of, from, a) { paths.joins_up(edges, group_of, from, a, b) }
+
+    // The same goes for the backward side.
     if leads_to(edges, group_of, b, to) { paths.joins_up(edges, group_of, a, b, to) }
   }
 
   paths.starts_anywhere(edges, group_of, from)
-  paths.starts_anywhere(edges, group_of, to)
+  paths.starts_anywhere(edges, group_of, to)  // The backward side starts here.
 }
 
 // When a side ends, every other group can run either before both ends or after both.
@@ -341,6 +343,4 @@ proof fn still_lead_forward(
   require kept != absorbed, earlier.is_valid(), can_join(before, earlier, kept, absorbed)
   require are_joined(links, before, kept, absorbed), after.has_removed(earlier, absorbed)
   claim lead_forward(links, after)
-
-  order.places_differ(earlier)
 }

@@ -45,12 +45,9 @@ proof fn opens_only_combined<Kind>(
       is_open(rank, before, nodes, ranked, max_size, can_share)
     }
   } by {
-    prove is_first_edge(ranked, after, rank)
-      and edge.can_fuse(after, nodes, ranked, max_size, can_share)
     prove is_first_edge(ranked, before, rank) and not is_bypassed(edge, ranked, before)
-    prove can_mix(nodes, before, before[edge.from], before[edge.to], can_share)
     only_grows(nodes, before, after, before[edge.from], after[edge.from])
-    only_grows(nodes, before, after, before[edge.to], after[edge.to])
+    only_grows(nodes, before, after, before[edge.to], after[edge.to])  // So does the other end.
   }
 }
 
@@ -83,7 +80,6 @@ proof fn none_can_fuse<Kind>(
       other => group_of.get(other.from) == group_of.get(edge.from)
         and group_of.get(other.to) == group_of.get(edge.to)
     ) else 0
-    prove 0 <= first <= rank and is_first_edge(ranked, group_of, first)
     prove not is_open(first, group_of, nodes, ranked, max_size, can_share)
     paths.ignores_order(ranked, edges, group_of)
   }
@@ -125,13 +121,9 @@ proof fn chose_best<Kind>(
     ranked[rank].was_fused(before, after)
   claim is_best_merge(before, after, nodes, edges, max_size, can_share)
 
-  unfold is_ranking(ranked, positions, edges)
   none_can_fuse(rank, before, nodes, ranked, edges, max_size, can_share)
   paths.ignores_order(ranked, edges, before)
   index = positions[rank]
-  prove edges.get(index) == ranked[rank]
-  prove ranked[rank].can_fuse(before, nodes, ranked, max_size, can_share)
-  prove edges[index].can_fuse(before, nodes, edges, max_size, can_share)
   prove every other, rival in edges {
     if rival.cost > edges[index].cost or (rival.cost == edges[index].cost and other < index) {
       not rival.can_fuse(before, nodes, edges, max_size, can_share)

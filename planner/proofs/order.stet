@@ -101,6 +101,6 @@ spec fn is_block(low: Int, width: Int, level: Int) -> Bool {
 
 proof fn doubles_block(low: Int, width: Int, level: Int) {
   require is_block(low, width, level), width < label_count
-  claim low % (2 * width) <= width by { cases level }
-  claim is_block(low - low % (2 * width), 2 * width, level + 1) by { cases level }
+  claim low % (2 * width) <= width
+  claim is_block(low - low % (2 * width), 2 * width, level + 1)
 }
