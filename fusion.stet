@@ -5,10 +5,7 @@ pub module
 
 part definitions
 
-import ./planner/input
-import ./planner/merging
-import ./planner/reasons
-import ./planner/staging
+import ./planner/planning
 
 // One step of the work. Its size is in the same unit as the limit on a stage.
 pub data Node<Kind> { kind: Kind, size: Int }
@@ -129,21 +126,5 @@ pub fn fuse<Kind: Equal>(
     is_greedy(result.stage_of, nodes, edges, max_size, can_share)
   }
 
-  input.check_ranges(nodes, edges, max_size)
-  run_order = input.run_order(nodes.size, edges)
-  proof input.ordered_graph_is_acyclic(edges, run_order)
-  var (partition, graph) = merging.merge_all(nodes, edges, run_order, max_size, can_share)
-
-  group_order = staging.order_groups(partition, edges)
-  stage_of = staging.number_stages(partition, group_order)
-  var stages = staging.make_stages(partition, group_order, run_order)
-  prove every at, stage in stages { stage.size == total_size(stage.nodes, nodes) } by {
-    members = partition.groups[group_order[at]].members
-    permutation_sum(stage.nodes, members, member => nodes.get(member)?.size else 0)
-  }
-
-  staging.connect(edit stages, edges, stage_of)
-  unfused = reasons.list_unfused(nodes, edges, partition, edit graph, stage_of, max_size, can_share)
-  saving = staging.saving(edges, stage_of)
-  Plan { stages, stage_of, unfused, saving }
+  planning.make_plan(nodes, edges, max_size, can_share)
 }

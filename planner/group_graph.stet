@@ -24,7 +24,7 @@ type Side {
   work: Int = 0,            // How many links that was.
 }
 
-pub type GroupGraph {
+internal type GroupGraph {
   forward: Side,
   backward: Side,
   order: Order,
@@ -37,7 +37,7 @@ pub type GroupGraph {
 type Outcome = detour(Int) | forward_ended | backward_ended
 
 // Makes a group for each node. Every edge has to lead to a later node in the run order.
-pub fn GroupGraph.new(edges: [Edge], run_order: [u32]) -> GroupGraph {
+internal fn GroupGraph.new(edges: [Edge], run_order: [u32]) -> GroupGraph {
   proved require run_order.size <= max_count, lists_each_once(run_order, run_order.size)
   proved require are_among(edges, run_order.size)
   proved require every edge in edges { comes_before(run_order, edge.from, edge.to) }
@@ -66,7 +66,7 @@ pub fn GroupGraph.new(edges: [Edge], run_order: [u32]) -> GroupGraph {
 }
 
 // The position of the first edge that leads from one group to another.
-pub fn GroupGraph.first_edge(self, from: Int, to: Int) -> Int? {
+internal fn GroupGraph.first_edge(self, from: Int, to: Int) -> Int? {
   proved require @is_valid(), @group_of.has(from)
   claim never panics
   claim (result is not none) == @has_link(from, to)
@@ -80,7 +80,7 @@ pub fn GroupGraph.first_edge(self, from: Int, to: Int) -> Int? {
 }
 
 // Returns a group that has to run after `from` and before `to`, if there is one.
-pub fn GroupGraph.find_detour(edit self, from: Int, to: Int) -> Int? {
+internal fn GroupGraph.find_detour(edit self, from: Int, to: Int) -> Int? {
   proved require @is_valid(), @has_link(from, to)
   claim @is_valid() and @edges == old @edges and @group_of == old @group_of
   claim never panics
@@ -92,7 +92,7 @@ pub fn GroupGraph.find_detour(edit self, from: Int, to: Int) -> Int? {
 
 // Merges two linked groups into `kept`, which is one of them. Returns the first edge of each link
 // that now stands for two. If there's a detour, it returns none and merges nothing.
-pub fn GroupGraph.try_merge(edit self, from: Int, to: Int, kept: Int) -> List<Size>? {
+internal fn GroupGraph.try_merge(edit self, from: Int, to: Int, kept: Int) -> List<Size>? {
   require kept == from or kept == to
   proved require @is_valid(), @has_link(from, to)
   claim never panics
@@ -335,25 +335,25 @@ fn Side.expand(edit self, other: Side, order: Order) -> Int? {
 // Callers' proofs use these definitions.
 
 // The links are those of the edges, and each leads to a later group. So there's no cycle.
-pub spec fn GroupGraph.is_valid(self) -> Bool {
+internal spec fn GroupGraph.is_valid(self) -> Bool {
   opaque
   @is_consistent() and lead_forward(@forward.links, @order)
 }
 
-pub spec fn GroupGraph.has_link(self, from: Int, to: Int) -> Bool {
+internal spec fn GroupGraph.has_link(self, from: Int, to: Int) -> Bool {
   link(@forward.links, from, to) is not none
 }
 
-pub spec fn GroupGraph.is_detour(self, from: Int, middle: Int, to: Int) -> Bool {
+internal spec fn GroupGraph.is_detour(self, from: Int, middle: Int, to: Int) -> Bool {
   @group_of.get(middle) == middle and runs_between(@edges, @group_of, from, middle, to)
 }
 
-pub spec fn GroupGraph.is_for(self, edges: [Edge], group_of: [Int]) -> Bool {
+internal spec fn GroupGraph.is_for(self, edges: [Edge], group_of: [Int]) -> Bool {
   @is_valid() and @edges == edges and @group_of == group_of
 }
 
 // The edge leads from one group to another, and no earlier edge leads between the same two.
-pub spec fn is_first_edge(edges: [Edge], group_of: [Int], position: Int) -> Bool {
+internal spec fn is_first_edge(edges: [Edge], group_of: [Int], position: Int) -> Bool {
   edges.get(position) is some(edge)
     and group_of.get(edge.from) != group_of.get(edge.to)
     and every i in 0..position {
@@ -363,7 +363,7 @@ pub spec fn is_first_edge(edges: [Edge], group_of: [Int], position: Int) -> Bool
 }
 
 // A link that had a detour before a merge still has one after it, unless its first edge is listed.
-pub spec fn keeps_detours(edges: [Edge], before: [Int], after: [Int], listed: [Int]) -> Bool {
+internal spec fn keeps_detours(edges: [Edge], before: [Int], after: [Int], listed: [Int]) -> Bool {
   every position, edge in edges {
     if is_first_edge(edges, after, position) and is_bypassed(edge, edges, before) {
       is_bypassed(edge, edges, after) or listed.has(position)
@@ -371,14 +371,14 @@ pub spec fn keeps_detours(edges: [Edge], before: [Int], after: [Int], listed: [I
   }
 }
 
-pub spec fn is_bypassed(edge: Edge, edges: [Edge], group_of: [Int]) -> Bool {
+internal spec fn is_bypassed(edge: Edge, edges: [Edge], group_of: [Int]) -> Bool {
   group_of.get(edge.from) is some(from)
     and group_of.get(edge.to) is some(to)
     and has_detour(edges, group_of, from, to)
 }
 
 // The edges between groups, with groups in place of their nodes.
-pub spec fn handoffs(edges: [Edge], group_of: [Int]) -> [Edge] {
+internal spec fn handoffs(edges: [Edge], group_of: [Int]) -> [Edge] {
   edges
     .map(edge => Edge {
       ..edge,
@@ -388,7 +388,7 @@ pub spec fn handoffs(edges: [Edge], group_of: [Int]) -> [Edge] {
     .filter(edge => edge.from != edge.to)
 }
 
-pub proof fn has_no_cycle(graph: GroupGraph, edges: [Edge]) {
+internal proof fn has_no_cycle(graph: GroupGraph, edges: [Edge]) {
   require graph.is_valid(), every edge in edges { graph.edges.has(edge) }
   claim is_acyclic(handoffs(edges, graph.group_of))
 
@@ -396,12 +396,12 @@ pub proof fn has_no_cycle(graph: GroupGraph, edges: [Edge]) {
 }
 
 // Each group has the number of one of its nodes.
-pub proof fn names_groups(graph: GroupGraph) {
+internal proof fn names_groups(graph: GroupGraph) {
   require graph.is_valid()
   claim every group in graph.group_of { graph.group_of.get(group) == group }
 }
 
-pub proof fn links_edge(graph: GroupGraph, edge: Edge) {
+internal proof fn links_edge(graph: GroupGraph, edge: Edge) {
   require graph.is_valid(), graph.edges.has(edge)
   claim graph.group_of.get(edge.from) is some(from)
     and graph.group_of.get(edge.to) is some(to)

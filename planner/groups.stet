@@ -2,7 +2,7 @@
 
 import ../fusion { Node, are_compatible, can_pair, stage_size, total_size }
 
-pub data Group {
+internal data Group {
   members: List<Int>,
   size: Int,
   // One member of each kind, so that a large group is as quick to test as a small one.
@@ -10,7 +10,7 @@ pub data Group {
 }
 
 // Node n starts in group n. A group that has been absorbed stays in the list, with no members.
-pub type Partition { pub readonly groups: List<Group>, pub readonly group_of: List<Int> }
+internal type Partition { pub readonly groups: List<Group>, pub readonly group_of: List<Int> }
   claim @groups.size == @group_of.size
   claim every index in @group_of { 0 <= index < @groups.size }
   claim every index, group in @groups {
@@ -19,7 +19,7 @@ pub type Partition { pub readonly groups: List<Group>, pub readonly group_of: Li
     }
   }
 
-pub fn Partition.new<Kind: Equal>(nodes: [Node<Kind>]) -> Partition {
+internal fn Partition.new<Kind: Equal>(nodes: [Node<Kind>]) -> Partition {
   claim result.groups.size == nodes.size
   claim every node, group in result.groups { group.members == [node] and group.is_accurate(nodes) }
 
@@ -32,14 +32,14 @@ pub fn Partition.new<Kind: Equal>(nodes: [Node<Kind>]) -> Partition {
   Partition { groups, group_of: List.filled_by(nodes.size, node => node) }
 }
 
-pub fn Group.fits_with(self, other: Group, max_size: Int) -> Bool {
+internal fn Group.fits_with(self, other: Group, max_size: Int) -> Bool {
   claim result == (@size + other.size <= max_size)
 
   i128(@size) + other.size <= max_size
 }
 
 // Returns a member of this group and one of the other that can't share a stage, if there are any.
-pub fn Group.clash_with<Kind: Equal>(
+internal fn Group.clash_with<Kind: Equal>(
   self,
   other: Group,
   nodes: [Node<Kind>],
@@ -73,7 +73,7 @@ pub fn Group.clash_with<Kind: Equal>(
 }
 
 // Moves every member of one group to another.
-pub fn Partition.merge<Kind: Equal>(edit self, kept: Int, absorbed: Int, nodes: [Node<Kind>]) {
+internal fn Partition.merge<Kind: Equal>(edit self, kept: Int, absorbed: Int, nodes: [Node<Kind>]) {
   require kept != absorbed, 0 <= kept < @groups.size, 0 <= absorbed < @groups.size
   proved require @is_accurate(nodes)
   proved require 0 <= @groups[kept].size + @groups[absorbed].size <= Int.max_value()
@@ -127,7 +127,7 @@ fn Group.absorb<Kind: Equal>(edit self, other: Group, nodes: [Node<Kind>]) {
 // The rest is for proofs.
 
 // The size is the members' total, each sample is a member, and each member's kind has a sample.
-pub spec fn Group.is_accurate<Kind: Equal>(self, nodes: [Node<Kind>]) -> Bool {
+internal spec fn Group.is_accurate<Kind: Equal>(self, nodes: [Node<Kind>]) -> Bool {
   @size == total_size(@members, nodes)
     and (every sample in @samples { @members.has(sample) })
     and every node in @members { has_kind_of(@samples, node, nodes) }
@@ -143,13 +143,15 @@ spec fn has_kind_of<Kind: Equal>(samples: [Int], node: Int, nodes: [Node<Kind>])
 }
 
 // How many groups have members.
-pub spec fn Partition.count(self) -> Int { @groups.count(group => not group.members.is_empty()) }
+internal spec fn Partition.count(self) -> Int {
+  @groups.count(group => not group.members.is_empty())
+}
 
-pub spec fn Partition.is_accurate<Kind: Equal>(self, nodes: [Node<Kind>]) -> Bool {
+internal spec fn Partition.is_accurate<Kind: Equal>(self, nodes: [Node<Kind>]) -> Bool {
   @groups.size == nodes.size and every group in @groups { group.is_accurate(nodes) }
 }
 
-pub spec fn Partition.is_legal<Kind: Equal>(
+internal spec fn Partition.is_legal<Kind: Equal>(
   self,
   nodes: [Node<Kind>],
   max_size: Int,
@@ -159,7 +161,7 @@ pub spec fn Partition.is_legal<Kind: Equal>(
     and every group in @groups { group.is_legal(nodes, max_size, can_share) }
 }
 
-pub spec fn Group.is_legal<Kind: Equal>(
+internal spec fn Group.is_legal<Kind: Equal>(
   self,
   nodes: [Node<Kind>],
   max_size: Int,
@@ -171,7 +173,7 @@ pub spec fn Group.is_legal<Kind: Equal>(
 }
 
 // A group's own records say the same as `group_of` does.
-pub proof fn agrees_with_group_of<Kind: Equal>(
+internal proof fn agrees_with_group_of<Kind: Equal>(
   partition: Partition,
   index: Int,
   nodes: [Node<Kind>],
@@ -192,7 +194,7 @@ pub proof fn agrees_with_group_of<Kind: Equal>(
   permutation_sum(listed, group.members, node => nodes.get(node)?.size else 0)
 }
 
-pub proof fn union_is_compatible<Kind>(
+internal proof fn union_is_compatible<Kind>(
   ours: [Int],
   theirs: [Int],
   nodes: [Node<Kind>],

@@ -5,9 +5,10 @@ import ../fusion {
 }
 
 // The most nodes or edges that a graph may have. An Order has enough labels for this many items.
-pub const max_count = 1 << 30
+internal const max_count = 1 << 30
 
-pub fn check_ranges<Kind>(nodes: [Node<Kind>], edges: [Edge], max_size: Int) fails InvalidInput {
+internal fn check_ranges<Kind>(nodes: [Node<Kind>], edges: [Edge], max_size: Int)
+    fails InvalidInput {
   claim succeeds == are_in_range(nodes, edges, max_size)
   claim if fails fault { is_first_fault(fault, nodes, edges, max_size) }
 
@@ -29,7 +30,7 @@ type Visit = unseen | on_path(Int) | in_order(Int)
 
 // Returns all the nodes, each after those that it waits for. The graph library has the same search,
 // but it doesn't claim that the cycle it reports is real.
-pub fn run_order(node_count: Size, edges: [Edge]) -> List<u32> fails InvalidInput {
+internal fn run_order(node_count: Size, edges: [Edge]) -> List<u32> fails InvalidInput {
   proved require node_count <= max_count, are_among(edges, node_count)
   claim if succeeds { lists_each_once(result, node_count) }
   claim if succeeds {
@@ -102,22 +103,22 @@ fn list_sources(node_count: Size, edges: [Edge]) -> List<List<Int>> {
 
 // The rest is for proofs.
 
-pub spec fn are_among(edges: [Edge], node_count: Int) -> Bool {
+internal spec fn are_among(edges: [Edge], node_count: Int) -> Bool {
   every edge in edges { 0 <= edge.from < node_count and 0 <= edge.to < node_count }
 }
 
-pub spec fn is_listed(order: [u32], node: Int) -> Bool {
+internal spec fn is_listed(order: [u32], node: Int) -> Bool {
   any item in order { item == node }
 }
 
-pub spec fn lists_each_once(order: [u32], count: Int) -> Bool {
+internal spec fn lists_each_once(order: [u32], count: Int) -> Bool {
   order.size == count
     and order.all_distinct(node => node)
     and (every node in order { node < count })
     and every node in 0..count { is_listed(order, node) }
 }
 
-pub spec fn comes_before(order: [u32], earlier: Int, later: Int) -> Bool {
+internal spec fn comes_before(order: [u32], earlier: Int, later: Int) -> Bool {
   any j in 0..order.size {
     order[j] == later and any i in 0..j { order[i] == earlier }
   }
@@ -152,7 +153,7 @@ spec fn are_ready(visits: [Visit], sources: [List<Int>], ready: [Int]) -> Bool {
 }
 
 // A graph has no cycle if its nodes have times that rise along every edge.
-pub proof fn rules_out_cycles(edges: [Edge], time: fn(Int) -> Int) {
+internal proof fn rules_out_cycles(edges: [Edge], time: fn(Int) -> Int) {
   require every edge in edges { time(edge.from) < time(edge.to) }
   claim is_acyclic(edges)
 
@@ -163,7 +164,7 @@ pub proof fn rules_out_cycles(edges: [Edge], time: fn(Int) -> Int) {
   }
 }
 
-pub proof fn ordered_graph_is_acyclic(edges: [Edge], order: [u32]) {
+internal proof fn ordered_graph_is_acyclic(edges: [Edge], order: [u32]) {
   require order.all_distinct(node => node)
   require every edge in edges { comes_before(order, edge.from, edge.to) }
   claim is_acyclic(edges)

@@ -11,7 +11,7 @@ import ./groups { Partition }
 import ./input { comes_before, lists_each_once }
 import ./paths
 
-pub fn merge_all<Kind: Equal>(
+internal fn merge_all<Kind: Equal>(
   nodes: [Node<Kind>],
   edges: [Edge],
   run_order: [u32],

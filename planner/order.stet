@@ -14,14 +14,14 @@ const label_count = 1 << 61
 data Entry { label: Int, previous: Int, next: Int }
 
 // Item n has entry n. Two more entries mark the ends, with labels that no item can have.
-pub type Order {
+internal type Order {
   entries: List<Entry>,
   // How far along the list each entry is, or -1 if it has been removed.
   places: ProofOnly<List<Int>>,
 }
 
 // The items have to be the numbers in `0..items.size`.
-pub fn Order.new(items: [u32]) -> Order {
+internal fn Order.new(items: [u32]) -> Order {
   proved require items.size <= max_count, lists_each_once(items, items.size)
   claim never panics
   claim result.is_valid() and result.capacity() == items.size
@@ -49,10 +49,10 @@ pub fn Order.new(items: [u32]) -> Order {
 }
 
 // An earlier item has a smaller label. Any move may change any label.
-pub fn Order.label(self, item: Int) -> Int { @entries[item].label }
+internal fn Order.label(self, item: Int) -> Int { @entries[item].label }
 
 // The two ends may be given in either order.
-pub fn Order.is_between(self, item: Int, one_end: Int, other_end: Int) -> Bool {
+internal fn Order.is_between(self, item: Int, one_end: Int, other_end: Int) -> Bool {
   proved require @is_valid(), @has(item), @has(one_end), @has(other_end)
   claim never panics
   claim result == @lies_between(item, one_end, other_end)
@@ -62,7 +62,7 @@ pub fn Order.is_between(self, item: Int, one_end: Int, other_end: Int) -> Bool {
 }
 
 // Moves the items to just after the anchor, which isn't one of them. They keep their own order.
-pub fn Order.move_after(edit self, items: [Int], anchor: Int) {
+internal fn Order.move_after(edit self, items: [Int], anchor: Int) {
   proved require @is_valid(), @has(anchor), every item in items { @has(item) and item != anchor }
   claim never panics
   claim @is_valid() and @has_moved(old self, items, anchor, true)
@@ -82,7 +82,7 @@ pub fn Order.move_after(edit self, items: [Int], anchor: Int) {
 }
 
 // Moves the items to just before the anchor, which isn't one of them. They keep their own order.
-pub fn Order.move_before(edit self, items: [Int], anchor: Int) {
+internal fn Order.move_before(edit self, items: [Int], anchor: Int) {
   proved require @is_valid(), @has(anchor), every item in items { @has(item) and item != anchor }
   claim never panics
   claim @is_valid() and @has_moved(old self, items, anchor, false)
@@ -101,7 +101,7 @@ pub fn Order.move_before(edit self, items: [Int], anchor: Int) {
   }
 }
 
-pub fn Order.remove(edit self, item: Int) {
+internal fn Order.remove(edit self, item: Int) {
   proved require @is_valid(), @has(item)
   claim never panics
   claim @is_valid() and @has_removed(old self, item)
@@ -216,19 +216,21 @@ fn Order.spread(edit self, first: Int, count: Int, low: Int, width: Int) {
 // Callers' proofs use these definitions.
 
 // The items are numbers below this one.
-pub spec fn Order.capacity(self) -> Int { @entries.size - 2 }
+internal spec fn Order.capacity(self) -> Int { @entries.size - 2 }
 
 // The first item's place is 1. One that isn't in the list has -1.
-pub spec fn Order.place(self, item: Int) -> Int { @places.get(item) else -1 }
+internal spec fn Order.place(self, item: Int) -> Int { @places.get(item) else -1 }
 
-pub spec fn Order.has(self, item: Int) -> Bool { 0 <= item < @capacity() and @place(item) >= 0 }
+internal spec fn Order.has(self, item: Int) -> Bool {
+  0 <= item < @capacity() and @place(item) >= 0
+}
 
-pub spec fn Order.lies_between(self, item: Int, one_end: Int, other_end: Int) -> Bool {
+internal spec fn Order.lies_between(self, item: Int, one_end: Int, other_end: Int) -> Bool {
   @place(one_end) < @place(item) < @place(other_end)
     or @place(other_end) < @place(item) < @place(one_end)
 }
 
-pub spec fn Order.is_valid(self) -> Bool {
+internal spec fn Order.is_valid(self) -> Bool {
   opaque
   @is_linked() and every a, earlier in @places {
     every b, later in @places {
@@ -237,14 +239,14 @@ pub spec fn Order.is_valid(self) -> Bool {
   }
 }
 
-pub spec fn Order.has_removed(self, before: Order, item: Int) -> Bool {
+internal spec fn Order.has_removed(self, before: Order, item: Int) -> Bool {
   @capacity() == before.capacity() and every other in 0..@capacity() + 2 {
     @place(other) == after_removing(before.place(other), before.place(item))
   }
 }
 
 // The items are now together on one side of the anchor, and nothing else has changed its order.
-pub spec fn Order.has_moved(
+internal spec fn Order.has_moved(
   self,
   before: Order,
   items: [Int],
@@ -269,7 +271,7 @@ pub spec fn Order.has_moved(
     }
 }
 
-pub proof fn places_differ(order: Order) {
+internal proof fn places_differ(order: Order) {
   require order.is_valid()
   claim order.capacity() <= max_count
   claim every a: Int {

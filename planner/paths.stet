@@ -2,20 +2,20 @@
 
 import ../fusion { Edge, Route, feeds, has_detour, is_route, leads_to }
 
-pub proof fn starts_anywhere(edges: [Edge], group_of: [Int], group: Int) {
+internal proof fn starts_anywhere(edges: [Edge], group_of: [Int], group: Int) {
   claim leads_to(edges, group_of, group, group)
 
   is_witness(edges, group_of, Route { stages: [group] }, group, group)
 }
 
-pub proof fn takes_one_step(edges: [Edge], group_of: [Int], from: Int, to: Int) {
+internal proof fn takes_one_step(edges: [Edge], group_of: [Int], from: Int, to: Int) {
   require feeds(edges, group_of, from, to)
   claim leads_to(edges, group_of, from, to)
 
   is_witness(edges, group_of, Route { stages: [from, to] }, from, to)
 }
 
-pub proof fn joins_up(edges: [Edge], group_of: [Int], from: Int, middle: Int, to: Int) {
+internal proof fn joins_up(edges: [Edge], group_of: [Int], from: Int, middle: Int, to: Int) {
   require leads_to(edges, group_of, from, middle), leads_to(edges, group_of, middle, to)
   claim leads_to(edges, group_of, from, to)
 
@@ -32,7 +32,13 @@ pub proof fn joins_up(edges: [Edge], group_of: [Int], from: Int, middle: Int, to
 }
 
 // If time never runs backward along an edge, it doesn't along a path.
-pub proof fn keeps_time(edges: [Edge], group_of: [Int], from: Int, to: Int, time: fn(Int) -> Int) {
+internal proof fn keeps_time(
+  edges: [Edge],
+  group_of: [Int],
+  from: Int,
+  to: Int,
+  time: fn(Int) -> Int,
+) {
   require every edge in edges {
     if group_of.get(edge.from) is some(a) and group_of.get(edge.to) is some(b) {
       time(a) <= time(b)
@@ -50,7 +56,7 @@ pub proof fn keeps_time(edges: [Edge], group_of: [Int], from: Int, to: Int, time
 
 // A path is still there after groups have been renamed or merged, or the edges put in another
 // order.
-pub proof fn survives(
+internal proof fn survives(
   edges: [Edge],
   group_of: [Int],
   new_edges: [Edge],
@@ -82,7 +88,7 @@ pub proof fn survives(
   }
 }
 
-pub proof fn ignores_order(edges: [Edge], others: [Edge], group_of: [Int]) {
+internal proof fn ignores_order(edges: [Edge], others: [Edge], group_of: [Int]) {
   require is_permutation(edges, others)
   claim every from: Int {
     every to: Int {
@@ -97,7 +103,7 @@ pub proof fn ignores_order(edges: [Edge], others: [Edge], group_of: [Int]) {
   survives(others, group_of, edges, group_of, group => group)
 }
 
-pub proof fn has_first_step(edges: [Edge], group_of: [Int], from: Int, to: Int) {
+internal proof fn has_first_step(edges: [Edge], group_of: [Int], from: Int, to: Int) {
   spec has_step = any next in group_of {
     next != from and feeds(edges, group_of, from, next) and leads_to(edges, group_of, next, to)
   }
@@ -115,7 +121,7 @@ pub proof fn has_first_step(edges: [Edge], group_of: [Int], from: Int, to: Int) 
   }
 }
 
-pub proof fn has_last_step(edges: [Edge], group_of: [Int], from: Int, to: Int) {
+internal proof fn has_last_step(edges: [Edge], group_of: [Int], from: Int, to: Int) {
   spec has_step = any previous in group_of {
     previous != to
       and feeds(edges, group_of, previous, to)

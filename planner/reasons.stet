@@ -9,7 +9,7 @@ import ./group_graph { GroupGraph }
 import ./groups { Partition }
 import ./paths
 
-pub fn list_unfused<Kind: Equal>(
+internal fn list_unfused<Kind: Equal>(
   nodes: [Node<Kind>],
   edges: [Edge],
   partition: Partition,

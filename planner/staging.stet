@@ -7,7 +7,7 @@ import ./input { are_among, comes_before, is_listed, lists_each_once }
 
 // Returns the groups that have members, each after those that it waits for. It sorts them afresh
 // from the caller's edges, so the order doesn't depend on how the searches for detours went.
-pub fn order_groups(partition: Partition, edges: [Edge]) -> List<u32> {
+internal fn order_groups(partition: Partition, edges: [Edge]) -> List<u32> {
   proved require partition.groups.size <= input.max_count, are_among(edges, partition.groups.size)
   proved require is_acyclic(group_graph.handoffs(edges, partition.group_of))
   claim never panics
@@ -52,7 +52,7 @@ pub fn order_groups(partition: Partition, edges: [Edge]) -> List<u32> {
 }
 
 // Returns each node's stage.
-pub fn number_stages(partition: Partition, group_order: [u32]) -> List<Int> {
+internal fn number_stages(partition: Partition, group_order: [u32]) -> List<Int> {
   proved require every group in partition.group_of { is_listed(group_order, group) }
   proved require every group in group_order { group < partition.groups.size }
   claim never panics
@@ -65,7 +65,7 @@ pub fn number_stages(partition: Partition, group_order: [u32]) -> List<Int> {
   partition.group_of.map(group => stage_of_group[group])
 }
 
-pub fn make_stages(partition: Partition, group_order: [u32], run_order: [u32]) -> List<Stage> {
+internal fn make_stages(partition: Partition, group_order: [u32], run_order: [u32]) -> List<Stage> {
   proved require lists_each_once(run_order, partition.group_of.size)
   proved require every group in group_order { group < partition.groups.size }
   claim never panics
@@ -87,7 +87,7 @@ pub fn make_stages(partition: Partition, group_order: [u32], run_order: [u32]) -
 }
 
 // Fills in the stages' inputs and outputs.
-pub fn connect(edit stages: [Stage], edges: [Edge], stage_of: [Int]) {
+internal fn connect(edit stages: [Stage], edges: [Edge], stage_of: [Int]) {
   proved require every stage in stages { stage.inputs.is_empty() and stage.outputs.is_empty() }
   proved require are_among(edges, stage_of.size),
     every stage in stage_of { 0 <= stage < stages.size }
@@ -103,7 +103,7 @@ pub fn connect(edit stages: [Stage], edges: [Edge], stage_of: [Int]) {
   }
 }
 
-pub fn saving(edges: [Edge], stage_of: [Int]) -> i128 {
+internal fn saving(edges: [Edge], stage_of: [Int]) -> i128 {
   proved require are_among(edges, stage_of.size)
   claim never panics
   claim result == edges.sum(edge => if stage_of.get(edge.from) == stage_of.get(edge.to) {

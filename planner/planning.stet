@@ -1,0 +1,39 @@
+// The steps that make a plan. This is the only way into the folder, whose other functions are all
+// `internal`. If one with a `proved require` were `pub`, every program that imports the package
+// would have to prove it again, for its own kinds, before it could be released.
+
+import ../fusion { Edge, InvalidInput, Node, Plan, total_size }
+import ./input
+import ./merging
+import ./reasons
+import ./staging
+
+// Its other claims are on `fuse`.
+pub inline fn make_plan<Kind: Equal>(
+  nodes: [Node<Kind>],
+  edges: [Edge],
+  max_size: Int,
+  can_share: pure fn(Kind, Kind) -> Bool,
+) -> Plan fails InvalidInput {
+  claim if succeeds {
+    every stage in result.stages { stage.size == total_size(stage.nodes, nodes) }
+  }
+
+  input.check_ranges(nodes, edges, max_size)
+  run_order = input.run_order(nodes.size, edges)
+  proof input.ordered_graph_is_acyclic(edges, run_order)
+  var (partition, graph) = merging.merge_all(nodes, edges, run_order, max_size, can_share)
+
+  group_order = staging.order_groups(partition, edges)
+  stage_of = staging.number_stages(partition, group_order)
+  var stages = staging.make_stages(partition, group_order, run_order)
+  prove every at, stage in stages { stage.size == total_size(stage.nodes, nodes) } by {
+    members = partition.groups[group_order[at]].members
+    permutation_sum(stage.nodes, members, member => nodes.get(member)?.size else 0)
+  }
+
+  staging.connect(edit stages, edges, stage_of)
+  unfused = reasons.list_unfused(nodes, edges, partition, edit graph, stage_of, max_size, can_share)
+  saving = staging.saving(edges, stage_of)
+  Plan { stages, stage_of, unfused, saving }
+}

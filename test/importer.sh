@@ -1,0 +1,32 @@
+#!/bin/sh
+# Releases and runs a separate program that imports the package. Its kinds and tests aren't ones that
+# the package is proved for, and its release mustn't have to prove any of the package's claims.
+set -eu
+
+package=$PWD
+project=$(mktemp -d)
+trap 'rm -rf "$project"' EXIT
+cd "$project"
+
+stet new . tool empty
+stet add "$package" local/fusion
+rm -f src/main.tests
+cat > src/main.stet <<'END'
+import local/fusion { Edge, Node }
+
+const edges: List<Edge> = [Edge { from: 0, to: 1, cost: 1 }, Edge { from: 1, to: 2, cost: 2 }]
+
+fn main() {
+  names: List<Text> = ["a", "a", "b"]
+  named = names.map(kind => Node { kind, size: 1 })
+  Console.print("{fusion.fuse(named, edges, 8, (a, b) => a == b).stage_of}")
+
+  scaled = [0.0, 0.5, 1.0].map(kind => Node<F64> { kind, size: 1 })
+  Console.print("{fusion.fuse(scaled, edges, 8, (a, b) => a - b < 0.7).stage_of}")
+}
+END
+
+stet release > release.log 2>&1 || { cat release.log; exit 1; }
+if grep '^Proved' release.log; then exit 1; fi
+test "$(out/main)" = "[0, 0, 1]
+[0, 1, 1]"
