@@ -377,22 +377,13 @@ internal spec fn is_bypassed(edge: Edge, edges: [Edge], group_of: [Int]) -> Bool
     and has_detour(edges, group_of, from, to)
 }
 
-// The edges between groups, with groups in place of their nodes.
-internal spec fn handoffs(edges: [Edge], group_of: [Int]) -> [Edge] {
-  edges
-    .map(edge => Edge {
-      ..edge,
-      from: group_of.get(edge.from) else 0,
-      to: group_of.get(edge.to) else 0,
-    })
-    .filter(edge => edge.from != edge.to)
-}
+// These edges have groups in place of nodes.
+internal proof fn has_no_cycle(graph: GroupGraph, handoffs: [Edge]) {
+  require graph.is_valid(), every edge in handoffs { graph.has_link(edge.from, edge.to) }
+  require are_among(handoffs, max_count)
+  claim is_acyclic(handoffs)
 
-internal proof fn has_no_cycle(graph: GroupGraph, edges: [Edge]) {
-  require graph.is_valid(), every edge in edges { graph.edges.has(edge) }
-  claim is_acyclic(handoffs(edges, graph.group_of))
-
-  input.rules_out_cycles(handoffs(edges, graph.group_of), group => graph.order.place(group))
+  input.rules_out_cycles(handoffs, group => graph.order.place(group))
 }
 
 // Each group has the number of one of its nodes.

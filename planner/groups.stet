@@ -190,8 +190,37 @@ internal proof fn agrees_with_group_of<Kind: Equal>(
   }
 
   listed = range_list(0, nodes.size).filter(node => partition.group_of.get(node) == index)
-  prove every node: Int { listed.count_of(node) == group.members.count_of(node) }
+  lists_members(partition, index)
   permutation_sum(listed, group.members, node => nodes.get(node)?.size else 0)
+}
+
+proof fn lists_members(partition: Partition, index: Int) {
+  spec all = range_list(0, partition.group_of.size)
+  spec listed = all.filter(node => partition.group_of.get(node) == index)
+
+  require 0 <= index < partition.groups.size
+
+  claim is_permutation(listed, partition.groups[index].members)
+
+  // Both have each of the group's nodes once.
+  prove every node: Int {
+    listed.count_of(node) == partition.groups[index].members.count_of(node)
+  } by {
+    range_has_once(partition.group_of.size, node)
+    prove listed.count_of(node)
+      == if partition.group_of.get(node) == index { all.count_of(node) } else { 0 }
+  }
+}
+
+proof fn range_has_once(count: Int, number: Int) {
+  require count >= 0
+  decreases count
+  claim range_list(0, count).count_of(number) == if 0 <= number < count { 1 } else { 0 }
+
+  if count > 0 {
+    range_has_once(count - 1, number)
+    prove range_list(0, count) == range_list(0, count - 1) + [count - 1]
+  }
 }
 
 internal proof fn union_is_compatible<Kind>(

@@ -3,12 +3,12 @@
 part proofs/merging
 
 import ../fusion {
-  Edge, History, Node, after_merge, are_in_range, can_mix, has_detour, is_acyclic, is_best_merge,
-  is_greedy, stage_size,
+  Edge, History, Node, after_merge, are_in_range, can_mix, has_detour, is_best_merge, is_greedy,
+  stage_size,
 }
 import ./group_graph { GroupGraph, is_bypassed, is_first_edge, keeps_detours }
 import ./groups { Partition }
-import ./input { comes_before, lists_each_once }
+import ./input { comes_before, lists_each_once, max_count }
 import ./paths
 
 internal fn merge_all<Kind: Equal>(
@@ -25,7 +25,6 @@ internal fn merge_all<Kind: Equal>(
   claim terminates
   claim result.1.is_valid() and result.1.group_of == result.0.group_of
   claim is_permutation(result.1.edges, edges)
-  claim is_acyclic(group_graph.handoffs(edges, result.0.group_of))
   claim result.0.is_legal(nodes, max_size, can_share)
   claim every edge in edges {
     not edge.can_fuse(result.0.group_of, nodes, edges, max_size, can_share)
@@ -90,7 +89,6 @@ internal fn merge_all<Kind: Equal>(
     }
   }
 
-  proof group_graph.has_no_cycle(graph, edges)
   proof none_can_fuse(ranked.size, partition.group_of, nodes, ranked, edges, max_size, can_share)
   (partition, graph)
 }

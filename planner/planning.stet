@@ -24,7 +24,7 @@ pub inline fn make_plan<Kind: Equal>(
   proof input.ordered_graph_is_acyclic(edges, run_order)
   var (partition, graph) = merging.merge_all(nodes, edges, run_order, max_size, can_share)
 
-  group_order = staging.order_groups(partition, edges)
+  group_order = staging.order_groups(partition, edges, graph)
   stage_of = staging.number_stages(partition, group_order)
   var stages = staging.make_stages(partition, group_order, run_order)
   prove every at, stage in stages { stage.size == total_size(stage.nodes, nodes) } by {

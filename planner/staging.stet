@@ -1,15 +1,17 @@
 // Turns the finished groups into ordered stages.
 
-import ../fusion { Edge, Stage, are_edges_in_order, is_acyclic }
-import ./group_graph
+import ../fusion { Edge, Stage, are_edges_in_order }
+import ./group_graph { GroupGraph }
 import ./groups { Partition }
 import ./input { are_among, comes_before, is_listed, lists_each_once }
 
 // Returns the groups that have members, each after those that it waits for. It sorts them afresh
-// from the caller's edges, so the order doesn't depend on how the searches for detours went.
-internal fn order_groups(partition: Partition, edges: [Edge]) -> List<u32> {
+// from the caller's edges, so the order doesn't depend on how the searches for detours went. The
+// graph is only there to show that there's no cycle.
+internal fn order_groups(partition: Partition, edges: [Edge], _graph: GroupGraph) -> List<u32> {
   proved require partition.groups.size <= input.max_count, are_among(edges, partition.groups.size)
-  proved require is_acyclic(group_graph.handoffs(edges, partition.group_of))
+  proved require _graph.is_valid(), _graph.group_of == partition.group_of
+  proved require is_permutation(_graph.edges, edges)
   claim never panics
   claim result.all_distinct(group => group)
   claim every group in partition.group_of { is_listed(result, group) }
@@ -25,7 +27,8 @@ internal fn order_groups(partition: Partition, edges: [Edge]) -> List<u32> {
 
   var handoffs = List<Edge>()
   for at, edge in edges {
-    invariant handoffs == group_graph.handoffs(edges[..at], partition.group_of)
+    invariant are_among(handoffs, partition.groups.size)
+    invariant every handoff in handoffs { _graph.has_link(handoff.from, handoff.to) }
     invariant every done in edges[..at] {
       partition.group_of.get(done.from) is some(start)
         and partition.group_of.get(done.to) is some(end)
@@ -33,11 +36,13 @@ internal fn order_groups(partition: Partition, edges: [Edge]) -> List<u32> {
           or any handoff in handoffs { handoff.from == start and handoff.to == end })
     }
 
+    proof group_graph.links_edge(_graph, edge)
     from = partition.group_of[edge.from]
     to = partition.group_of[edge.to]
     if from != to { handoffs.push(Edge { ..edge, from, to }) }
   }
 
+  proof group_graph.has_no_cycle(_graph, handoffs)
   order = input.run_order(partition.groups.size, handoffs) catch _ { panic("a merge made a cycle") }
   occupied = order.filter(group => not partition.groups[group].members.is_empty())
 
@@ -80,6 +85,12 @@ internal fn make_stages(partition: Partition, group_order: [u32], run_order: [u3
   claim every stage in result { stage.inputs.is_empty() and stage.outputs.is_empty() }
 
   turn = positions(run_order, run_order.size)
+
+  // So each member has a turn.
+  prove every group in partition.groups {
+    every node in group.members { group.members.count_of(node) > 0 and 0 <= node < turn.size }
+  }
+
   group_order.map(index => {
     group = partition.groups[index]
     Stage { nodes: group.members.sorted_by(node => turn[node]), size: group.size }

@@ -26,6 +26,7 @@ proof fn detours_remain(
   spec edges = before.edges
 
   require before.is_valid(), before.has_link(from, to), kept == from or kept == to
+  require 0 <= from < max_count, 0 <= to < max_count
   require after.group_of == after_merge(before.group_of, from, to, kept)
   require lists_combined(combined, before.forward.links, from, to)
 
@@ -41,6 +42,16 @@ proof fn detours_remain(
     end = before.group_of[edge.to]
     prove before.has_link(start, end) and link(before.forward.links, start, end) == position
     detour_remains(before, start, end, from, to, kept)
+
+    // No link that's combined with this one has an earlier edge.
+    prove 0 <= start < max_count and 0 <= end < max_count
+    if start == from or start == to {
+      prove if link(before.forward.links, from, end) is some(first) { position <= first }
+      prove if link(before.forward.links, to, end) is some(first) { position <= first }
+    } else if end == from or end == to {
+      prove if link(before.forward.links, start, from) is some(first) { position <= first }
+      prove if link(before.forward.links, start, to) is some(first) { position <= first }
+    }
   }
 }
 

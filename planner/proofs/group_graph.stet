@@ -317,9 +317,8 @@ proof fn both_moves_join(
   kept: Int,
   absorbed: Int,
 ) {
-  require kept != absorbed,
-    link(before, kept, kept) is none,
-    link(before, absorbed, absorbed) is none
+  require kept != absorbed, 0 <= kept < max_count, 0 <= absorbed < max_count
+  require link(before, kept, kept) is none, link(before, absorbed, absorbed) is none
   require are_unlinked(unlinked, before, kept, absorbed)
   require are_moved(halfway, unlinked, kept, absorbed), are_mirrored(halfway, halfway_back)
   require are_moved(after_back, halfway_back, kept, absorbed), are_mirrored(after_back, after)
@@ -327,9 +326,13 @@ proof fn both_moves_join(
 }
 
 proof fn still_stand_for(links: [Links], before: GroupGraph, from: Int, to: Int, kept: Int) {
-  require from != to, kept == from or kept == to, before.is_consistent()
+  require from != to, 0 <= from < max_count, 0 <= to < max_count
+  require kept == from or kept == to, before.is_consistent()
   require are_joined(links, before.forward.links, kept, if kept == from { to } else { from })
   claim stand_for(links, before.edges, after_merge(before.group_of, from, to, kept))
+
+  // An importer's proof needs this, to apply what's known of every Int to these groups.
+  prove every group in before.group_of { 0 <= group < max_count }
 }
 
 proof fn still_lead_forward(

@@ -68,6 +68,7 @@ proof fn none_can_fuse<Kind>(
   can_share: pure fn(Kind, Kind) -> Bool,
 ) {
   require 0 <= count <= ranked.size, is_permutation(ranked, edges)
+  require every group in group_of { 0 <= group < max_count }
   require every rank in 0..count {
     not is_open(rank, group_of, nodes, ranked, max_size, can_share)
   }
@@ -80,6 +81,9 @@ proof fn none_can_fuse<Kind>(
       other => group_of.get(other.from) == group_of.get(edge.from)
         and group_of.get(other.to) == group_of.get(edge.to)
     ) else 0
+
+    // The first edge between the same two groups isn't open.
+    prove 0 <= first <= rank and is_first_edge(ranked, group_of, first)
     prove not is_open(first, group_of, nodes, ranked, max_size, can_share)
     paths.ignores_order(ranked, edges, group_of)
   }
@@ -110,6 +114,7 @@ proof fn chose_best<Kind>(
   max_size: Int,
   can_share: pure fn(Kind, Kind) -> Bool,
 ) {
+  require every group in before { 0 <= group < max_count }
   require is_ranking(ranked, positions, edges),
     is_permutation(ranked, edges),
     0 <= rank < ranked.size
@@ -124,6 +129,11 @@ proof fn chose_best<Kind>(
   none_can_fuse(rank, before, nodes, ranked, edges, max_size, can_share)
   paths.ignores_order(ranked, edges, before)
   index = positions[rank]
+
+  // This is the edge that `is_best_merge` asks for.
+  prove edges.get(index) == ranked[rank]
+    and ranked[rank].can_fuse(before, nodes, ranked, max_size, can_share)
+    and edges[index].can_fuse(before, nodes, edges, max_size, can_share)
   prove every other, rival in edges {
     if rival.cost > edges[index].cost or (rival.cost == edges[index].cost and other < index) {
       not rival.can_fuse(before, nodes, edges, max_size, can_share)
