@@ -17,7 +17,9 @@ SPEC.md is silent on these. Each has the answer that the package gives today.
 5. The saving that I'm told of is the total cost of the edges inside stages.
 6. Every edge between two stages is an output of one and an input of the other, and has a reason that's true of those stages.
 7. Each merge is across the costliest edge that can be fused at that point, and merging goes on until there's none.
+8. If my input is valid, I get a plan. If it isn't, I'm told of a fault that it really has.
 
 ## Other rules
 - The same arguments always give the same plan.
+- A stage's inputs and outputs are in the order that the edges were given.
 - If the input has several faults, the first one is reported, in this order: the limit, the nodes, the edges, the graph's size, a cycle. An edge that dangles and has a negative cost is reported as dangling.

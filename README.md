@@ -58,21 +58,35 @@ A reason is about the finished stages at the edge's two ends, and is the first o
 | `:incompatible(a, b)` | Node `a` of the earlier stage can't be with node `b` of the later one. |
 | `:would_cycle(stage)` | That third stage has to run between them. |
 
-`fuse` fails with an `InvalidInput` if a size, a cost or the limit is negative, if an edge names a node that doesn't exist, if the graph has a cycle (which it lists), or if there are over 2^30 nodes or edges, which is the limit of Stet's graph library.
+`fuse` fails with an `InvalidInput` if a size, a cost or the limit is negative, if an edge names a node that doesn't exist, if the graph has a cycle (it lists one), or if there are over 2^30 nodes or edges.
 
 ## Speed
-Each shape of graph in test/large_graphs.stet takes under half a second at 50,000 nodes. At a million nodes, chains, fans and residual networks take 1 to 3 seconds, a grid about 18, and a graph with random edges from anywhere about 70.
+Each shape of graph in test/shapes.stet takes at most about half a second at 50,000 nodes. At a million nodes, chains, fans and residual networks take 1 to 3 seconds, a grid about 18, and a graph with random edges from anywhere about 70.
 
 Two things can make it quadratic. The search for a stage in the middle may visit everything between an edge's two ends. And `can_share` is asked about each pair of different kinds in the two groups, so don't put a node's name or id in its kind.
 
 ## What's proved
-These hold of every plan that `fuse` returns. They're proved for Int kinds with any test (proved.stet), and for the demo's kinds and test.
-- Every node is in exactly one stage, which is the one that `stage_of` names.
+The claims are on `fuse` in fusion.stet, and their terms are in definitions.stet.
+
+Of every call:
+- It ends, and doesn't panic.
+- It returns a plan just if the input is valid, which includes having no cycle.
+- A failure names a fault that the input has, and the first one if there are several. A `:cyclic` list is a real cycle with no node twice, though it may be any of the graph's cycles.
+
+Of every plan:
+- Every edge leads to a later stage, or to a later node of its own stage. So stages never wait on each other.
+- Every node is in exactly one stage, which is the one that `stage_of` names. No stage is empty.
 - A stage's size is the sum of its nodes' sizes, and no stage of several nodes is over the limit.
 - Every two nodes in a stage pass `can_share`, in both orders.
 - The saving is the total cost of the edges inside stages.
-- An edge is listed as unfused, as an output of its first node's stage and as an input of its second's, just if those stages differ. No other stage lists it.
+- An edge is listed as unfused, as an output of its first node's stage and as an input of its second's, just if those stages differ. Those lists hold nothing else, and have each edge once, in the order given.
+- Each reason is true of the finished stages, and is the first that applies. So no edge is left that could be fused.
+- The stages are the ones that you get by always merging across the costliest edge that can be fused, with a tie going to the one that's listed first.
 
-**Checked on every call:** the stages have no cycle. `fuse` sorts the finished stages afresh, and would panic if it met one. From that check, it's proved that every edge of a returned plan leads to a later stage, or to a later node of its own stage.
+No rule rests on a check at run time. The two `panic` calls in the code are proved never to be reached.
 
-**Only tested:** that valid input always gets a plan, with no panic or endless loop; that invalid input gets the right failure; that merges go costliest first, until no edge can be fused; and that each reason is true. The tests compare plans with a slow, plain version's, on every graph of four nodes with three levels of cost, and on about 2,000 random graphs.
+**Where the proofs stop.** They're made for Int kinds with any test that returns (proved.stet), and for the kinds and tests in demo/ and test/. The same code runs for your kinds, and a panic in your `can_share` is a panic in `fuse`. They assume that memory doesn't run out, and that Stet's standard library works as it says. They say nothing of speed.
+
+Your release doesn't have to prove any of this. If you write a claim that rests on these, Stet proves them again for your kinds, which takes about a minute (slow/importer_claims.sh has an example). Your own `claim never panics` can't yet be proved through a call of `fuse`.
+
+**Only tested:** the wording of reasons and failures, that the demo prints the right plan, and that a separate program can import the package. As a check on the claims themselves, the tests also compare plans with slow, plain versions: on every graph of four nodes with three levels of cost, on about 2,000 random graphs of up to 60 nodes, and on 27 graphs of 1,000. Graphs of 50,000 nodes are run and timed, but no test fails if they get slower.
