@@ -207,8 +207,6 @@ proof fn lists_members(partition: Partition, index: Int) {
     listed.count_of(node) == partition.groups[index].members.count_of(node)
   } by {
     range_has_once(partition.group_of.size, node)
-    prove listed.count_of(node)
-      == if partition.group_of.get(node) == index { all.count_of(node) } else { 0 }
   }
 }
 
@@ -217,10 +215,7 @@ proof fn range_has_once(count: Int, number: Int) {
   decreases count
   claim range_list(0, count).count_of(number) == if 0 <= number < count { 1 } else { 0 }
 
-  if count > 0 {
-    range_has_once(count - 1, number)
-    prove range_list(0, count) == range_list(0, count - 1) + [count - 1]
-  }
+  if count > 0 { range_has_once(count - 1, number) }
 }
 
 internal proof fn union_is_compatible<Kind>(

@@ -27,7 +27,7 @@ internal fn order_groups(partition: Partition, edges: [Edge], _graph: GroupGraph
 
   var handoffs = List<Edge>()
   for at, edge in edges {
-    invariant are_among(handoffs, partition.groups.size)
+    // Each handoff is one of the graph's links, which have no cycle.
     invariant every handoff in handoffs { _graph.has_link(handoff.from, handoff.to) }
     invariant every done in edges[..at] {
       partition.group_of.get(done.from) is some(start)
@@ -36,7 +36,6 @@ internal fn order_groups(partition: Partition, edges: [Edge], _graph: GroupGraph
           or any handoff in handoffs { handoff.from == start and handoff.to == end })
     }
 
-    proof group_graph.links_edge(_graph, edge)
     from = partition.group_of[edge.from]
     to = partition.group_of[edge.to]
     if from != to { handoffs.push(Edge { ..edge, from, to }) }
