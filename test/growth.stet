@@ -1,0 +1,32 @@
+// The calls whose work growth.sh measures. Each takes the number of nodes.
+
+import fusion { Edge, Node }
+
+// Two chains become groups, and then the edge between them is refused again and again, as the other
+// nodes join the first group one at a time. Each node has a kind of its own.
+pub type Refusal = detour | clash
+
+pub fn retried(refusal: Refusal, count: Size) -> Int {
+  length = count / 3
+  (end_of_first, start_of_second, end_of_second) = (length - 1, length, 2 * length - 1)
+  var edges: List<Edge> = [Edge { from: end_of_first, to: start_of_second, cost: 3 }]
+  for to in 1..=end_of_second {
+    if to != start_of_second { edges.push(Edge { from: to - 1, to, cost: 4 }) }
+  }
+
+  for node in end_of_second + 1..count {
+    edges.push(Edge { from: node, to: start_of_second, cost: 1 })
+    edges.push(match refusal {
+      :detour => Edge { from: end_of_first, to: node, cost: 2 }
+      :clash => Edge { from: node, to: 0, cost: 2 }
+    })
+  }
+
+  nodes = List.filled_by(count, kind => Node<Int> { kind, size: 1 })
+  fusion.fuse(
+    nodes,
+    edges,
+    count,
+    (a, b) => refusal != :clash or (a, b) != (end_of_first, end_of_second),
+  ).stages.size
+}
