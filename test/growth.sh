@@ -13,13 +13,23 @@ expect_growth() {
     /units of work/ { sub(/.*: /, ""); work[++count] = $1 }
     END {
       if (has_failed || count != 2) { print call ": no result"; exit 1 }
-      printf "%s: %.1f times the work, and the limit is %s\n", call, work[2] / work[1], limit
-      exit work[2] > limit * work[1]
+      if (work[2] > limit * work[1]) {
+        printf "%s: %.1f times the work, and the limit is %s\n", call, work[2] / work[1], limit
+        exit 1
+      }
     }' || status=1
 }
 
-# Quadratic work grows 16 times, and cubic work 64 times.
+# Linear work grows 4 times, quadratic work 16 times, and cubic work 64 times.
+nearly_linear=7
 quadratic=20
+
+for shape in chain fan_out fan_in fork_join residual training grid layered tangle; do
+  for costs in random longest earliest latest; do
+    expect_growth $nearly_linear shaped ":$shape, :$costs, :few" 2000
+    expect_growth $quadratic shaped ":$shape, :$costs, :distinct" 500
+  done
+done
 
 for refusal in detour clash; do expect_growth $quadratic retried ":$refusal" 150; done
 

@@ -1,6 +1,33 @@
 // The calls whose work growth.sh measures. Each takes the number of nodes.
 
 import fusion { Edge, Node }
+import ./shapes { Shape }
+
+// Which edges are the costliest.
+pub type Costs = random | longest | earliest | latest
+
+// With `few`, one node in a hundred can't share a stage with the others. With `distinct`, each node
+// has a kind of its own, and all can share.
+pub type Kinds = few | distinct
+
+pub fn shaped(shape: Shape, costs: Costs, kinds: Kinds, count: Size) -> Int {
+  edges = shape.edges(count).map(edge => Edge {
+    ..edge,
+    cost: match costs {
+      :random => edge.cost
+      :longest => edge.to - edge.from
+      :earliest => count - edge.to
+      :latest => edge.to
+    },
+  })
+
+  nodes = List.filled_by(count, node => Node<Int> {
+    kind: if kinds == :distinct { node } else { Int(node % 100 == 50) },
+    size: 1,
+  })
+
+  fusion.fuse(nodes, edges, count, (a, b) => kinds == :distinct or a == b).stages.size
+}
 
 // Two chains become groups, and then the edge between them is refused again and again, as the other
 // nodes join the first group one at a time. Each node has a kind of its own.
