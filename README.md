@@ -63,7 +63,9 @@ A reason is about the finished stages at the edge's two ends, and is the first o
 ## Speed
 Each shape of graph in test/shapes.stet takes at most about half a second at 50,000 nodes. At a million nodes, chains, fans and residual networks take 1 to 3 seconds, a grid about 18, and a graph with random edges from anywhere about 70.
 
-Two things can make it quadratic. The search for a stage in the middle may visit everything between an edge's two ends. And `can_share` is asked about each pair of different kinds in the two groups, so don't put a node's name or id in its kind.
+Two things can make it about quadratic.
+- The search for a stage in the middle may visit everything between an edge's two ends. A chain of 50,000 nodes takes about 5 seconds if each node also has a costlier edge to the one that's 25,000 further on.
+- `can_share` is asked about each pair of different kinds in the two groups. A stage of 50,000 nodes that all have different kinds takes 1 to 3 seconds, even with a quick test. So leave out of a kind what your test doesn't read, such as a node's name.
 
 ## What's proved
 The claims are on `fuse` in fusion.stet, and their terms are in definitions.stet.
@@ -89,4 +91,4 @@ No rule rests on a check at run time. The two `panic` calls in the code are prov
 
 Your release doesn't have to prove any of this. If you write a claim that rests on these, Stet proves them again for your kinds, which takes about a minute (slow/importer_claims.sh has an example). Your own `claim never panics` can't yet be proved through a call of `fuse`.
 
-**Only tested:** the wording of reasons and failures, that the demo prints the right plan, and that a separate program can import the package. As a check on the claims themselves, the tests also compare plans with slow, plain versions: on every graph of four nodes with three levels of cost, on about 2,000 random graphs of up to 60 nodes, and on 27 graphs of 1,000. Graphs of 50,000 nodes are run and timed, but no test fails if they get slower.
+**Only tested:** the wording of reasons and failures, that the demo prints the right plan, and that a separate program can import the package. As a check on the claims themselves, the tests also compare plans with slow, plain versions: on every graph of four nodes with three levels of cost, on about 2,000 random graphs of up to 60 nodes, and on 27 graphs of 1,000. Graphs of 50,000 nodes are run and timed. test/growth.sh fails if the work on a few thousand nodes grows much faster than the graph, or faster than its square where each node has its own kind.

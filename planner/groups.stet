@@ -9,6 +9,9 @@ internal data Group {
   samples: List<Int>,
 }
 
+// This many of one group's first samples are known to pass with this many of another's.
+internal data Compared { ours: Size = 0, theirs: Size = 0 }
+
 // Node n starts in group n. A group that has been absorbed stays in the list, with no members.
 internal type Partition { pub readonly groups: List<Group>, pub readonly group_of: List<Int> }
   claim @groups.size == @group_of.size
@@ -44,7 +47,9 @@ internal fn Group.clash_with<Kind: Equal>(
   other: Group,
   nodes: [Node<Kind>],
   can_share: pure fn(Kind, Kind) -> Bool,
+  done: Compared = Compared {},
 ) -> (Int, Int)? {
+  proved require done.is_true(self, other, nodes, can_share)
   claim if result is none and @is_accurate(nodes) and other.is_accurate(nodes) {
     every ours in @members {
       every theirs in other.members { can_pair(ours, theirs, nodes, can_share) }
@@ -58,11 +63,12 @@ internal fn Group.clash_with<Kind: Equal>(
   }
 
   for i, ours in @samples {
-    invariant every done in @samples[..i] {
-      every sample in other.samples { can_pair(done, sample, nodes, can_share) }
+    invariant every earlier in @samples[..i] {
+      every sample in other.samples { can_pair(earlier, sample, nodes, can_share) }
     }
 
-    for theirs in other.samples {
+    start = if i < done.ours { done.theirs } else { 0 }
+    for theirs in other.samples[start..] {
       a = nodes[ours].kind
       b = nodes[theirs].kind
       if not (can_share(a, b) and can_share(b, a)) { return (ours, theirs) }
@@ -83,6 +89,7 @@ internal fn Partition.merge<Kind: Equal>(edit self, kept: Int, absorbed: Int, no
   claim @groups[kept].members == old @groups[kept].members + old @groups[absorbed].members
   claim @groups[kept].size == old @groups[kept].size + old @groups[absorbed].size
   claim @groups[absorbed].members.is_empty()
+  claim (old @groups)[kept].samples.is_prefix_of(@groups[kept].samples)
   claim if not (old @groups)[kept].members.is_empty()
       and not (old @groups)[absorbed].members.is_empty() {
     @count() < (old self).count()
@@ -116,6 +123,7 @@ fn Group.absorb<Kind: Equal>(edit self, other: Group, nodes: [Node<Kind>]) {
   claim never panics
   claim @is_accurate(nodes)
   claim @members == old @members + other.members and @size == old @size + other.size
+  claim (old @samples).is_prefix_of(@samples)
 
   @members.extend(other.members)
   @size += other.size
@@ -139,6 +147,31 @@ spec fn has_kind_of<Kind: Equal>(samples: [Int], node: Int, nodes: [Node<Kind>])
       or (nodes.get(sample) is some(ours)
         and nodes.get(node) is some(theirs)
         and ours.kind == theirs.kind)
+  }
+}
+
+internal spec fn Compared.is_true<Kind>(
+  self,
+  ours: Group,
+  theirs: Group,
+  nodes: [Node<Kind>],
+  can_share: pure fn(Kind, Kind) -> Bool,
+) -> Bool {
+  @ours <= ours.samples.size and @theirs <= theirs.samples.size and every i in 0..@ours {
+    every j in 0..@theirs {
+      can_pair(ours.samples[i], theirs.samples[j], nodes, can_share)
+    }
+  }
+}
+
+// Each group that still has members had some before, and has only added to its two lists.
+internal spec fn Partition.has_grown_from(self, before: Partition) -> Bool {
+  @groups.size == before.groups.size and every index, group in @groups {
+    earlier = before.groups[index]
+    group.members.is_empty()
+      or (not earlier.members.is_empty()
+        and earlier.members.is_prefix_of(group.members)
+        and earlier.samples.is_prefix_of(group.samples))
   }
 }
 

@@ -6,6 +6,7 @@ import ../fusion {
   Edge, History, Node, after_merge, are_in_range, can_mix, has_detour, is_best_merge, is_greedy,
   stage_size,
 }
+import ./comparisons { Comparisons }
 import ./group_graph { GroupGraph, is_bypassed, is_first_edge, keeps_detours }
 import ./groups { Partition }
 import ./input { comes_before, lists_each_once, max_count }
@@ -34,10 +35,12 @@ internal fn merge_all<Kind: Equal>(
 
   (ranked, positions) = rank_edges(edges)
   var partition = Partition.new(nodes), graph = GroupGraph.new(ranked, run_order), due = Heap<Int>()
+  var compared = Comparisons.new()
   spec var history = History { states: [partition.group_of] }
   for newest in 0..ranked.size {
     // The rules on sizes and kinds hold after every merge, and not just at the end.
     invariant partition.is_legal(nodes, max_size, can_share)
+    invariant compared.are_true(partition, nodes, can_share)
     invariant graph.is_for(ranked, partition.group_of) and due.size == 0
     invariant history.is_greedy(nodes, edges, max_size, can_share)
       and history.states.last() == partition.group_of
@@ -51,6 +54,7 @@ internal fn merge_all<Kind: Equal>(
       invariant graph.is_for(ranked, partition.group_of)
       invariant history.is_greedy(nodes, edges, max_size, can_share)
         and history.states.last() == partition.group_of
+      invariant compared.are_true(partition, nodes, can_share)
       invariant is_heap(due.items(), is_better)
       invariant every waiting in due.items() { 0 <= waiting <= newest }
 
@@ -67,8 +71,16 @@ internal fn merge_all<Kind: Equal>(
         not is_open(better, before, nodes, ranked, max_size, can_share)
       }
 
-      combined =
-        try_edge(rank, edit partition, edit graph, nodes, ranked, max_size, can_share) else continue
+      combined = try_edge(
+        rank,
+        edit partition,
+        edit graph,
+        edit compared,
+        nodes,
+        ranked,
+        max_size,
+        can_share,
+      ) else continue
 
       proof chose_best(
         rank, before, partition.group_of, nodes, ranked, positions, edges, max_size, can_share,
@@ -127,6 +139,7 @@ fn try_edge<Kind: Equal>(
   rank: Int,
   edit partition: Partition,
   edit graph: GroupGraph,
+  edit compared: Comparisons,
   nodes: [Node<Kind>],
   ranked: [Edge],
   max_size: Int,
@@ -136,8 +149,10 @@ fn try_edge<Kind: Equal>(
   proved require 0 <= rank < ranked.size, every node in nodes { node.size >= 0 }
   proved require partition.is_legal(nodes, max_size, can_share),
     graph.is_for(ranked, partition.group_of)
+  proved require compared.are_true(partition, nodes, can_share)
   claim never panics
   claim terminates
+  claim compared.are_true(partition, nodes, can_share)
   claim partition.is_legal(nodes, max_size, can_share) and graph.is_for(ranked, partition.group_of)
   claim (result is not none) == is_open(rank, before, nodes, ranked, max_size, can_share)
   claim if result is none { identical(partition, old partition) }
@@ -162,8 +177,7 @@ fn try_edge<Kind: Equal>(
   producer = partition.groups[from]
   consumer = partition.groups[to]
   if not producer.fits_with(consumer, max_size) { return none }
-  if producer.clash_with(consumer, nodes, can_share) is not none { return none }
-  prove can_mix(nodes, before, from, to, can_share)
+  if not compared.can_merge(from, to, partition, nodes, can_share) { return none }
   proof groups.union_is_compatible(producer.members, consumer.members, nodes, can_share)
 
   // The smaller group is the one that moves, so no node moves more than log n times.
@@ -175,6 +189,7 @@ fn try_edge<Kind: Equal>(
 
   combined = try graph.try_merge(from, to, kept)
   partition.merge(kept, absorbed, nodes)
+  proof comparisons.survive_merge(compared, old partition, partition, nodes, can_share)
   prove partition.group_of == after_merge(before, from, to, kept)
   proof opens_only_combined(before, from, to, kept, combined, nodes, ranked, max_size, can_share)
   combined
