@@ -71,3 +71,17 @@ test "of several faults, the first is reported" {
   expect fuse(sized([1, 1]), edges, 0, any_kinds) fails :negative_cost(1)
   expect fuse(sized([1]), edges, 0, any_kinds) fails :dangling_edge(1)
 }
+
+// A kind is a tensor's axes, in order. A vector only goes with a matrix that starts with its axis.
+fn have_same_axis(a: Map<Text, Int>, b: Map<Text, Int>) -> Bool {
+  a.size != 1 or b.size != 2 or a.keys()[0] == b.keys()[0]
+}
+
+test "kinds that are equal, but that the test tells apart, don't hide a clash" {
+  by_rows = Map<Text, Int>.of_pairs([("row", 4), ("column", 8)])
+  by_columns = Map<Text, Int>.of_pairs([("column", 8), ("row", 4)])
+  vector = Map<Text, Int>.of_pairs([("row", 4)])
+  nodes = [by_rows, by_columns, vector].map(kind => Node { kind, size: 1 })
+  expect not have_same_axis(vector, by_columns)
+  expect fuse(nodes, [edge(0, 1, 2), edge(1, 2, 1)], 9, have_same_axis).stage_of == [0, 0, 1]
+}
