@@ -116,7 +116,9 @@ internal fn Partition.merge<Kind: Equal>(edit self, kept: Int, absorbed: Int, no
   @groups[kept].absorb(moved, nodes)
 }
 
-fn Group.absorb<Kind: Equal>(edit self, other: Group, nodes: [Node<Kind>]) {
+// A sample stands for every kind that's equal to it, so no test may be able to tell those apart.
+// That's true of a Key, but not of a float, a Map, a Set or a type that has its own `equals`.
+fn Group.absorb<Kind: Key>(edit self, other: Group, nodes: [Node<Kind>]) {
   proved require @is_accurate(nodes) and other.is_accurate(nodes)
   proved require every node in @members + other.members { 0 <= node < nodes.size }
   proved require 0 <= @size + other.size <= Int.max_value()
