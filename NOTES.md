@@ -5,6 +5,7 @@ SPEC.md is silent on these. Each has the answer that the package gives today.
 
 - **Is a node that's over the size limit by itself an error?** No. The limit is on merges, so that node gets a stage of its own.
 - **Is the test of kinds about neighbors, or about a whole stage?** A whole stage. Every two nodes in it have to pass, in both orders, even if they're of the same kind. So the test can't say "a map may follow a reduce, but not come before one".
+- **May a kind hold a float, a Map or a Set, or have its own `equals`?** No, it doesn't compile, and README.md gives a way around that. Only one node of each kind is tested, and equal values of those types can differ, which would break rule 4. The alternative is to take any type and test every pair of nodes, so that a stage of a million nodes would take minutes in place of seconds.
 - **Is a refused edge tried again?** Yes. Once the steps in the middle have joined one of its ends, it goes ahead of every cheaper edge.
 - **Do several edges between two groups count as one costlier edge?** No. Each is ranked by its own cost, though a merge saves them all.
 - **Are a stage's inputs and outputs edges or values?** Edges, since those have the costs. A node that feeds three nodes in other stages makes three outputs.

@@ -38,7 +38,8 @@ demo/main.stet is a longer example, which plans a neural network's kernels. Buil
 ## Using it
 There's one function, `fuse(nodes, edges, max_size, can_share)`. Nodes, edges and stages are known by their positions in their lists.
 
-- A kind is any type that has `==`. Every two nodes in a stage have to pass `can_share` in both orders, even if they're of the same kind. So a test can say "at most one matrix product in a stage". It has to treat equal kinds alike.
+- Every two nodes in a stage have to pass `can_share` in both orders, even if they're of the same kind. So a test can say "at most one matrix product in a stage".
+- A kind is any type that can be a Map's key, such as an integer, a text, or a variant, record or list of those. A float, a Map, a Set or a type with its own `equals` is refused when you compile, since your test could tell two equal ones apart, and only one would be asked about. Keep those in a list of your own, use their positions as the kinds, and pass `(a, b) => can_share(layouts[a], layouts[b])`.
 - A stage's size is the sum of its nodes' sizes, and may equal `max_size`. A node that's over the limit by itself gets a stage of its own.
 - Of two edges with the same cost, the one that's listed first is tried first. Parallel edges are allowed, and edges that cost nothing are fused last.
 - The choice is greedy, so another plan may save more.

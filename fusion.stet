@@ -70,7 +70,9 @@ pub InvalidInput is Shown {
 // that's listed first. A node that's over `max_size` by itself gets a stage of its own.
 //
 // Every two nodes of a stage have to pass `can_share` in both orders, even if they're of one kind.
-pub fn fuse<Kind: Equal>(
+// Only one node of each kind is asked about, so a kind has to be a Key, whose equal values no test
+// can tell apart. If yours holds a float, a Map or a Set, pass its position in a list of your own.
+pub fn fuse<Kind: Key>(
   nodes: [Node<Kind>],
   edges: [Edge],
   max_size: Int,

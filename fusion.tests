@@ -77,11 +77,14 @@ fn have_same_axis(a: Map<Text, Int>, b: Map<Text, Int>) -> Bool {
   a.size != 1 or b.size != 2 or a.keys()[0] == b.keys()[0]
 }
 
-test "kinds that are equal, but that the test tells apart, don't hide a clash" {
+// test/inexact_kinds.sh shows that the Maps themselves are refused.
+test "kinds that are equal, but that the test tells apart, can be given by position" {
   by_rows = Map<Text, Int>.of_pairs([("row", 4), ("column", 8)])
   by_columns = Map<Text, Int>.of_pairs([("column", 8), ("row", 4)])
   vector = Map<Text, Int>.of_pairs([("row", 4)])
-  nodes = [by_rows, by_columns, vector].map(kind => Node { kind, size: 1 })
-  expect not have_same_axis(vector, by_columns)
-  expect fuse(nodes, [edge(0, 1, 2), edge(1, 2, 1)], 9, have_same_axis).stage_of == [0, 0, 1]
+  layouts = [by_rows, by_columns, vector]
+  nodes = List.filled_by(layouts.size, kind => Node<Int> { kind, size: 1 })
+  edges = [edge(0, 1, 2), edge(1, 2, 1)]
+  plan = fuse(nodes, edges, 9, (a, b) => have_same_axis(layouts[a], layouts[b]))
+  expect plan.stage_of == [0, 0, 1]
 }

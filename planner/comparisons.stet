@@ -15,7 +15,7 @@ internal type Comparisons { findings: Map<(Int, Int), Finding> }
 internal fn Comparisons.new() -> Comparisons { Comparisons { findings: Map() } }
 
 // Returns whether every member of one group can share a stage with every member of the other.
-internal fn Comparisons.can_merge<Kind: Equal>(
+internal fn Comparisons.can_merge<Kind: Key>(
   edit self,
   from: Int,
   to: Int,

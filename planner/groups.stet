@@ -22,7 +22,7 @@ internal type Partition { pub readonly groups: List<Group>, pub readonly group_o
     }
   }
 
-internal fn Partition.new<Kind: Equal>(nodes: [Node<Kind>]) -> Partition {
+internal fn Partition.new<Kind: Key>(nodes: [Node<Kind>]) -> Partition {
   claim result.groups.size == nodes.size
   claim every node, group in result.groups { group.members == [node] and group.is_accurate(nodes) }
 
@@ -42,7 +42,7 @@ internal fn Group.fits_with(self, other: Group, max_size: Int) -> Bool {
 }
 
 // Returns a member of this group and one of the other that can't share a stage, if there are any.
-internal fn Group.clash_with<Kind: Equal>(
+internal fn Group.clash_with<Kind: Key>(
   self,
   other: Group,
   nodes: [Node<Kind>],
@@ -79,7 +79,7 @@ internal fn Group.clash_with<Kind: Equal>(
 }
 
 // Moves every member of one group to another.
-internal fn Partition.merge<Kind: Equal>(edit self, kept: Int, absorbed: Int, nodes: [Node<Kind>]) {
+internal fn Partition.merge<Kind: Key>(edit self, kept: Int, absorbed: Int, nodes: [Node<Kind>]) {
   require kept != absorbed, 0 <= kept < @groups.size, 0 <= absorbed < @groups.size
   proved require @is_accurate(nodes)
   proved require 0 <= @groups[kept].size + @groups[absorbed].size <= Int.max_value()
@@ -137,13 +137,13 @@ fn Group.absorb<Kind: Key>(edit self, other: Group, nodes: [Node<Kind>]) {
 // The rest is for proofs.
 
 // The size is the members' total, each sample is a member, and each member's kind has a sample.
-internal spec fn Group.is_accurate<Kind: Equal>(self, nodes: [Node<Kind>]) -> Bool {
+internal spec fn Group.is_accurate<Kind: Key>(self, nodes: [Node<Kind>]) -> Bool {
   @size == total_size(@members, nodes)
     and (every sample in @samples { @members.has(sample) })
     and every node in @members { has_kind_of(@samples, node, nodes) }
 }
 
-spec fn has_kind_of<Kind: Equal>(samples: [Int], node: Int, nodes: [Node<Kind>]) -> Bool {
+spec fn has_kind_of<Kind: Key>(samples: [Int], node: Int, nodes: [Node<Kind>]) -> Bool {
   any sample in samples {
     sample == node
       or (nodes.get(sample) is some(ours)
@@ -182,11 +182,11 @@ internal spec fn Partition.count(self) -> Int {
   @groups.count(group => not group.members.is_empty())
 }
 
-internal spec fn Partition.is_accurate<Kind: Equal>(self, nodes: [Node<Kind>]) -> Bool {
+internal spec fn Partition.is_accurate<Kind: Key>(self, nodes: [Node<Kind>]) -> Bool {
   @groups.size == nodes.size and every group in @groups { group.is_accurate(nodes) }
 }
 
-internal spec fn Partition.is_legal<Kind: Equal>(
+internal spec fn Partition.is_legal<Kind: Key>(
   self,
   nodes: [Node<Kind>],
   max_size: Int,
@@ -196,7 +196,7 @@ internal spec fn Partition.is_legal<Kind: Equal>(
     and every group in @groups { group.is_legal(nodes, max_size, can_share) }
 }
 
-internal spec fn Group.is_legal<Kind: Equal>(
+internal spec fn Group.is_legal<Kind: Key>(
   self,
   nodes: [Node<Kind>],
   max_size: Int,
@@ -208,7 +208,7 @@ internal spec fn Group.is_legal<Kind: Equal>(
 }
 
 // A group's own records say the same as `group_of` does.
-internal proof fn agrees_with_group_of<Kind: Equal>(
+internal proof fn agrees_with_group_of<Kind: Key>(
   partition: Partition,
   index: Int,
   nodes: [Node<Kind>],

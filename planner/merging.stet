@@ -12,7 +12,7 @@ import ./groups { Partition }
 import ./input { comes_before, lists_each_once, max_count }
 import ./paths
 
-internal fn merge_all<Kind: Equal>(
+internal fn merge_all<Kind: Key>(
   nodes: [Node<Kind>],
   edges: [Edge],
   run_order: [u32],
@@ -135,7 +135,7 @@ fn rank_edges(edges: [Edge]) -> (List<Edge>, ProofOnly<List<Int>>) {
 
 // Merges the groups at an edge's ends, if they can be. Returns the first edge of each link that now
 // stands for two.
-fn try_edge<Kind: Equal>(
+fn try_edge<Kind: Key>(
   rank: Int,
   edit partition: Partition,
   edit graph: GroupGraph,

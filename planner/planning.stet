@@ -9,7 +9,7 @@ import ./reasons
 import ./staging
 
 // Its other claims are on `fuse`.
-pub inline fn make_plan<Kind: Equal>(
+pub inline fn make_plan<Kind: Key>(
   nodes: [Node<Kind>],
   edges: [Edge],
   max_size: Int,

@@ -9,7 +9,7 @@ import ./group_graph { GroupGraph }
 import ./groups { Partition }
 import ./paths
 
-internal fn list_unfused<Kind: Equal>(
+internal fn list_unfused<Kind: Key>(
   nodes: [Node<Kind>],
   edges: [Edge],
   partition: Partition,
@@ -68,7 +68,7 @@ internal fn list_unfused<Kind: Equal>(
 }
 
 // Returns the first reason that two linked groups can't merge.
-fn explain<Kind: Equal>(
+fn explain<Kind: Key>(
   from: Int,
   to: Int,
   nodes: [Node<Kind>],

@@ -21,8 +21,9 @@ fn main() {
   named = names.map(kind => Node { kind, size: 1 })
   Console.print("{fusion.fuse(named, edges, 8, (a, b) => a == b).stage_of}")
 
-  scaled = [0.0, 0.5, 1.0].map(kind => Node<F64> { kind, size: 1 })
-  Console.print("{fusion.fuse(scaled, edges, 8, (a, b) => a - b < 0.7).stage_of}")
+  scales = [0.0, 0.5, 1.0]
+  scaled = List.filled_by(scales.size, kind => Node<Int> { kind, size: 1 })
+  Console.print("{fusion.fuse(scaled, edges, 8, (a, b) => scales[a] - scales[b] < 0.7).stage_of}")
 }
 END
 
