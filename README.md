@@ -90,6 +90,6 @@ No rule rests on a check at run time. The two `panic` calls in the code are prov
 
 **Where the proofs stop.** They're made for Int kinds with any test that returns (proved.stet), and for the kinds and tests in demo/ and test/. The same code runs for your kinds, and a panic in your `can_share` is a panic in `fuse`. They assume that memory doesn't run out, and that Stet's standard library works as it says. They say nothing of speed.
 
-Your release doesn't have to prove any of this. If you write a claim that rests on these, Stet proves them again for your kinds, which takes about a minute (slow/importer_claims.sh has an example). Your own `claim never panics` can't yet be proved through a call of `fuse`.
+Your release doesn't have to prove any of this. If you write a claim that rests on these, such as `claim never panics`, Stet proves them again for your kinds, which takes about a minute (slow/importer_claims.sh has an example).
 
 **Only tested:** the wording of reasons and failures, that the demo prints the right plan, and that a separate program can import the package. As a check on the claims themselves, the tests also compare plans with slow, plain versions: on every graph of four nodes with three levels of cost, on about 2,000 random graphs of up to 60 nodes, and on 27 graphs of 1,000. Graphs of 50,000 nodes are run and timed. test/growth.sh fails if the work on a few thousand nodes grows much faster than the graph, or faster than its square where each node has its own kind.

@@ -49,7 +49,10 @@ internal fn Group.clash_with<Kind: Key>(
   can_share: pure fn(Kind, Kind) -> Bool,
   done: Compared = Compared {},
 ) -> (Int, Int)? {
+  proved require every sample in @samples { 0 <= sample < nodes.size }
+  proved require every sample in other.samples { 0 <= sample < nodes.size }
   proved require done.is_true(self, other, nodes, can_share)
+  claim never panics
   claim if result is none and @is_accurate(nodes) and other.is_accurate(nodes) {
     every ours in @members {
       every theirs in other.members { can_pair(ours, theirs, nodes, can_share) }

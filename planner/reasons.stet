@@ -2,8 +2,8 @@
 // since a group that was in the way at the time may have joined one of the edge's ends later.
 
 import ../fusion {
-  Edge, Node, Reason, UnfusedEdge, are_edges_in_order, are_same_stages, can_mix, is_first_reason,
-  runs_between, stage_size,
+  Edge, Node, Reason, UnfusedEdge, are_edges_in_order, are_same_stages, can_mix, has_detour,
+  is_first_reason, runs_between, stage_size,
 }
 import ./group_graph { GroupGraph }
 import ./groups { Partition }
@@ -119,7 +119,7 @@ fn explain<Kind: Key>(
 
   prove can_mix(nodes, partition.group_of, from, to, can_share)
   proof paths.ignores_order(graph.edges, edges, partition.group_of)
-  middle = graph.find_detour(from, to) else panic("an edge that could be fused was left")
+  middle = find_middle(edit graph, from, to)
   proof paths.survives(
     graph.edges,
     partition.group_of,
@@ -130,6 +130,16 @@ fn explain<Kind: Key>(
 
   // A group has the number of one of its nodes.
   :would_cycle(stage_of[middle])
+}
+
+// An importer's `claim never panics` is only proved if this panic is outside the generic code.
+fn find_middle(edit graph: GroupGraph, from: Int, to: Int) -> Int {
+  proved require graph.is_valid(), graph.has_link(from, to)
+  proved require has_detour(graph.edges, graph.group_of, from, to)
+  claim never panics
+  claim graph.is_for(old graph.edges, old graph.group_of) and graph.is_detour(from, result, to)
+
+  graph.find_detour(from, to) else panic("an edge that could be fused was left")
 }
 
 proof fn has_same_size<Kind>(nodes: [Node<Kind>], group_of: [Int], stage_of: [Int], group: Int) {

@@ -92,8 +92,16 @@ internal fn make_stages(partition: Partition, group_order: [u32], run_order: [u3
 
   group_order.map(index => {
     group = partition.groups[index]
-    Stage { nodes: group.members.sorted_by(node => turn[node]), size: group.size }
+    Stage { nodes: in_turn(group.members, turn), size: group.size }
   })
+}
+
+// An importer's `claim never panics` needs these indexes to be proved apart from `make_stages`.
+fn in_turn(members: [Int], turn: [Int]) -> List<Int> {
+  proved require every node in members { 0 <= node < turn.size }
+  claim never panics
+
+  members.sorted_by(node => turn[node])
 }
 
 // Fills in the stages' inputs and outputs.

@@ -24,6 +24,7 @@ fn plan_by_name(nodes: [Node<Text>], edges: [Edge]) -> Plan {
 }
 
 fn plan_by_device(nodes: [Node<Device>], edges: [Edge]) -> Plan {
+  claim never panics
   claim terminates
   claim succeeds == (fusion.are_in_range(nodes, edges, 8) and fusion.is_acyclic(edges))
   claim if succeeds { every edge in edges { result.runs_in_order(edge) } }
