@@ -40,7 +40,6 @@ internal fn merge_all<Kind: Key>(
   for newest in 0..ranked.size {
     // The rules on sizes and kinds hold after every merge, and not just at the end.
     invariant partition.is_legal(nodes, max_size, can_share)
-    invariant compared.are_true(partition, nodes, can_share)
     invariant graph.is_for(ranked, partition.group_of) and due.size == 0
     invariant history.is_greedy(nodes, edges, max_size, can_share)
       and history.states.last() == partition.group_of
@@ -54,9 +53,11 @@ internal fn merge_all<Kind: Key>(
       invariant graph.is_for(ranked, partition.group_of)
       invariant history.is_greedy(nodes, edges, max_size, can_share)
         and history.states.last() == partition.group_of
-      invariant compared.are_true(partition, nodes, can_share)
       invariant is_heap(due.items(), is_better)
       invariant every waiting in due.items() { 0 <= waiting <= newest }
+
+      // No merge makes an earlier comparison of two groups' kinds untrue.
+      invariant compared.are_true(partition, nodes, can_share)
 
       // No edge that has had its turn is forgotten while it could be fused.
       invariant every tried in 0..=newest {

@@ -45,8 +45,6 @@ proof fn opens_only_combined<Kind>(
       is_open(rank, before, nodes, ranked, max_size, can_share)
     }
   } by {
-    prove is_first_edge(ranked, before, rank) and not is_bypassed(edge, ranked, before)
-
     // The group at the edge's start only grows.
     only_grows(nodes, before, after, before[edge.from], after[edge.from])
     only_grows(nodes, before, after, before[edge.to], after[edge.to])  // So does the other end.
