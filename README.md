@@ -92,4 +92,4 @@ No rule rests on a check at run time. The two `panic` calls in the code are prov
 
 Your release doesn't have to prove any of this. If you write a claim that rests on these, such as `claim never panics`, Stet proves them again for your kinds, which takes about a minute (slow/importer_claims.sh has an example).
 
-**Only tested:** the wording of reasons and failures, that the demo prints the right plan, and that a separate program can import the package. As a check on the claims themselves, the tests also compare plans with slow, plain versions: on every graph of four nodes with three levels of cost, on about 2,000 random graphs of up to 60 nodes, and on 27 graphs of 1,000. Graphs of 50,000 nodes are run and timed. test/growth.sh fails if the work on a few thousand nodes grows much faster than the graph, or faster than its square where each node has its own kind.
+**Only tested:** the wording of reasons and failures, that the demo prints the right plan, that a separate program can import the package, and that kinds such as floats are refused. As a check on the claims themselves, the tests also compare plans with slow, plain versions: on every graph of four nodes with three levels of cost, on about 2,000 random graphs of up to 60 nodes, and on 27 graphs of 1,000. Graphs of 50,000 nodes are run and timed. test/growth.sh fails if the work on a few thousand nodes grows much faster than the graph, or faster than its square where each node has its own kind.
