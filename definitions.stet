@@ -1,4 +1,7 @@
 // The terms that the claims on `fuse` are written in. None of this is compiled.
+//
+// A term that ends in `_with_values` covers every call. Its plain form is for a call that gives no
+// results and no value limit.
 
 part of fusion
 
@@ -14,6 +17,10 @@ spec fn have_valid_numbers<Kind>(nodes: [Node<Kind>], edges: [Edge], max_size: I
 
 spec fn Edge.dangles(self, node_count: Int) -> Bool {
   not (0 <= @from < node_count and 0 <= @to < node_count)
+}
+
+pub spec fn are_values_in_range(node_count: Int, results: [Int]) -> Bool {
+  every node in results { 0 <= node < node_count }
 }
 
 // The input has this fault, and none that would be reported before it.
@@ -37,6 +44,24 @@ pub spec fn is_first_fault<Kind>(
     :graph_too_large =>
       have_valid_numbers(nodes, edges, max_size) and not are_in_range(nodes, edges, max_size)
     :cyclic(cycle) => are_in_range(nodes, edges, max_size) and is_cycle(cycle, edges)
+    :dangling_result(_) => false
+  }
+}
+
+pub spec fn is_first_fault_with_values<Kind>(
+  fault: InvalidInput,
+  nodes: [Node<Kind>],
+  edges: [Edge],
+  max_size: Int,
+  results: [Int],
+) -> Bool {
+  is_graph_valid = are_in_range(nodes, edges, max_size) and is_acyclic(edges)
+  match fault {
+    :dangling_result(at) => is_graph_valid
+      and 0 <= at < results.size
+      and are_values_in_range(nodes.size, results[..at])
+      and not (0 <= results[at] < nodes.size)
+    else => is_first_fault(fault, nodes, edges, max_size)
   }
 }
 

@@ -1,5 +1,6 @@
 // Merges neighboring nodes of an acyclic graph into larger stages, to save the cost of handing data
-// from one to the next. A node, an edge or a stage is known by its position in its list.
+// from one to the next. A node, an edge or a stage is known by its position in its list. Each node
+// makes one value, which is known by the node's position, and which all of its edges carry.
 
 pub module
 
@@ -25,6 +26,8 @@ pub data Stage {
   size: Int,
   inputs: List<Int> = [],   // The edges that come from earlier stages.
   outputs: List<Int> = [],  // The edges that go to later stages.
+  reads: List<Int> = [],    // The nodes outside it that have an edge into it, in rising order.
+  writes: List<Int> = [],   // Its nodes that are results or feed another stage, in rising order.
 }
 
 pub data UnfusedEdge { edge: Int, reason: Reason }
@@ -50,8 +53,9 @@ pub type InvalidInput =
   | negative_size(Int)  // This holds the node.
   | negative_cost(Int)  // This holds the edge.
   | dangling_edge(Int)  // This holds an edge with an end that isn't a node.
-  | cyclic(List<Int>)   // Each of these nodes has an edge to the next, and the last to the first.
+  | cyclic(List<Int>)   // Each node has an edge to the next, and the last to the first.
   | graph_too_large
+  | dangling_result(Int)  // This holds a position in the list of results.
 
 pub InvalidInput is Shown {
   fn text(self) -> Text {
@@ -62,6 +66,7 @@ pub InvalidInput is Shown {
       :dangling_edge(edge) => "edge {edge} refers to a node that doesn't exist"
       :cyclic(nodes) => "nodes {nodes} form a cycle"
       :graph_too_large => "the graph has more than 2^30 nodes or edges"
+      :dangling_result(at) => "result {at} refers to a node that doesn't exist"
     }
   }
 }
@@ -72,16 +77,24 @@ pub InvalidInput is Shown {
 // Every two nodes of a stage have to pass `can_share` in both orders, even if they're of one kind.
 // Only one node of each kind is asked about, so a kind has to be a Key, whose equal values no test
 // can tell apart. If yours holds a float, a Map or a Set, pass its position in a list of your own.
+//
+// A node is a result if it's in `results`, or if no edge leaves it. Its stage always writes it.
 pub fn fuse<Kind: Key>(
   nodes: [Node<Kind>],
   edges: [Edge],
   max_size: Int,
   can_share: pure fn(Kind, Kind) -> Bool,
+  results: [Int] = [],
 ) -> Plan fails InvalidInput {
   claim never panics
   claim terminates
-  claim succeeds == (are_in_range(nodes, edges, max_size) and is_acyclic(edges))
-  claim if fails fault { is_first_fault(fault, nodes, edges, max_size) }
+  claim succeeds
+    == (are_in_range(nodes, edges, max_size)
+      and is_acyclic(edges)
+      and are_values_in_range(nodes.size, results))
+  claim if fails fault {
+    is_first_fault_with_values(fault, nodes, edges, max_size, results)
+  }
 
   claim if succeeds { result.has_each_node_once(nodes.size) }
   claim if succeeds {
@@ -128,5 +141,5 @@ pub fn fuse<Kind: Key>(
     is_greedy(result.stage_of, nodes, edges, max_size, can_share)
   }
 
-  planning.make_plan(nodes, edges, max_size, can_share)
+  planning.make_plan(nodes, edges, max_size, can_share, results)
 }

@@ -12,8 +12,8 @@ test "an empty graph has an empty plan" {
 test "stages and their nodes are in running order, however the nodes were numbered" {
   plan = fuse(sized([1, 2, 1, 2]), [edge(3, 2, 8), edge(2, 1, 1), edge(1, 0, 7)], 3, any_kinds)
   expect plan.stages == [
-    Stage { nodes: [3, 2], size: 3, outputs: [1] },
-    Stage { nodes: [1, 0], size: 3, inputs: [1] },
+    Stage { nodes: [3, 2], size: 3, outputs: [1], writes: [2] },
+    Stage { nodes: [1, 0], size: 3, inputs: [1], reads: [2], writes: [0] },
   ]
   expect plan.stage_of == [1, 1, 0, 0]
   expect plan.unfused == [UnfusedEdge { edge: 1, reason: :too_large }]

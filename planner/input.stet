@@ -25,6 +25,12 @@ internal fn check_ranges<Kind>(nodes: [Node<Kind>], edges: [Edge], max_size: Int
   if nodes.size > max_count or edges.size > max_count { fail :graph_too_large }
 }
 
+internal fn check_values(node_count: Int, results: [Int]) fails InvalidInput {
+  if results.find_where(node => not (0 <= node < node_count)) is some(at) {
+    fail :dangling_result(at)
+  }
+}
+
 // Where a node is in the search for a run order. The numbers are positions in those lists.
 type Visit = unseen | on_path(Int) | in_order(Int)
 

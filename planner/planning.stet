@@ -7,6 +7,7 @@ import ./input
 import ./merging
 import ./reasons
 import ./staging
+import ./values
 
 // Its other claims are on `fuse`.
 pub inline fn make_plan<Kind: Key>(
@@ -14,6 +15,7 @@ pub inline fn make_plan<Kind: Key>(
   edges: [Edge],
   max_size: Int,
   can_share: pure fn(Kind, Kind) -> Bool,
+  results: [Int],
 ) -> Plan fails InvalidInput {
   claim if succeeds {
     every stage in result.stages { stage.size == total_size(stage.nodes, nodes) }
@@ -22,6 +24,7 @@ pub inline fn make_plan<Kind: Key>(
   input.check_ranges(nodes, edges, max_size)
   run_order = input.run_order(nodes.size, edges)
   proof input.ordered_graph_is_acyclic(edges, run_order)
+  input.check_values(nodes.size, results)
   var (partition, graph) = merging.merge_all(nodes, edges, run_order, max_size, can_share)
 
   group_order = staging.order_groups(partition, edges, graph)
@@ -33,6 +36,8 @@ pub inline fn make_plan<Kind: Key>(
   }
 
   staging.connect(edit stages, edges, stage_of)
+  values.list_reads(edit stages, edges)
+  values.list_writes(edit stages, edges, results, stage_of)
   unfused = reasons.list_unfused(nodes, edges, partition, edit graph, stage_of, max_size, can_share)
   saving = staging.saving(edges, stage_of)
   Plan { stages, stage_of, unfused, saving }

@@ -5,7 +5,13 @@ import fusion { Edge, Node, Plan }
 import random
 
 // Kinds are 0 to 3, and each ordered pair of them has a bit in `clashes`.
-data Problem { nodes: List<Node<Int>>, edges: List<Edge>, max_size: Int, clashes: Int }
+data Problem {
+  nodes: List<Node<Int>>,
+  edges: List<Edge>,
+  max_size: Int,
+  clashes: Int,
+  results: List<Int> = [],
+}
 
 fn Problem.allows(self, a: Int, b: Int) -> Bool { (@clashes >> (a * 4 + b)) & 1 == 0 }
 
@@ -25,6 +31,20 @@ fn Problem.has_path(self, stage_of: [Int], start: Int, goal: Int) -> Bool {
   }
 
   seen.has(goal)
+}
+
+fn Problem.is_result(self, node: Int) -> Bool {
+  @results.has(node) or @edges.all(edge => edge.from != node)
+}
+
+fn Problem.reads(self, members: [Int]) -> List<Int> {
+  entering = @edges.filter(edge => members.has(edge.to) and not members.has(edge.from))
+  indexes(@nodes.size).filter(node => entering.any(edge => edge.from == node))
+}
+
+fn Problem.writes(self, members: [Int]) -> List<Int> {
+  leaving = @edges.filter(edge => members.has(edge.from) and not members.has(edge.to))
+  members.sorted().filter(node => @is_result(node) or leaving.any(edge => edge.from == node))
 }
 
 fn Problem.is_legal(self, stage_of: [Int], stage: Int) -> Bool {
@@ -74,10 +94,29 @@ fn expect_sound_stages(problem: Problem, plan: Plan) {
     ending = indexes(problem.edges.size).filter(edge => stage.nodes.has(problem.edges[edge].to))
     expect stage.inputs == ending.filter(edge => not starting.has(edge))
     expect stage.outputs == starting.filter(edge => not ending.has(edge))
+    expect stage.reads == problem.reads(stage.nodes) and stage.writes == problem.writes(stage.nodes)
     saving += starting.filter(edge => ending.has(edge)).sum(edge => problem.edges[edge].cost)
   }
 
   expect plan.saving == saving
+}
+
+// Runs the stages in order, giving each only its reads and keeping only its writes.
+fn expect_run_gives_results(problem: Problem, plan: Plan) {
+  var kept = Set<Int>()
+  for stage in plan.stages {
+    var at_hand = Set.of(stage.reads)
+    expect kept.has_all(at_hand)
+    for node in stage.nodes {
+      expect problem.edges.all(edge => edge.to != node or at_hand.has(edge.from))
+      at_hand.add(node)
+    }
+
+    expect stage.writes.all(node => at_hand.has(node))
+    kept.extend(stage.writes)
+  }
+
+  expect indexes(problem.nodes.size).all(node => kept.has(node) or not problem.is_result(node))
 }
 
 fn expect_true_reasons(problem: Problem, plan: Plan) {
@@ -100,8 +139,15 @@ fn expect_true_reasons(problem: Problem, plan: Plan) {
 }
 
 fn expect_right_plan(problem: Problem) {
-  plan = fusion.fuse(problem.nodes, problem.edges, problem.max_size, (a, b) => problem.allows(a, b))
+  plan = fusion.fuse(
+    problem.nodes,
+    problem.edges,
+    problem.max_size,
+    (a, b) => problem.allows(a, b),
+    problem.results,
+  )
   expect_sound_stages(problem, plan)
+  expect_run_gives_results(problem, plan)
   expect_true_reasons(problem, plan)
   expect_same_as_model(problem, plan)
 }
@@ -119,7 +165,9 @@ fn random_problem(seed: Int, node_count: Size) -> Problem {
 
   for _ in 0..rng.below(4) { clashes |= 1 << rng.below(16) }
   nodes = List.filled_by(node_count, _ => Node<Int> { kind: rng.below(4), size: rng.below(4) })
-  Problem { nodes, edges, max_size: rng.below(2 * node_count), clashes }
+  max_size = rng.below(2 * node_count)
+  results = List.filled_by(rng.below(4), _ => Int(rng.below(node_count)))
+  Problem { nodes, edges, max_size, clashes, results }
 }
 
 test "small random graphs" {
