@@ -19,8 +19,12 @@ spec fn Edge.dangles(self, node_count: Int) -> Bool {
   not (0 <= @from < node_count and 0 <= @to < node_count)
 }
 
-pub spec fn are_values_in_range(node_count: Int, results: [Int]) -> Bool {
-  every node in results { 0 <= node < node_count }
+pub spec fn are_values_in_range(node_count: Int, results: [Int], max_values: Int?) -> Bool {
+  is_within(0, max_values) and every node in results { 0 <= node < node_count }
+}
+
+pub spec fn is_within(count: Int, max_values: Int?) -> Bool {
+  if max_values is some(most) { count <= most } else { true }
 }
 
 // The input has this fault, and none that would be reported before it.
@@ -44,7 +48,7 @@ pub spec fn is_first_fault<Kind>(
     :graph_too_large =>
       have_valid_numbers(nodes, edges, max_size) and not are_in_range(nodes, edges, max_size)
     :cyclic(cycle) => are_in_range(nodes, edges, max_size) and is_cycle(cycle, edges)
-    :dangling_result(_) => false
+    :negative_value_limit | :dangling_result(_) => false
   }
 }
 
@@ -54,12 +58,14 @@ pub spec fn is_first_fault_with_values<Kind>(
   edges: [Edge],
   max_size: Int,
   results: [Int],
+  max_values: Int?,
 ) -> Bool {
   is_graph_valid = are_in_range(nodes, edges, max_size) and is_acyclic(edges)
   match fault {
+    :negative_value_limit => is_graph_valid and max_values is some(most) and most < 0
     :dangling_result(at) => is_graph_valid
       and 0 <= at < results.size
-      and are_values_in_range(nodes.size, results[..at])
+      and are_values_in_range(nodes.size, results[..at], max_values)
       and not (0 <= results[at] < nodes.size)
     else => is_first_fault(fault, nodes, edges, max_size)
   }
@@ -195,6 +201,26 @@ pub spec fn UnfusedEdge.is_explained<Kind>(
     and is_first_reason(@reason, from, to, stage_of, nodes, edges, max_size, can_share)
 }
 
+pub spec fn UnfusedEdge.is_explained_with_values<Kind>(
+  self,
+  stage_of: [Int],
+  nodes: [Node<Kind>],
+  edges: [Edge],
+  max_size: Int,
+  can_share: pure fn(Kind, Kind) -> Bool,
+  results: [Int],
+  max_values: Int?,
+) -> Bool {
+  if @reason is :too_many_values(count) {
+    edges.get(@edge) is some(edge)
+      and edge.can_fuse(stage_of, nodes, edges, max_size, can_share)
+      and count == edge.merged_count(stage_of, edges, results)
+      and not is_within(count, max_values)
+  } else {
+    @is_explained(stage_of, nodes, edges, max_size, can_share)
+  }
+}
+
 // The reason is true of the two stages, and none that would be given before it is.
 pub spec fn is_first_reason<Kind>(
   reason: Reason,
@@ -218,6 +244,7 @@ pub spec fn is_first_reason<Kind>(
       and can_mix(nodes, stage_of, from, to, can_share)
       and stage_of.has(middle)
       and runs_between(edges, stage_of, from, middle, to)
+    :too_many_values(_) => false
   }
 }
 
@@ -254,6 +281,41 @@ pub spec fn can_pair<Kind>(
   }
 }
 
+pub spec fn is_result(node: Int, edges: [Edge], results: [Int]) -> Bool {
+  results.has(node) or every edge in edges { edge.from != node }
+}
+
+pub spec fn is_read(node: Int, stage: Int, stage_of: [Int], edges: [Edge]) -> Bool {
+  stage_of.get(node) != stage
+    and any edge in edges { edge.from == node and stage_of.get(edge.to) == stage }
+}
+
+pub spec fn is_written(
+  node: Int,
+  stage: Int,
+  stage_of: [Int],
+  edges: [Edge],
+  results: [Int],
+) -> Bool {
+  stage_of.get(node) == stage
+    and (is_result(node, edges, results)
+      or any edge in edges { edge.from == node and stage_of.get(edge.to) != stage })
+}
+
+pub spec fn value_count(stage: Int, stage_of: [Int], edges: [Edge], results: [Int]) -> Int {
+  opaque
+  all = range_list(0, stage_of.size)
+  all.count(node => is_read(node, stage, stage_of, edges))
+    + all.count(node => is_written(node, stage, stage_of, edges, results))
+}
+
+// The count that the stages at the edge's ends would have together.
+pub spec fn Edge.merged_count(self, stage_of: [Int], edges: [Edge], results: [Int]) -> Int {
+  from = stage_of.get(@from) else return 0
+  to = stage_of.get(@to) else return 0
+  value_count(from, after_merge(stage_of, from, to, from), edges, results)
+}
+
 // The two lists put the same nodes together, though they may number the stages differently.
 pub spec fn are_same_stages(stage_of: [Int], other: [Int]) -> Bool {
   stage_of.size == other.size and every a, first in stage_of {
@@ -278,6 +340,20 @@ pub spec fn Edge.can_fuse<Kind>(
     and not has_detour(edges, stage_of, from, to)
 }
 
+pub spec fn Edge.can_fuse_with_values<Kind>(
+  self,
+  stage_of: [Int],
+  nodes: [Node<Kind>],
+  edges: [Edge],
+  max_size: Int,
+  can_share: pure fn(Kind, Kind) -> Bool,
+  results: [Int],
+  max_values: Int?,
+) -> Bool {
+  @can_fuse(stage_of, nodes, edges, max_size, can_share)
+    and is_within(@merged_count(stage_of, edges, results), max_values)
+}
+
 // The stages at the edge's ends have become one, with the number of either. No other has changed.
 pub spec fn Edge.was_fused(self, before: [Int], after: [Int]) -> Bool {
   before.get(@from) is some(from)
@@ -300,8 +376,20 @@ pub spec fn is_greedy<Kind>(
   max_size: Int,
   can_share: pure fn(Kind, Kind) -> Bool,
 ) -> Bool {
+  is_greedy_with_values(stage_of, nodes, edges, max_size, can_share, [], none)
+}
+
+pub spec fn is_greedy_with_values<Kind>(
+  stage_of: [Int],
+  nodes: [Node<Kind>],
+  edges: [Edge],
+  max_size: Int,
+  can_share: pure fn(Kind, Kind) -> Bool,
+  results: [Int],
+  max_values: Int?,
+) -> Bool {
   any history: History {
-    history.is_greedy(nodes, edges, max_size, can_share)
+    history.is_greedy(nodes, edges, max_size, can_share, results, max_values)
       and history.states.last() is some(end)
       and are_same_stages(end, stage_of)
   }
@@ -313,9 +401,20 @@ pub spec fn History.is_greedy<Kind>(
   edges: [Edge],
   max_size: Int,
   can_share: pure fn(Kind, Kind) -> Bool,
+  results: [Int],
+  max_values: Int?,
 ) -> Bool {
   @states.size > 0 and @states[0] == range_list(0, nodes.size) and every i in 1..@states.size {
-    is_best_merge(@states[i - 1], @states[i], nodes, edges, max_size, can_share)
+    is_best_merge(
+      @states[i - 1],
+      @states[i],
+      nodes,
+      edges,
+      max_size,
+      can_share,
+      results,
+      max_values,
+    )
   }
 }
 
@@ -327,14 +426,18 @@ pub spec fn is_best_merge<Kind>(
   edges: [Edge],
   max_size: Int,
   can_share: pure fn(Kind, Kind) -> Bool,
+  results: [Int],
+  max_values: Int?,
 ) -> Bool {
   opaque
   any index, edge in edges {
     edge.was_fused(before, after)
-      and edge.can_fuse(before, nodes, edges, max_size, can_share)
+      and edge.can_fuse_with_values(before, nodes, edges, max_size, can_share, results, max_values)
       and every other, rival in edges {
         if rival.cost > edge.cost or (rival.cost == edge.cost and other < index) {
-          not rival.can_fuse(before, nodes, edges, max_size, can_share)
+          not rival.can_fuse_with_values(
+            before, nodes, edges, max_size, can_share, results, max_values,
+          )
         }
       }
   }

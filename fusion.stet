@@ -37,6 +37,7 @@ pub type Reason =
   | too_large
   | incompatible(Int, Int)  // A node of the earlier stage, and one of the later.
   | would_cycle(Int)        // A third stage, which has to run between them.
+  | too_many_values(Int)    // How many they'd read and write together.
 
 pub Reason is Shown {
   fn text(self) -> Text {
@@ -44,6 +45,8 @@ pub Reason is Shown {
       :too_large => "the merged stage would be over the size limit"
       :incompatible(earlier, later) => "nodes {earlier} and {later} can't share a stage"
       :would_cycle(stage) => "stage {stage} has to run in between"
+      :too_many_values(count) =>
+        "the merged stage's value count would be {count}, which is over the limit"
     }
   }
 }
@@ -55,6 +58,7 @@ pub type InvalidInput =
   | dangling_edge(Int)  // This holds an edge with an end that isn't a node.
   | cyclic(List<Int>)   // Each node has an edge to the next, and the last to the first.
   | graph_too_large
+  | negative_value_limit
   | dangling_result(Int)  // This holds a position in the list of results.
 
 pub InvalidInput is Shown {
@@ -66,6 +70,7 @@ pub InvalidInput is Shown {
       :dangling_edge(edge) => "edge {edge} refers to a node that doesn't exist"
       :cyclic(nodes) => "nodes {nodes} form a cycle"
       :graph_too_large => "the graph has more than 2^30 nodes or edges"
+      :negative_value_limit => "the value limit is negative"
       :dangling_result(at) => "result {at} refers to a node that doesn't exist"
     }
   }
@@ -79,21 +84,23 @@ pub InvalidInput is Shown {
 // can tell apart. If yours holds a float, a Map or a Set, pass its position in a list of your own.
 //
 // A node is a result if it's in `results`, or if no edge leaves it. Its stage always writes it.
+// No merge is made that would leave a stage with more than `max_values` reads and writes in all.
 pub fn fuse<Kind: Key>(
   nodes: [Node<Kind>],
   edges: [Edge],
   max_size: Int,
   can_share: pure fn(Kind, Kind) -> Bool,
   results: [Int] = [],
+  max_values: Int? = none,
 ) -> Plan fails InvalidInput {
   claim never panics
   claim terminates
   claim succeeds
     == (are_in_range(nodes, edges, max_size)
       and is_acyclic(edges)
-      and are_values_in_range(nodes.size, results))
+      and are_values_in_range(nodes.size, results, max_values))
   claim if fails fault {
-    is_first_fault_with_values(fault, nodes, edges, max_size, results)
+    is_first_fault_with_values(fault, nodes, edges, max_size, results, max_values)
   }
 
   claim if succeeds { result.has_each_node_once(nodes.size) }
@@ -133,13 +140,15 @@ pub fn fuse<Kind: Key>(
 
   claim if succeeds {
     every left in result.unfused {
-      left.is_explained(result.stage_of, nodes, edges, max_size, can_share)
+      left.is_explained_with_values(
+        result.stage_of, nodes, edges, max_size, can_share, results, max_values,
+      )
     }
   }
 
   claim if succeeds {
-    is_greedy(result.stage_of, nodes, edges, max_size, can_share)
+    is_greedy_with_values(result.stage_of, nodes, edges, max_size, can_share, results, max_values)
   }
 
-  planning.make_plan(nodes, edges, max_size, can_share, results)
+  planning.make_plan(nodes, edges, max_size, can_share, results, max_values)
 }

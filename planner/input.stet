@@ -25,7 +25,8 @@ internal fn check_ranges<Kind>(nodes: [Node<Kind>], edges: [Edge], max_size: Int
   if nodes.size > max_count or edges.size > max_count { fail :graph_too_large }
 }
 
-internal fn check_values(node_count: Int, results: [Int]) fails InvalidInput {
+internal fn check_values(node_count: Int, results: [Int], max_values: Int?) fails InvalidInput {
+  if max_values is some(most) and most < 0 { fail :negative_value_limit }
   if results.find_where(node => not (0 <= node < node_count)) is some(at) {
     fail :dangling_result(at)
   }

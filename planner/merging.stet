@@ -11,6 +11,7 @@ import ./group_graph { GroupGraph, is_bypassed, is_first_edge, keeps_detours }
 import ./groups { Partition }
 import ./input { comes_before, lists_each_once, max_count }
 import ./paths
+import ./value_limit { ValueLimit }
 
 internal fn merge_all<Kind: Key>(
   nodes: [Node<Kind>],
@@ -18,6 +19,7 @@ internal fn merge_all<Kind: Key>(
   run_order: [u32],
   max_size: Int,
   can_share: pure fn(Kind, Kind) -> Bool,
+  edit limit: ValueLimit,
 ) -> (Partition, GroupGraph) {
   proved require are_in_range(nodes, edges, max_size)
   proved require lists_each_once(run_order, nodes.size)
@@ -41,7 +43,7 @@ internal fn merge_all<Kind: Key>(
     // The rules on sizes and kinds hold after every merge, and not just at the end.
     invariant partition.is_legal(nodes, max_size, can_share)
     invariant graph.is_for(ranked, partition.group_of) and due.size == 0
-    invariant history.is_greedy(nodes, edges, max_size, can_share)
+    invariant history.is_greedy(nodes, edges, max_size, can_share, [], none)
       and history.states.last() == partition.group_of
     invariant every rank in 0..newest {
       not is_open(rank, partition.group_of, nodes, ranked, max_size, can_share)
@@ -51,7 +53,7 @@ internal fn merge_all<Kind: Key>(
     while due.pop(is_better) is some(rank) {
       // The links follow the groups, and never form a cycle.
       invariant graph.is_for(ranked, partition.group_of)
-      invariant history.is_greedy(nodes, edges, max_size, can_share)
+      invariant history.is_greedy(nodes, edges, max_size, can_share, [], none)
         and history.states.last() == partition.group_of
       invariant is_heap(due.items(), is_better)
       invariant every waiting in due.items() { 0 <= waiting <= newest }
@@ -72,11 +74,12 @@ internal fn merge_all<Kind: Key>(
         not is_open(better, before, nodes, ranked, max_size, can_share)
       }
 
-      combined = try_edge(
+      reopened = try_edge(
         rank,
         edit partition,
         edit graph,
         edit compared,
+        edit limit,
         nodes,
         ranked,
         max_size,
@@ -90,12 +93,12 @@ internal fn merge_all<Kind: Key>(
 
       // Groups only grow, so a refusal for size or kinds is final. A detour ends when its last
       // group joins one of its ends, and that combines a link of the detour with the one that it
-      // blocked.
+      // blocked. A refusal for values ends when either of its groups merges.
       spec waiting = due.items()
-      for at, earlier in combined {
+      for at, earlier in reopened {
         invariant is_heap(due.items(), is_better)
         invariant every kept in waiting { due.items().has(kept) }
-        invariant every done in combined[..at] { done > newest or due.items().has(done) }
+        invariant every done in reopened[..at] { done > newest or due.items().has(done) }
 
         if earlier <= newest { due.push(earlier, is_better) }
       }
@@ -134,13 +137,14 @@ fn rank_edges(edges: [Edge]) -> (List<Edge>, ProofOnly<List<Int>>) {
   (ranked, proof_only(positions))
 }
 
-// Merges the groups at an edge's ends, if they can be. Returns the first edge of each link that now
-// stands for two.
+// Merges the groups at an edge's ends, if they can be. Returns the edges to try again, which are
+// the first of each link that now stands for two, and those that may now fit the limit on values.
 fn try_edge<Kind: Key>(
   rank: Int,
   edit partition: Partition,
   edit graph: GroupGraph,
   edit compared: Comparisons,
+  edit limit: ValueLimit,
   nodes: [Node<Kind>],
   ranked: [Edge],
   max_size: Int,
@@ -178,6 +182,13 @@ fn try_edge<Kind: Key>(
   producer = partition.groups[from]
   consumer = partition.groups[to]
   if not producer.fits_with(consumer, max_size) { return none }
+
+  // This comes before the slower tests, since it may refuse an edge again after every merge.
+  if limit.count_if_over(from, to) is not none {
+    limit.refuse(rank, from, to)
+    return none
+  }
+
   if not compared.can_merge(from, to, partition, nodes, can_share) { return none }
   proof groups.union_is_compatible(producer.members, consumer.members, nodes, can_share)
 
@@ -193,7 +204,7 @@ fn try_edge<Kind: Key>(
   proof comparisons.survive_merge(compared, old partition, partition, nodes, can_share)
   prove partition.group_of == after_merge(before, from, to, kept)
   proof opens_only_combined(before, from, to, kept, combined, nodes, ranked, max_size, can_share)
-  combined
+  combined + limit.merge(kept, absorbed)
 }
 
 fn is_better(rank: Int, other: Int) -> Bool { rank < other }

@@ -7,6 +7,7 @@ import ./input
 import ./merging
 import ./reasons
 import ./staging
+import ./value_limit { ValueLimit }
 import ./values
 
 // Its other claims are on `fuse`.
@@ -16,6 +17,7 @@ pub inline fn make_plan<Kind: Key>(
   max_size: Int,
   can_share: pure fn(Kind, Kind) -> Bool,
   results: [Int],
+  max_values: Int?,
 ) -> Plan fails InvalidInput {
   claim if succeeds {
     every stage in result.stages { stage.size == total_size(stage.nodes, nodes) }
@@ -24,8 +26,10 @@ pub inline fn make_plan<Kind: Key>(
   input.check_ranges(nodes, edges, max_size)
   run_order = input.run_order(nodes.size, edges)
   proof input.ordered_graph_is_acyclic(edges, run_order)
-  input.check_values(nodes.size, results)
-  var (partition, graph) = merging.merge_all(nodes, edges, run_order, max_size, can_share)
+  input.check_values(nodes.size, results, max_values)
+  var limit = ValueLimit.new(nodes.size, edges, results, max_values)
+  var (partition, graph) =
+    merging.merge_all(nodes, edges, run_order, max_size, can_share, edit limit)
 
   group_order = staging.order_groups(partition, edges, graph)
   stage_of = staging.number_stages(partition, group_order)
@@ -38,7 +42,8 @@ pub inline fn make_plan<Kind: Key>(
   staging.connect(edit stages, edges, stage_of)
   values.list_reads(edit stages, edges)
   values.list_writes(edit stages, edges, results, stage_of)
-  unfused = reasons.list_unfused(nodes, edges, partition, edit graph, stage_of, max_size, can_share)
+  unfused =
+    reasons.list_unfused(nodes, edges, partition, edit graph, stage_of, max_size, can_share, limit)
   saving = staging.saving(edges, stage_of)
   Plan { stages, stage_of, unfused, saving }
 }

@@ -8,6 +8,7 @@ import ../fusion {
 import ./group_graph { GroupGraph }
 import ./groups { Partition }
 import ./paths
+import ./value_limit { ValueLimit }
 
 internal fn list_unfused<Kind: Key>(
   nodes: [Node<Kind>],
@@ -17,6 +18,7 @@ internal fn list_unfused<Kind: Key>(
   stage_of: [Int],
   max_size: Int,
   can_share: pure fn(Kind, Kind) -> Bool,
+  limit: ValueLimit,
 ) -> List<UnfusedEdge> {
   proved require graph.is_valid(), graph.group_of == partition.group_of
   proved require is_permutation(graph.edges, edges), are_same_stages(partition.group_of, stage_of)
@@ -58,7 +60,7 @@ internal fn list_unfused<Kind: Key>(
     from = partition.group_of[edge.from]
     to = partition.group_of[edge.to]
     reason = known.get_or_insert_by((from, to), () => {
-      explain(from, to, nodes, given, partition, edit graph, stage_of, max_size, can_share)
+      explain(from, to, nodes, given, partition, edit graph, stage_of, max_size, can_share, limit)
     })
 
     unfused.push(UnfusedEdge { edge: index, reason })
@@ -78,6 +80,7 @@ fn explain<Kind: Key>(
   stage_of: [Int],
   max_size: Int,
   can_share: pure fn(Kind, Kind) -> Bool,
+  limit: ValueLimit,
 ) -> Reason {
   proved require graph.is_valid(), graph.group_of == partition.group_of, graph.has_link(from, to)
   proved require is_permutation(graph.edges, edges), are_same_stages(partition.group_of, stage_of)
@@ -119,7 +122,7 @@ fn explain<Kind: Key>(
 
   prove can_mix(nodes, partition.group_of, from, to, can_share)
   proof paths.ignores_order(graph.edges, edges, partition.group_of)
-  middle = find_middle(edit graph, from, to)
+  middle = graph.find_detour(from, to) else return :too_many_values(excess_count(limit, from, to))
   proof paths.survives(
     graph.edges,
     partition.group_of,
@@ -133,13 +136,8 @@ fn explain<Kind: Key>(
 }
 
 // An importer's `claim never panics` is only proved if this panic is outside the generic code.
-fn find_middle(edit graph: GroupGraph, from: Int, to: Int) -> Int {
-  proved require graph.is_valid(), graph.has_link(from, to)
-  proved require has_detour(graph.edges, graph.group_of, from, to)
-  claim never panics
-  claim graph.is_for(old graph.edges, old graph.group_of) and graph.is_detour(from, result, to)
-
-  graph.find_detour(from, to) else panic("an edge that could be fused was left")
+fn excess_count(limit: ValueLimit, from: Int, to: Int) -> Int {
+  limit.count_if_over(from, to) else panic("an edge that could be fused was left")
 }
 
 proof fn has_same_size<Kind>(nodes: [Node<Kind>], group_of: [Int], stage_of: [Int], group: Int) {

@@ -11,6 +11,7 @@ data Problem {
   max_size: Int,
   clashes: Int,
   results: List<Int> = [],
+  max_values: Int? = none,
 }
 
 fn Problem.allows(self, a: Int, b: Int) -> Bool { (@clashes >> (a * 4 + b)) & 1 == 0 }
@@ -47,10 +48,17 @@ fn Problem.writes(self, members: [Int]) -> List<Int> {
   members.sorted().filter(node => @is_result(node) or leaving.any(edge => edge.from == node))
 }
 
+fn Problem.value_count(self, members: [Int]) -> Int { @reads(members).size + @writes(members).size }
+
+fn Problem.has_too_many_values(self, members: [Int]) -> Bool {
+  @max_values is some(most) and @value_count(members) > most
+}
+
 fn Problem.is_legal(self, stage_of: [Int], stage: Int) -> Bool {
   members = indexes(@nodes.size).filter(node => stage_of[node] == stage)
   (members.size == 1 or members.sum(node => @nodes[node].size) <= @max_size)
     and members.all(a => members.all(b => a == b or @can_pair(a, b)))
+    and (members.size == 1 or not @has_too_many_values(members))
     and not @has_path(stage_of, stage, stage)
 }
 
@@ -126,14 +134,24 @@ fn expect_true_reasons(problem: Problem, plan: Plan) {
     to = plan.stage_of[problem.edges[left.edge].to]
     (earlier, later) = (plan.stages[from], plan.stages[to])
     fits = earlier.size + later.size <= problem.max_size
+    can_mix = earlier.nodes.all(a => later.nodes.all(b => problem.can_pair(a, b)))
     expect match left.reason {
       :too_large => not fits
       :incompatible(a, b) =>
         fits and earlier.nodes.has(a) and later.nodes.has(b) and not problem.can_pair(a, b)
       :would_cycle(middle) => fits
-        and earlier.nodes.all(a => later.nodes.all(b => problem.can_pair(a, b)))
+        and can_mix
         and problem.has_path(plan.stage_of, from, middle)
         and problem.has_path(plan.stage_of, middle, to)
+      :too_many_values(count) => fits
+        and can_mix
+        and not problem.has_path(
+          plan.stage_of.map(at => if at == to { from } else { at }),
+          from,
+          from,
+        )
+        and count == problem.value_count(earlier.nodes + later.nodes)
+        and problem.has_too_many_values(earlier.nodes + later.nodes)
     }
   }
 }
@@ -145,6 +163,7 @@ fn expect_right_plan(problem: Problem) {
     problem.max_size,
     (a, b) => problem.allows(a, b),
     problem.results,
+    problem.max_values,
   )
   expect_sound_stages(problem, plan)
   expect_run_gives_results(problem, plan)
@@ -183,9 +202,37 @@ test "larger random graphs" {
   for seed in 0..60 { expect_right_plan(random_problem(seed, 60)) }
 }
 
-// Each of the six possible edges is missing or has one of three costs.
+// The size limit is often loose, so that the value limit is what decides.
+fn limited_problem(seed: Int, node_count: Size) -> Problem {
+  var problem = random_problem(seed, node_count), rng = random.new(seed + 1)
+  problem.max_values = rng.below(9)
+  if rng.below(2) == 0 { problem.max_size = 3 * node_count }
+  problem
+}
+
+test "small random graphs with a value limit" {
+  for seed in 0..2_000 { expect_right_plan(limited_problem(seed, 2 + seed % 12)) }
+}
+
+test "a random graph with a value limit, from any seed" (seed: u32) {
+  expect_right_plan(limited_problem(seed, 2 + seed % 30))
+}
+
+test "larger random graphs with a value limit" {
+  for seed in 0..60 { expect_right_plan(limited_problem(seed, 60)) }
+}
+
 test "every graph of four nodes" {
   (max_size, clashes) = each((2, 0), (3, 0), (4, 1 << 1), (4, 1 << 6))
+  expect_right_for_four_nodes(max_size, clashes, max_values: none)
+}
+
+test "every graph of four nodes, with a value limit" {
+  expect_right_for_four_nodes(max_size: each(3, 4), clashes: 0, max_values: each(1, 2))
+}
+
+// Each of the six possible edges is missing or has one of three costs.
+fn expect_right_for_four_nodes(max_size: Int, clashes: Int, max_values: Int?) {
   nodes = indexes(4).map(kind => Node { kind, size: 1 })
   for code in 0..1 << 12 {
     var edges = List<Edge>()
@@ -194,7 +241,7 @@ test "every graph of four nodes" {
       if cost > 0 { edges.push(Edge { from, to, cost }) }
     }
 
-    expect_right_plan(Problem { nodes, edges, max_size, clashes })
+    expect_right_plan(Problem { nodes, edges, max_size, clashes, max_values })
   }
 }
 

@@ -124,7 +124,7 @@ proof fn chose_best<Kind>(
 
   require is_open(rank, before, nodes, ranked, max_size, can_share),
     ranked[rank].was_fused(before, after)
-  claim is_best_merge(before, after, nodes, edges, max_size, can_share)
+  claim is_best_merge(before, after, nodes, edges, max_size, can_share, [], none)
 
   none_can_fuse(rank, before, nodes, ranked, edges, max_size, can_share)
   paths.ignores_order(ranked, edges, before)
