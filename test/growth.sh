@@ -26,11 +26,13 @@ quadratic=20
 
 for shape in chain fan_out fan_in fork_join residual training grid layered tangle; do
   for costs in random longest earliest latest; do
-    expect_growth $nearly_linear shaped ":$shape, :$costs, :few" 2000
-    expect_growth $quadratic shaped ":$shape, :$costs, :distinct" 500
+    expect_growth $nearly_linear shaped ":$shape, :$costs, :few, none" 2000
+    expect_growth $nearly_linear shaped ":$shape, :$costs, :few, 8" 2000
+    expect_growth $quadratic shaped ":$shape, :$costs, :distinct, none" 500
   done
 done
 
 for refusal in detour clash; do expect_growth $quadratic retried ":$refusal" 150; done
+expect_growth $quadratic broom 8 200
 
 exit $status

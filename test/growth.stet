@@ -10,7 +10,7 @@ pub type Costs = random | longest | earliest | latest
 // has a kind of its own, and all can share.
 pub type Kinds = few | distinct
 
-pub fn shaped(shape: Shape, costs: Costs, kinds: Kinds, count: Size) -> Int {
+pub fn shaped(shape: Shape, costs: Costs, kinds: Kinds, max_values: Int?, count: Size) -> Int {
   edges = shape.edges(count).map(edge => Edge {
     ..edge,
     cost: match costs {
@@ -26,7 +26,13 @@ pub fn shaped(shape: Shape, costs: Costs, kinds: Kinds, count: Size) -> Int {
     size: 1,
   })
 
-  fusion.fuse(nodes, edges, count, (a, b) => kinds == :distinct or a == b).stages.size
+  fusion.fuse(
+    nodes,
+    edges,
+    count,
+    (a, b) => kinds == :distinct or a == b,
+    max_values: max_values,
+  ).stages.size
 }
 
 // Two chains become groups, and then the edge between them is refused again and again, as the other
@@ -56,4 +62,17 @@ pub fn retried(refusal: Refusal, count: Size) -> Int {
     count,
     (a, b) => refusal != :clash or (a, b) != (end_of_first, end_of_second),
   ).stages.size
+}
+
+// A chain's last node feeds the other half of the nodes. Those edges are refused for their values
+// each time that its group grows back along the chain. Each node has a kind of its own.
+pub fn broom(max_values: Int, count: Size) -> Int {
+  end_of_chain = count / 2
+  var edges = List<Edge>()
+  for to in 1..count {
+    edges.push(Edge { from: min(to - 1, end_of_chain), to, cost: to })
+  }
+
+  nodes = List.filled_by(count, kind => Node<Int> { kind, size: 1 })
+  fusion.fuse(nodes, edges, count, (a, b) => a != b, max_values: max_values).stages.size
 }

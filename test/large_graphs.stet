@@ -1,20 +1,28 @@
 // Fuses large graphs of each shape, and prints the times. An argument sets the number of nodes.
 
-import fusion { Node }
+import fusion { Node, Stage }
 import ./shapes { Shape }
 
-fn run(shape: Shape, count: Size, max_size: Int) {
+fn has_too_many_values(stage: Stage, max_values: Int?) -> Bool {
+  max_values is some(most) and stage.reads.size + stage.writes.size > most
+}
+
+fn run(shape: Shape, count: Size, max_size: Int, max_values: Int? = none) {
   edges = shape.edges(count)
 
   // One node in a hundred can't share a stage with the others.
   nodes = List.filled_by(count, node => Node { kind: node % 100 == 50, size: 1 })
   start = Clock.monotonic()
-  plan = fusion.fuse(nodes, edges, max_size, (a, b) => a == b)
+  plan = fusion.fuse(nodes, edges, max_size, (a, b) => a == b, max_values: max_values)
   elapsed = Clock.monotonic() - start
-  Console.print("{shape}, limit {max_size}: {plan.stages.size} stages in {elapsed.ms()} ms")
+  values = if max_values is some(most) { " and {most} values" } else { "" }
+  Console.print("{shape}, limit {max_size}{values}: {plan.stages.size} stages in {elapsed.ms()} ms")
 
   is_sound = plan.stages.sum(stage => stage.nodes.size) == count
     and plan.stages.all(stage => stage.nodes.size <= max_size)
+    and plan.stages.all(
+      stage => stage.nodes.size == 1 or not has_too_many_values(stage, max_values)
+    )
     and edges.all(edge => plan.stage_of[edge.from] <= plan.stage_of[edge.to])
     and plan.saving + plan.unfused.sum(left => edges[left.edge].cost)
       == edges.sum(edge => edge.cost)
@@ -29,5 +37,8 @@ fn main() {
 
   for shape in Shape.all {
     for max_size in [16, count] { run(shape, count, max_size) }
+    run(shape, count, count, max_values: 8)
   }
+
+  for shape in [Shape.chain, :residual] { run(shape, 250_000, 250_000, max_values: 8) }
 }

@@ -10,12 +10,18 @@ const node_count = 1_000
 // Kinds 1 and 2 can't be together, and nor can two nodes of kind 3.
 fn can_share(a: Int, b: Int) -> Bool { (a, b) != (1, 2) and (a, b) != (3, 3) }
 
-data Stage { size: Int = 0, kinds: Set<Int> = Set(), successors: List<Int> = [] }
+data Stage {
+  size: Int = 0,
+  kinds: Set<Int> = Set(),
+  successors: List<Int> = [],
+  members: List<Int> = [],
+}
 
 fn describe_stages(nodes: [Node<Int>], edges: [Edge], stage_of: [Int]) -> List<Stage> {
   var stages = List.filled(nodes.size, Stage {})
   for index, node in nodes {
     stages[stage_of[index]].size += node.size
+    stages[stage_of[index]].members.push(index)
     _ = stages[stage_of[index]].kinds.add(node.kind)
   }
 
@@ -45,15 +51,45 @@ fn can_merge(stages: [Stage], from: Int, to: Int, max_size: Int) -> Bool {
     and not has_detour(stages, from, to)
 }
 
+data Neighbors { sources: List<Int> = [], readers: List<Int> = [] }
+
+fn list_neighbors(edges: [Edge]) -> List<Neighbors> {
+  var neighbors = List.filled(node_count, Neighbors {})
+  for edge in edges {
+    neighbors[edge.to].sources.push(edge.from)
+    neighbors[edge.from].readers.push(edge.to)
+  }
+
+  neighbors
+}
+
+fn value_count(members: [Int], neighbors: [Neighbors]) -> Int {
+  inside = Set.of(members)
+  reads = Set.of(members.flat_map(node => neighbors[node].sources)).difference(inside)
+  reads.size + members.count(node => {
+    readers = neighbors[node].readers
+    readers.is_empty() or readers.any(reader => not inside.has(reader))
+  })
+}
+
 // After each merge, it starts again from the costliest edge, and remembers nothing.
-fn plain_stages(nodes: [Node<Int>], edges: [Edge], max_size: Int) -> List<Int> {
+fn plain_stages(nodes: [Node<Int>], edges: [Edge], max_size: Int, max_values: Int?) -> List<Int> {
+  neighbors = list_neighbors(edges)
   ranked = edges.sorted_by(edge => -edge.cost)
   var stage_of = List.filled_by(nodes.size, node => node)
   loop {
     stages = describe_stages(nodes, edges, stage_of)
-    best = ranked.first_where(
-      edge => can_merge(stages, stage_of[edge.from], stage_of[edge.to], max_size)
-    ) else return stage_of
+    best = ranked.first_where(edge => {
+      (start, end) = (stage_of[edge.from], stage_of[edge.to])
+      if start == end { return false }
+      if max_values is some(most)
+          and value_count(stages[start].members + stages[end].members, neighbors) > most {
+        return false
+      }
+
+      can_merge(stages, start, end, max_size)
+    }) else return stage_of
+
     (from, to) = (stage_of[best.from], stage_of[best.to])
     stage_of = stage_of.map(stage => if stage == to { from } else { stage })
   }
@@ -62,7 +98,7 @@ fn plain_stages(nodes: [Node<Int>], edges: [Edge], max_size: Int) -> List<Int> {
 // Names each node's stage by the first node in it.
 fn first_nodes(stage_of: [Int]) -> List<Int?> { stage_of.map(stage => stage_of.find(stage)) }
 
-fn compare(shape: Shape, max_size: Int) {
+fn compare(shape: Shape, max_size: Int, max_values: Int? = none) {
   var rng = random.new(max_size), numbering = List.filled_by(node_count, node => node)
   rng.shuffle(edit numbering)
   edges = shape.edges(node_count)
@@ -72,14 +108,16 @@ fn compare(shape: Shape, max_size: Int) {
     size: rng.below(4),
   })
 
-  plan = fusion.fuse(nodes, edges, max_size, can_share)
-  if first_nodes(plan.stage_of) != first_nodes(plain_stages(nodes, edges, max_size)) {
-    panic("the stages differ for {shape}, with a limit of {max_size}")
+  plan = fusion.fuse(nodes, edges, max_size, can_share, max_values: max_values)
+  if first_nodes(plan.stage_of) != first_nodes(plain_stages(nodes, edges, max_size, max_values)) {
+    values = if max_values is some(most) { " and {most} values" } else { "" }
+    panic("the stages differ for {shape}, with a limit of {max_size}{values}")
   }
 }
 
 fn main() {
   for shape in Shape.all {
     for max_size in [8, 100, 3 * node_count] { compare(shape, max_size) }
+    for max_values in [3, 8] { compare(shape, 100, max_values) }
   }
 }
