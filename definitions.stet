@@ -151,6 +151,35 @@ pub spec fn are_edges_in_order(listed: [Int], count: Int) -> Bool {
   }
 }
 
+// Each stage lists just the values that it reads and writes, in rising order.
+pub spec fn Plan.lists_values(self, edges: [Edge], results: [Int]) -> Bool {
+  every at, stage in @stages {
+    stage.lists_reads(at, @stage_of, edges) and stage.lists_writes(at, @stage_of, edges, results)
+  }
+}
+
+pub spec fn Stage.lists_reads(self, at: Int, stage_of: [Int], edges: [Edge]) -> Bool {
+  is_rising(@reads) and every node: Int { @reads.has(node) == is_read(node, at, stage_of, edges) }
+}
+
+pub spec fn Stage.lists_writes(
+  self,
+  at: Int,
+  stage_of: [Int],
+  edges: [Edge],
+  results: [Int],
+) -> Bool {
+  is_rising(@writes) and every node: Int {
+    @writes.has(node) == is_written(node, at, stage_of, edges, results)
+  }
+}
+
+pub spec fn is_rising(listed: [Int]) -> Bool {
+  every j, later in listed {
+    every i in 0..j { listed[i] < later }
+  }
+}
+
 // From here on, `stage_of` may be any way to put the nodes in stages, and not just a plan's.
 
 // An edge leads from a node of one stage to a node of the other.

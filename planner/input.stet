@@ -1,7 +1,8 @@
 // Checks what the caller passed in, and puts the nodes in an order that they can run in.
 
 import ../fusion {
-  Edge, InvalidInput, Node, are_in_range, has_edge, is_acyclic, is_cycle, is_first_fault,
+  Edge, InvalidInput, Node, are_in_range, are_values_in_range, has_edge, is_acyclic, is_cycle,
+  is_first_fault,
 }
 
 // The most nodes or edges that a graph may have. An Order has enough labels for this many items.
@@ -26,6 +27,8 @@ internal fn check_ranges<Kind>(nodes: [Node<Kind>], edges: [Edge], max_size: Int
 }
 
 internal fn check_values(node_count: Int, results: [Int], max_values: Int?) fails InvalidInput {
+  claim succeeds == are_values_in_range(node_count, results, max_values)
+
   if max_values is some(most) and most < 0 { fail :negative_value_limit }
   if results.find_where(node => not (0 <= node < node_count)) is some(at) {
     fail :dangling_result(at)

@@ -40,7 +40,7 @@ pub inline fn make_plan<Kind: Key>(
   }
 
   staging.connect(edit stages, edges, stage_of)
-  values.list_reads(edit stages, edges)
+  values.list_reads(edit stages, edges, proof_only(stage_of))
   values.list_writes(edit stages, edges, results, stage_of)
   unfused =
     reasons.list_unfused(nodes, edges, partition, edit graph, stage_of, max_size, can_share, limit)

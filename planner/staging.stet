@@ -82,6 +82,7 @@ internal fn make_stages(partition: Partition, group_order: [u32], run_order: [u3
 
   claim every stage in result { follows(stage.nodes, run_order) }
   claim every stage in result { stage.inputs.is_empty() and stage.outputs.is_empty() }
+  claim every stage in result { stage.writes.is_empty() }
 
   turn = positions(run_order, run_order.size)
 
@@ -155,7 +156,12 @@ fn positions(order: [u32], count: Size) -> List<Int> {
 // The rest is for proofs.
 
 // The stages' inputs and outputs are the handoffs among the first `count` edges.
-spec fn are_connected(stages: [Stage], edges: [Edge], stage_of: [Int], count: Int) -> Bool {
+internal spec fn are_connected(
+  stages: [Stage],
+  edges: [Edge],
+  stage_of: [Int],
+  count: Int,
+) -> Bool {
   every index, edge in edges {
     every at, stage in stages {
       starts_here = stage_of.get(edge.from) == at
@@ -166,7 +172,7 @@ spec fn are_connected(stages: [Stage], edges: [Edge], stage_of: [Int], count: In
   }
 }
 
-spec fn have_edges_in_order(stages: [Stage], count: Int) -> Bool {
+internal spec fn have_edges_in_order(stages: [Stage], count: Int) -> Bool {
   every stage in stages {
     are_edges_in_order(stage.inputs, count) and are_edges_in_order(stage.outputs, count)
   }

@@ -3,43 +3,150 @@
 // A value has a use at the node that makes it, one at the end of each of its edges, and one outside
 // the graph if it's a result. A group reads or writes it just if it has some of those, but not all.
 
-import ../fusion { Edge }
+part proofs/tally
+
+import ../fusion { Edge, after_merge, is_read, is_result, is_written, value_count }
+import ./input { are_among, max_count }
 import ./values
 
 // The values that a group reads or writes, each with the number of its uses in that group.
 type Boundary = Map<Int, Int>
 
-internal type Tally { total_uses: List<Int>, boundaries: List<Boundary> }
+internal type Tally {
+  total_uses: List<Int>,
+  boundaries: List<Boundary>,
+  // The counts are for these edges and results, with the nodes in these groups.
+  pub readonly edges: ProofOnly<List<Edge>>,
+  pub readonly results: ProofOnly<List<Int>>,
+  pub readonly group_of: ProofOnly<List<Int>>,
+}
 
 // Makes a group for each node.
 internal fn Tally.new(node_count: Size, edges: [Edge], results: [Int]) -> Tally {
+  spec group_of = range_list(0, node_count)
+  proved require node_count <= max_count, edges.size <= max_count, are_among(edges, node_count)
+  proved require every edge in edges { edge.from != edge.to }
+  proved require every node in results { 0 <= node < node_count }
+  claim never panics
+  claim result.is_for(edges, results, group_of)
+
   var total_uses = values.mark_results(node_count, edges, results).map(mark => 1 + Int(mark))
   var boundaries = List.filled_by(node_count, _ => Boundary())
-  for node in 0..node_count { boundaries[node][node] = 1 }
-  for edge in edges {
+  for node in 0..node_count {
+    invariant every group, boundary in boundaries {
+      every value: Int {
+        boundary.get(value) == if value == group and group < node { 1 } else { none }
+      }
+    }
+
+    boundaries[node][node] = 1
+  }
+
+  for at, edge in edges {
+    invariant every value, total in total_uses {
+      total
+        == 1 + Int(is_result(value, edges, results)) + edges[..at].count(done => done.from == value)
+    }
+
+    invariant every group, boundary in boundaries {
+      every value: Int {
+        uses = uses_in(value, group, group_of, edges[..at])
+        if boundary.get(value) is some(held) {
+          held == uses and 0 < uses <= at + 1
+        } else {
+          uses == 0
+        }
+      }
+    }
+
     total_uses[edge.from] += 1
     boundaries[edge.to].increment(edge.from)
   }
 
-  Tally { total_uses, boundaries }
+  prove every group, boundary in boundaries {
+    every value: Int {
+      records(
+        boundary,
+        value,
+        uses_in(value, group, group_of, edges),
+        all_uses(value, edges, results),
+      )
+    }
+  } by {
+    some_uses_cross(value, group, group_of, edges, results)
+  }
+
+  Tally {
+    total_uses,
+    boundaries,
+    edges: proof_only(edges),
+    results: proof_only(results),
+    group_of: proof_only(group_of),
+  }
 }
 
 // Returns how many values two groups would read and write if they merged.
 internal fn Tally.count_together(self, from: Int, to: Int) -> Int {
+  proved require @is_valid(), @has_two(from, to)
+  claim never panics
+  claim result == value_count(from, after_merge(@group_of, from, to, from), @edges, @results)
+
+  proof has_bounded_entries(self, from)
+  proof has_bounded_entries(self, to)
+  proof joined_entries_cross(self, from, to)
   (ours, theirs) = (@boundaries[from].size, @boundaries[to].size)
   (smaller, larger) = if ours <= theirs { (from, to) } else { (to, from) }
   joined_size(@boundaries[larger], @boundaries[smaller], @total_uses)
 }
 
 internal fn Tally.merge(edit self, kept: Int, absorbed: Int) {
+  proved require @is_valid(), @has_two(kept, absorbed)
+  claim never panics
+  claim @is_for(old @edges, old @results, after_merge(old @group_of, kept, absorbed, kept))
+
+  proof has_bounded_entries(self, kept)
+  proof has_bounded_entries(self, absorbed)
   moved = replace(edit @boundaries[absorbed], Map())
   join(edit @boundaries[kept], moved, @total_uses)
+  @group_of = proof_only(after_merge(@group_of, kept, absorbed, kept))
+
+  prove every group, boundary in @boundaries {
+    every value: Int {
+      records(
+        boundary,
+        value,
+        uses_in(value, group, @group_of, @edges),
+        all_uses(value, @edges, @results),
+      )
+    }
+  } by {
+    if group == kept {
+      uses_add_up(value, kept, absorbed, kept, old @group_of, @edges, @results)
+    } else {
+      other_uses_remain(value, group, kept, absorbed, old @group_of, @edges)
+    }
+  }
 }
 
 // The size that `join` would leave. It only walks `theirs`, however large `ours` is.
 fn joined_size(ours: Boundary, theirs: Boundary, total_uses: [Int]) -> Int {
+  spec all = range_list(0, total_uses.size)
+  proved require is_bounded(ours, total_uses), is_bounded(theirs, total_uses)
+  claim never panics
+  claim result == all.count(value => joined(value, ours, theirs, total_uses) is not none)
+
+  proof values.size_is_count(ours.keys(), total_uses.size, value => ours.has(value))
   var size: Int = ours.size
   for value, uses in theirs {
+    invariant size
+      == all.count(other => is_counted(other, not _rest.has(other), ours, theirs, total_uses))
+
+    proof count_differs_at(
+      all,
+      value,
+      other => is_counted(other, other != value and not _rest.has(other), ours, theirs, total_uses),
+      other => is_counted(other, other == value or not _rest.has(other), ours, theirs, total_uses),
+    )
     match ours.get(value) {
       some(others) => if uses + others == total_uses[value] { size -= 1 }
       none => size += 1
@@ -50,8 +157,52 @@ fn joined_size(ours: Boundary, theirs: Boundary, total_uses: [Int]) -> Int {
 }
 
 fn join(edit ours: Boundary, theirs: Boundary, total_uses: [Int]) {
+  proved require is_bounded(ours, total_uses), is_bounded(theirs, total_uses)
+  claim never panics
+  claim every value: Int {
+    ours.get(value) == joined(value, old ours, theirs, total_uses)
+  }
+
   for value, uses in theirs {
+    invariant every other: Int {
+      ours.get(other)
+        == if _rest.has(other) {
+          (old ours).get(other)
+        } else {
+          joined(other, old ours, theirs, total_uses)
+        }
+    }
+
     together = uses + (ours.get(value) else 0)
     if together == total_uses[value] { ours.swap_remove(value) } else { ours[value] = together }
   }
+}
+
+// Callers' proofs use these definitions.
+
+internal spec fn Tally.is_valid(self) -> Bool {
+  opaque
+  @total_uses.size == @boundaries.size == @group_of.size
+    and @group_of.size <= max_count
+    and @edges.size <= max_count
+    and are_among(@edges, @group_of.size)
+    and (every value, total in @total_uses { total == all_uses(value, @edges, @results) })
+    and every group, boundary in @boundaries {
+      every value: Int {
+        records(
+          boundary,
+          value,
+          uses_in(value, group, @group_of, @edges),
+          all_uses(value, @edges, @results),
+        )
+      }
+    }
+}
+
+internal spec fn Tally.is_for(self, edges: [Edge], results: [Int], group_of: [Int]) -> Bool {
+  @is_valid() and @edges == edges and @results == results and @group_of == group_of
+}
+
+internal spec fn Tally.has_two(self, one: Int, other: Int) -> Bool {
+  one != other and 0 <= one < @group_of.size and 0 <= other < @group_of.size
 }
