@@ -180,6 +180,39 @@ pub spec fn is_rising(listed: [Int]) -> Bool {
   }
 }
 
+// A stage that has the edge's second node either makes the value itself, or reads it after an
+// earlier stage has written it.
+pub spec fn Plan.delivers(self, edge: Edge) -> Bool {
+  every at, stage in @stages {
+    if stage.nodes.has(edge.to) and not stage.nodes.has(edge.from) {
+      stage.reads.has(edge.from) and any earlier in 0..at { @stages[earlier].writes.has(edge.from) }
+    }
+  }
+}
+
+pub spec fn Plan.keeps_results(self, edges: [Edge], results: [Int]) -> Bool {
+  every stage in @stages {
+    every node in stage.nodes {
+      if is_result(node, edges, results) { stage.writes.has(node) }
+    }
+  }
+}
+
+// A stage only reads what one of its nodes needs and none makes. It only writes what it makes, and
+// only if that's a result or a later stage reads it.
+pub spec fn Plan.moves_only_what_is_needed(self, edges: [Edge], results: [Int]) -> Bool {
+  every at, stage in @stages {
+    (every value in stage.reads {
+      not stage.nodes.has(value) and any node in stage.nodes { has_edge(edges, value, node) }
+    })
+      and every value in stage.writes {
+        stage.nodes.has(value)
+          and (is_result(value, edges, results)
+            or any later in at + 1..@stages.size { @stages[later].reads.has(value) })
+      }
+  }
+}
+
 // From here on, `stage_of` may be any way to put the nodes in stages, and not just a plan's.
 
 // An edge leads from a node of one stage to a node of the other.

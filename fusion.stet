@@ -138,6 +138,21 @@ pub fn fuse<Kind: Key>(
     }
   }
 
+  claim if succeeds { result.lists_values(edges, results) }
+  claim if succeeds {
+    every stage in result.stages {
+      stage.nodes.size <= 1 or is_within(stage.reads.size + stage.writes.size, max_values)
+    }
+  }
+
+  // Running the stages on just their reads and writes loses nothing, and moves nothing in vain.
+  claim if succeeds {
+    every edge in edges { result.delivers(edge) }
+  }
+
+  claim if succeeds { result.keeps_results(edges, results) }
+  claim if succeeds { result.moves_only_what_is_needed(edges, results) }
+
   claim if succeeds {
     every left in result.unfused {
       left.is_explained_with_values(

@@ -8,6 +8,8 @@ pub fn fuse_with_any_test(
   edges: [Edge],
   max_size: Int,
   allowed: Set<(Int, Int)>,
+  results: [Int],
+  max_values: Int?,
 ) -> Plan {
-  fusion.fuse(nodes, edges, max_size, (a, b) => allowed.has((a, b)))
+  fusion.fuse(nodes, edges, max_size, (a, b) => allowed.has((a, b)), results, max_values)
 }

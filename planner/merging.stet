@@ -3,8 +3,8 @@
 part proofs/merging
 
 import ../fusion {
-  Edge, History, Node, after_merge, are_in_range, can_mix, has_detour, is_best_merge, is_greedy,
-  stage_size,
+  Edge, History, Node, after_merge, are_in_range, can_mix, has_detour, is_best_merge,
+  is_greedy_with_values, stage_size,
 }
 import ./comparisons { Comparisons }
 import ./group_graph { GroupGraph, is_bypassed, is_first_edge, keeps_detours }
@@ -21,19 +21,28 @@ internal fn merge_all<Kind: Key>(
   can_share: pure fn(Kind, Kind) -> Bool,
   edit limit: ValueLimit,
 ) -> (Partition, GroupGraph) {
+  spec results = old limit.results
+  spec max_values = old limit.max_values
   proved require are_in_range(nodes, edges, max_size)
   proved require lists_each_once(run_order, nodes.size)
   proved require every edge in edges { comes_before(run_order, edge.from, edge.to) }
+  proved require limit.is_valid(), limit.edges == edges, limit.has_refused_nothing()
+  proved require limit.group_of == range_list(0, nodes.size)
   claim never panics
   claim terminates
   claim result.1.is_valid() and result.1.group_of == result.0.group_of
   claim is_permutation(result.1.edges, edges)
+  claim limit.is_for(edges, results, max_values) and limit.group_of == result.0.group_of
   claim result.0.is_legal(nodes, max_size, can_share)
   claim every edge in edges {
-    not edge.can_fuse(result.0.group_of, nodes, edges, max_size, can_share)
+    not edge.can_fuse_with_values(
+      result.0.group_of, nodes, edges, max_size, can_share, results, max_values,
+    )
   }
 
-  claim is_greedy(result.0.group_of, nodes, edges, max_size, can_share)
+  claim is_greedy_with_values(
+    result.0.group_of, nodes, edges, max_size, can_share, results, max_values,
+  )
 
   (ranked, positions) = rank_edges(edges)
   var partition = Partition.new(nodes), graph = GroupGraph.new(ranked, run_order), due = Heap<Int>()
@@ -43,17 +52,19 @@ internal fn merge_all<Kind: Key>(
     // The rules on sizes and kinds hold after every merge, and not just at the end.
     invariant partition.is_legal(nodes, max_size, can_share)
     invariant graph.is_for(ranked, partition.group_of) and due.size == 0
-    invariant history.is_greedy(nodes, edges, max_size, can_share, [], none)
+    invariant limit.is_for(edges, results, max_values) and limit.group_of == partition.group_of
+    invariant limit.refusals_stand(ranked)
+    invariant history.is_greedy(nodes, edges, max_size, can_share, results, max_values)
       and history.states.last() == partition.group_of
     invariant every rank in 0..newest {
-      not is_open(rank, partition.group_of, nodes, ranked, max_size, can_share)
+      not needs_try(rank, limit, nodes, ranked, max_size, can_share)
     }
 
     due.push(newest, is_better)
     while due.pop(is_better) is some(rank) {
       // The links follow the groups, and never form a cycle.
       invariant graph.is_for(ranked, partition.group_of)
-      invariant history.is_greedy(nodes, edges, max_size, can_share, [], none)
+      invariant history.is_greedy(nodes, edges, max_size, can_share, results, max_values)
         and history.states.last() == partition.group_of
       invariant is_heap(due.items(), is_better)
       invariant every waiting in due.items() { 0 <= waiting <= newest }
@@ -61,17 +72,20 @@ internal fn merge_all<Kind: Key>(
       // No merge makes an earlier comparison of two groups' kinds untrue.
       invariant compared.are_true(partition, nodes, can_share)
 
+      // An edge that's set aside for its values is still over the limit.
+      invariant limit.is_for(edges, results, max_values) and limit.group_of == partition.group_of
+      invariant limit.refusals_stand(ranked)
+
       // No edge that has had its turn is forgotten while it could be fused.
       invariant every tried in 0..=newest {
-        due.items().has(tried)
-          or not is_open(tried, partition.group_of, nodes, ranked, max_size, can_share)
+        due.items().has(tried) or not needs_try(tried, limit, nodes, ranked, max_size, can_share)
       }
 
       decreases (partition.count(), due.size)
 
-      spec before = partition.group_of
+      spec before = limit
       prove every better in 0..rank {
-        not is_open(better, before, nodes, ranked, max_size, can_share)
+        not needs_try(better, before, nodes, ranked, max_size, can_share)
       }
 
       reopened = try_edge(
@@ -105,7 +119,7 @@ internal fn merge_all<Kind: Key>(
     }
   }
 
-  proof none_can_fuse(ranked.size, partition.group_of, nodes, ranked, edges, max_size, can_share)
+  proof none_can_fuse(ranked.size, limit, nodes, ranked, edges, max_size, can_share)
   (partition, graph)
 }
 
@@ -155,21 +169,29 @@ fn try_edge<Kind: Key>(
   proved require partition.is_legal(nodes, max_size, can_share),
     graph.is_for(ranked, partition.group_of)
   proved require compared.are_true(partition, nodes, can_share)
+  proved require limit.is_valid(), limit.group_of == partition.group_of
+  proved require limit.refusals_stand(ranked), ranked.size <= max_count
   claim never panics
   claim terminates
   claim compared.are_true(partition, nodes, can_share)
   claim partition.is_legal(nodes, max_size, can_share) and graph.is_for(ranked, partition.group_of)
-  claim (result is not none) == is_open(rank, before, nodes, ranked, max_size, can_share)
+  claim limit.is_for(old limit.edges, old limit.results, old limit.max_values)
+  claim limit.group_of == partition.group_of and limit.refusals_stand(ranked)
+  claim (result is not none)
+    == (is_open(rank, before, nodes, ranked, max_size, can_share)
+      and (old limit).fits(ranked[rank]))
   claim if result is none { identical(partition, old partition) }
-  claim if result is some(combined) {
+  claim if result is not none {
     ranked[rank].was_fused(before, partition.group_of)
       and partition.count() < (old partition).count()
-      and every other in 0..ranked.size {
-        if is_open(other, partition.group_of, nodes, ranked, max_size, can_share) {
-          other != rank
-            and (combined.has(other) or is_open(other, before, nodes, ranked, max_size, can_share))
-        }
-      }
+  }
+
+  claim every other in 0..ranked.size {
+    if needs_try(other, limit, nodes, ranked, max_size, can_share) {
+      other != rank
+        and ((result is some(reopened) and reopened.has(other))
+          or needs_try(other, old limit, nodes, ranked, max_size, can_share))
+    }
   }
 
   from = partition.group_of[ranked[rank].from]
@@ -204,7 +226,10 @@ fn try_edge<Kind: Key>(
   proof comparisons.survive_merge(compared, old partition, partition, nodes, can_share)
   prove partition.group_of == after_merge(before, from, to, kept)
   proof opens_only_combined(before, from, to, kept, combined, nodes, ranked, max_size, can_share)
-  combined + limit.merge(kept, absorbed)
+  released = limit.merge(kept, absorbed)
+  prove limit.group_of == partition.group_of
+  proof value_limit.refusals_survive_merge(old limit, limit, kept, absorbed, released, ranked)
+  combined + released
 }
 
 fn is_better(rank: Int, other: Int) -> Bool { rank < other }

@@ -2,7 +2,7 @@
 // `internal`. If one with a `proved require` were `pub`, every program that imports the package
 // would have to prove it again, for its own kinds, before it could be released.
 
-import ../fusion { Edge, InvalidInput, Node, Plan, total_size }
+import ../fusion { Edge, InvalidInput, Node, Plan, is_within, total_size }
 import ./input
 import ./merging
 import ./reasons
@@ -42,8 +42,18 @@ pub inline fn make_plan<Kind: Key>(
   staging.connect(edit stages, edges, stage_of)
   values.list_reads(edit stages, edges, proof_only(stage_of))
   values.list_writes(edit stages, edges, results, stage_of)
+  prove every at, stage in stages {
+    stage.nodes.size <= 1 or is_within(stage.reads.size + stage.writes.size, max_values)
+  } by {
+    values.lists_give_count(stage, at, stage_of, edges, results)
+    values.has_same_count(at, stage_of, group_order[at], partition.group_of, edges, results)
+    value_limit.covers_group(limit, partition, group_order[at])
+  }
+
   unfused =
     reasons.list_unfused(nodes, edges, partition, edit graph, stage_of, max_size, can_share, limit)
   saving = staging.saving(edges, stage_of)
-  Plan { stages, stage_of, unfused, saving }
+  plan = Plan { stages, stage_of, unfused, saving }
+  proof values.can_run_on_lists(plan, edges, results)
+  plan
 }

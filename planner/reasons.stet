@@ -2,13 +2,14 @@
 // since a group that was in the way at the time may have joined one of the edge's ends later.
 
 import ../fusion {
-  Edge, Node, Reason, UnfusedEdge, are_edges_in_order, are_same_stages, can_mix, has_detour,
-  is_first_reason, runs_between, stage_size,
+  Edge, Node, Reason, UnfusedEdge, after_merge, are_edges_in_order, are_same_stages, can_mix,
+  has_detour, is_first_reason, is_within, runs_between, stage_size, value_count,
 }
 import ./group_graph { GroupGraph }
 import ./groups { Partition }
 import ./paths
 import ./value_limit { ValueLimit }
+import ./values
 
 internal fn list_unfused<Kind: Key>(
   nodes: [Node<Kind>],
@@ -23,8 +24,11 @@ internal fn list_unfused<Kind: Key>(
   proved require graph.is_valid(), graph.group_of == partition.group_of
   proved require is_permutation(graph.edges, edges), are_same_stages(partition.group_of, stage_of)
   proved require partition.is_accurate(nodes)
+  proved require limit.is_valid(), limit.edges == edges, limit.group_of == partition.group_of
   proved require every edge in edges {
-    not edge.can_fuse(partition.group_of, nodes, edges, max_size, can_share)
+    not edge.can_fuse_with_values(
+      partition.group_of, nodes, edges, max_size, can_share, limit.results, limit.max_values,
+    )
   }
 
   claim never panics
@@ -35,7 +39,9 @@ internal fn list_unfused<Kind: Key>(
 
   claim are_edges_in_order(result.map(left => left.edge), edges.size)
   claim every left in result {
-    left.is_explained(stage_of, nodes, edges, max_size, can_share)
+    left.is_explained_with_values(
+      stage_of, nodes, edges, max_size, can_share, limit.results, limit.max_values,
+    )
   }
 
   proof group_graph.names_groups(graph)
@@ -52,7 +58,7 @@ internal fn list_unfused<Kind: Key>(
     invariant every ends, reason in known {
       stage_of.get(ends.0) is some(from)
         and stage_of.get(ends.1) is some(to)
-        and is_first_reason(reason, from, to, stage_of, nodes, edges, max_size, can_share)
+        and applies_first(reason, from, to, stage_of, nodes, edges, max_size, can_share, limit)
     }
 
     proof group_graph.links_edge(graph, edge)
@@ -85,16 +91,19 @@ fn explain<Kind: Key>(
   proved require graph.is_valid(), graph.group_of == partition.group_of, graph.has_link(from, to)
   proved require is_permutation(graph.edges, edges), are_same_stages(partition.group_of, stage_of)
   proved require partition.is_accurate(nodes)
+  proved require limit.is_valid(), limit.edges == edges, limit.group_of == partition.group_of
   proved require partition.group_of.get(from) == from, partition.group_of.get(to) == to
   proved require any edge in edges {
     partition.group_of.get(edge.from) == from
       and partition.group_of.get(edge.to) == to
-      and not edge.can_fuse(partition.group_of, nodes, edges, max_size, can_share)
+      and not edge.can_fuse_with_values(
+        partition.group_of, nodes, edges, max_size, can_share, limit.results, limit.max_values,
+      )
   }
 
   claim never panics
   claim graph.is_valid() and graph.edges == old graph.edges and graph.group_of == partition.group_of
-  claim is_first_reason(
+  claim applies_first(
     result,
     stage_of[from],
     stage_of[to],
@@ -103,6 +112,7 @@ fn explain<Kind: Key>(
     edges,
     max_size,
     can_share,
+    limit,
   )
 
   // Each group has the same nodes and size as its stage.
@@ -122,7 +132,19 @@ fn explain<Kind: Key>(
 
   prove can_mix(nodes, partition.group_of, from, to, can_share)
   proof paths.ignores_order(graph.edges, edges, partition.group_of)
-  middle = graph.find_detour(from, to) else return :too_many_values(excess_count(limit, from, to))
+  middle = graph.find_detour(from, to) else {
+    proof has_no_new_detour(edges, partition.group_of, stage_of, from, to)
+    proof values.has_same_count(
+      from,
+      after_merge(partition.group_of, from, to, from),
+      stage_of[from],
+      after_merge(stage_of, stage_of[from], stage_of[to], stage_of[from]),
+      edges,
+      limit.results,
+    )
+    return :too_many_values(count_over_limit(limit, from, to))
+  }
+
   proof paths.survives(
     graph.edges,
     partition.group_of,
@@ -136,8 +158,54 @@ fn explain<Kind: Key>(
 }
 
 // An importer's `claim never panics` is only proved if this panic is outside the generic code.
-fn excess_count(limit: ValueLimit, from: Int, to: Int) -> Int {
+fn count_over_limit(limit: ValueLimit, from: Int, to: Int) -> Int {
+  proved require limit.is_valid(), limit.has_two(from, to), not limit.allows(from, to)
+  claim never panics
+  claim result == limit.merged_count(from, to)
+
   limit.count_if_over(from, to) else panic("an edge that could be fused was left")
+}
+
+// The rest is for proofs.
+
+// The reason is true of the two stages, and none that would be given before it is.
+spec fn applies_first<Kind>(
+  reason: Reason,
+  from: Int,
+  to: Int,
+  stage_of: [Int],
+  nodes: [Node<Kind>],
+  edges: [Edge],
+  max_size: Int,
+  can_share: pure fn(Kind, Kind) -> Bool,
+  limit: ValueLimit,
+) -> Bool {
+  opaque
+  if reason is :too_many_values(count) {
+    stage_size(nodes, stage_of, from) + stage_size(nodes, stage_of, to) <= max_size
+      and can_mix(nodes, stage_of, from, to, can_share)
+      and not has_detour(edges, stage_of, from, to)
+      and count == value_count(from, after_merge(stage_of, from, to, from), edges, limit.results)
+      and not is_within(count, limit.max_values)
+  } else {
+    is_first_reason(reason, from, to, stage_of, nodes, edges, max_size, can_share)
+  }
+}
+
+proof fn has_no_new_detour(edges: [Edge], group_of: [Int], stage_of: [Int], from: Int, to: Int) {
+  require are_same_stages(group_of, stage_of), group_of.get(from) == from, group_of.get(to) == to
+  require not has_detour(edges, group_of, from, to)
+  require every stage in stage_of { Int.min_value() <= stage <= Int.max_value() }
+  claim not has_detour(edges, stage_of, stage_of[from], stage_of[to])
+
+  prove every node, stage in stage_of { group_in(stage, group_of, stage_of) == group_of[node] }
+
+  paths.survives(edges, stage_of, edges, group_of, stage => group_in(stage, group_of, stage_of))
+}
+
+spec fn group_in(stage: Int, group_of: [Int], stage_of: [Int]) -> Int {
+  opaque
+  group_of.get(stage_of.find_where(other => other == stage) else 0) else 0
 }
 
 proof fn has_same_size<Kind>(nodes: [Node<Kind>], group_of: [Int], stage_of: [Int], group: Int) {

@@ -3,13 +3,20 @@
 // A count can fall as a group grows, so a refusal isn't final. But the count depends only on which
 // nodes the two groups have, so the refusal stands until one of them merges.
 
-import ../fusion { Edge }
+import ../fusion { Edge, after_merge, is_within, value_count }
+import ./groups { Partition }
+import ./input { are_among, max_count }
 import ./tally { Tally }
+import ./values
 
 internal type ValueLimit {
-  max_values: Int?,
+  pub readonly max_values: Int?,
   tally: Tally,
   refused: List<Set<Size>>,  // The ranks of the edges refused at each group since it last merged.
+  // It's for these edges and results, with the nodes in these groups.
+  pub readonly edges: ProofOnly<List<Edge>>,
+  pub readonly results: ProofOnly<List<Int>>,
+  pub readonly group_of: ProofOnly<List<Int>>,
 }
 
 // With no limit, it tracks nothing, and so costs nothing.
@@ -19,32 +26,225 @@ internal fn ValueLimit.new(
   results: [Int],
   max_values: Int?,
 ) -> ValueLimit {
-  if max_values is none {
-    return ValueLimit { max_values, tally: Tally.new(0, [], []), refused: [] }
+  proved require node_count <= max_count, edges.size <= max_count, are_among(edges, node_count)
+  proved require every edge in edges { edge.from != edge.to }
+  proved require every node in results { 0 <= node < node_count }
+  claim never panics
+  claim result.is_for(edges, results, max_values) and result.group_of == range_list(0, node_count)
+  claim result.has_refused_nothing()
+
+  (tally, refused) = if max_values is none {
+    (Tally.new(0, [], []), List<Set<Size>>())
+  } else {
+    (Tally.new(node_count, edges, results), List.filled_by(node_count, _ => Set<Size>()))
   }
 
   ValueLimit {
     max_values,
-    tally: Tally.new(node_count, edges, results),
-    refused: List.filled_by(node_count, _ => Set<Size>()),
+    tally,
+    refused,
+    edges: proof_only(edges),
+    results: proof_only(results),
+    group_of: proof_only(range_list(0, node_count)),
   }
 }
 
 // Returns the count that two groups would have together, if that's over the limit.
 internal fn ValueLimit.count_if_over(self, from: Int, to: Int) -> Int? {
+  proved require @is_valid(), @has_two(from, to)
+  claim never panics
+  claim (result is none) == @allows(from, to)
+  claim if result is some(count) { count == @merged_count(from, to) }
+
   most = try @max_values
   count = @tally.count_together(from, to)
   if count > most { count } else { none }
 }
 
 internal fn ValueLimit.refuse(edit self, rank: Size, from: Int, to: Int) {
+  proved require @is_valid(), @has_two(from, to), @max_values is not none
+  claim never panics
+  claim @is_for(old @edges, old @results, old @max_values) and @group_of == old @group_of
+  claim every group: Int {
+    every other: Int {
+      @holds(group, other)
+        == ((old self).holds(group, other) or (other == rank and (group == from or group == to)))
+    }
+  }
+
   @refused[from].add(rank)
   @refused[to].add(rank)
 }
 
 // Returns the ranks of the refused edges that may fit now.
 internal fn ValueLimit.merge(edit self, kept: Int, absorbed: Int) -> List<Size> {
+  proved require @is_valid(),
+    @has_two(kept, absorbed),
+    @allows(kept, absorbed) or @allows(absorbed, kept)
+  claim never panics
+  claim @is_for(old @edges, old @results, old @max_values)
+  claim @group_of == after_merge(old @group_of, kept, absorbed, kept)
+  claim @has_released(old self, kept, absorbed, result)
+
+  proof stays_within(self, kept, absorbed)
+  @group_of = proof_only(after_merge(@group_of, kept, absorbed, kept))
   if @max_values is none { return [] }
   @tally.merge(kept, absorbed)
   replace(edit @refused[kept], Set()).keys() + replace(edit @refused[absorbed], Set()).keys()
+}
+
+// The rest is for proofs.
+
+internal spec fn ValueLimit.is_valid(self) -> Bool {
+  opaque
+  @is_met(@group_of)
+    and if @max_values is none {
+      @refused.is_empty()
+    } else {
+      @tally.is_for(@edges, @results, @group_of) and @refused.size == @group_of.size
+    }
+}
+
+// No group of several nodes is over the limit.
+internal spec fn ValueLimit.is_met(self, group_of: [Int]) -> Bool {
+  every a, group in group_of {
+    every b, other in group_of {
+      if a != b and group == other {
+        is_within(value_count(group, group_of, @edges, @results), @max_values)
+      }
+    }
+  }
+}
+
+internal spec fn ValueLimit.is_for(self, edges: [Edge], results: [Int], max_values: Int?) -> Bool {
+  @is_valid() and @edges == edges and @results == results and @max_values == max_values
+}
+
+internal spec fn ValueLimit.has_two(self, one: Int, other: Int) -> Bool {
+  one != other and 0 <= one < @group_of.size and 0 <= other < @group_of.size
+}
+
+internal spec fn ValueLimit.merged_count(self, from: Int, to: Int) -> Int {
+  value_count(from, after_merge(@group_of, from, to, from), @edges, @results)
+}
+
+internal spec fn ValueLimit.allows(self, from: Int, to: Int) -> Bool {
+  is_within(@merged_count(from, to), @max_values)
+}
+
+internal spec fn ValueLimit.fits(self, edge: Edge) -> Bool {
+  is_within(edge.merged_count(@group_of, @edges, @results), @max_values)
+}
+
+internal spec fn ValueLimit.holds(self, group: Int, rank: Int) -> Bool {
+  0 <= group < @refused.size and 0 <= rank <= 1 << 56 and @refused[group].has(rank)
+}
+
+internal spec fn ValueLimit.has_refused_nothing(self) -> Bool {
+  every ranks in @refused { ranks.is_empty() }
+}
+
+// The edge was refused, and neither of its groups has merged since.
+internal spec fn ValueLimit.has_refused(self, rank: Int, ranked: [Edge]) -> Bool {
+  ranked.get(rank) is some(edge)
+    and @group_of.get(edge.from) is some(from)
+    and @group_of.get(edge.to) is some(to)
+    and @holds(from, rank)
+    and @holds(to, rank)
+}
+
+internal spec fn ValueLimit.refusals_stand(self, ranked: [Edge]) -> Bool {
+  opaque
+  every rank, edge in ranked {
+    if @has_refused(rank, ranked) { not @fits(edge) }
+  }
+}
+
+// What the two groups held is now listed instead, and the other groups hold what they did.
+internal spec fn ValueLimit.has_released(
+  self,
+  before: ValueLimit,
+  kept: Int,
+  absorbed: Int,
+  listed: [Int],
+) -> Bool {
+  every group: Int {
+    every rank: Int {
+      if group == kept or group == absorbed {
+        not @holds(group, rank) and (listed.has(rank) or not before.holds(group, rank))
+      } else {
+        @holds(group, rank) == before.holds(group, rank)
+      }
+    }
+  }
+}
+
+proof fn stays_within(limit: ValueLimit, kept: Int, absorbed: Int) {
+  spec before = limit.group_of
+  spec after = after_merge(before, kept, absorbed, kept)
+
+  require limit.is_met(before), limit.allows(kept, absorbed) or limit.allows(absorbed, kept)
+
+  claim limit.is_met(after)
+
+  values.has_same_count(
+    kept,
+    after,
+    absorbed,
+    after_merge(before, absorbed, kept, absorbed),
+    limit.edges,
+    limit.results,
+  )
+  prove every group in after {
+    if group != kept {
+      value_count(group, after, limit.edges, limit.results)
+        == value_count(group, before, limit.edges, limit.results)
+    }
+  } by {
+    values.has_same_count(group, after, group, before, limit.edges, limit.results)
+  }
+}
+
+internal proof fn refusals_survive_merge(
+  before: ValueLimit,
+  after: ValueLimit,
+  kept: Int,
+  absorbed: Int,
+  released: [Int],
+  ranked: [Edge],
+) {
+  require before.refusals_stand(ranked), after.has_released(before, kept, absorbed, released)
+  require after.is_for(before.edges, before.results, before.max_values), ranked.size <= max_count
+  require after.group_of == after_merge(before.group_of, kept, absorbed, kept)
+  claim after.refusals_stand(ranked)
+
+  prove every rank, edge in ranked {
+    if after.has_refused(rank, ranked) { not after.fits(edge) }
+  } by {
+    from = after.group_of[edge.from]
+    to = after.group_of[edge.to]
+    prove before.has_refused(rank, ranked)
+    values.has_same_count(
+      from,
+      after_merge(before.group_of, from, to, from),
+      from,
+      after_merge(after.group_of, from, to, from),
+      after.edges,
+      after.results,
+    )
+  }
+}
+
+internal proof fn covers_group(limit: ValueLimit, partition: Partition, group: Int) {
+  spec members = partition.groups[group].members
+
+  require limit.is_valid(), limit.group_of == partition.group_of, 0 <= group < partition.groups.size
+
+  claim members.size <= 1
+    or is_within(value_count(group, limit.group_of, limit.edges, limit.results), limit.max_values)
+
+  if members.size > 1 {
+    prove members.count_of(members[0]) == 1 and members.count_of(members[1]) == 1
+    prove members[0] != members[1]
+  }
 }

@@ -1,6 +1,8 @@
 // Lists the values that each finished stage reads and writes.
 
-import ../fusion { Edge, Stage, is_result, is_rising, is_written }
+import ../fusion {
+  Edge, Plan, Stage, has_edge, is_read, is_result, is_rising, is_written, value_count,
+}
 import ./input { are_among }
 import ./staging { are_connected, have_edges_in_order }
 
@@ -92,4 +94,68 @@ internal proof fn size_is_count(listed: [Int], node_count: Int, is_wanted: fn(In
   prove every node in listed { range_list(0, node_count)[node] == node and wanted.has(node) }
   pigeonhole(listed, node => node, wanted)
   pigeonhole(wanted, node => node, listed)
+}
+
+// A count depends on which nodes a group has, and not on its number or on the other groups.
+internal proof fn has_same_count(
+  group: Int,
+  group_of: [Int],
+  other: Int,
+  other_of: [Int],
+  edges: [Edge],
+  results: [Int],
+) {
+  require group_of.size == other_of.size
+  require every node in 0..group_of.size { (group_of[node] == group) == (other_of[node] == other) }
+  claim value_count(group, group_of, edges, results) == value_count(other, other_of, edges, results)
+
+  all = range_list(0, group_of.size)
+  count_same(
+    all,
+    node => is_read(node, group, group_of, edges),
+    node => is_read(node, other, other_of, edges),
+  )
+  count_same(
+    all,
+    node => is_written(node, group, group_of, edges, results),
+    node => is_written(node, other, other_of, edges, results),
+  )
+}
+
+internal proof fn lists_give_count(
+  stage: Stage,
+  at: Int,
+  stage_of: [Int],
+  edges: [Edge],
+  results: [Int],
+) {
+  require stage.lists_reads(at, stage_of, edges), stage.lists_writes(at, stage_of, edges, results)
+  require are_among(edges, stage_of.size), stage_of.size <= input.max_count
+  claim stage.reads.size + stage.writes.size == value_count(at, stage_of, edges, results)
+
+  size_is_count(stage.reads, stage_of.size, node => is_read(node, at, stage_of, edges))
+  size_is_count(stage.writes, stage_of.size, node => is_written(node, at, stage_of, edges, results))
+}
+
+internal proof fn can_run_on_lists(plan: Plan, edges: [Edge], results: [Int]) {
+  require plan.has_each_node_once(plan.stage_of.size), plan.lists_values(edges, results)
+  require every edge in edges {
+    plan.stage_of.get(edge.from) is some(from)
+      and plan.stage_of.get(edge.to) is some(to)
+      and from <= to
+  }
+
+  claim every edge in edges { plan.delivers(edge) }
+  claim plan.keeps_results(edges, results)
+  claim plan.moves_only_what_is_needed(edges, results)
+
+  prove every at, stage in plan.stages {
+    every node: Int { stage.nodes.has(node) == (plan.stage_of.get(node) == at) }
+  }
+
+  prove every edge in edges {
+    plan.is_fused(edge)
+      or (plan.stages[plan.stage_of[edge.from]].writes.has(edge.from)
+        and plan.stages[plan.stage_of[edge.to]].reads.has(edge.from))
+  }
 }

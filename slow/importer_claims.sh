@@ -17,10 +17,19 @@ import local/fusion { Edge, Node, Plan }
 
 type Device = cpu | gpu
 
+fn are_same(a: Text, b: Text) -> Bool { a == b }
+
 fn plan_by_name(nodes: [Node<Text>], edges: [Edge]) -> Plan {
   claim if succeeds { result.has_each_node_once(nodes.size) }
 
-  fusion.fuse(nodes, edges, 8, (a, b) => a == b)
+  // The plain terms hold of a call that gives no results and no value limit.
+  claim if fails fault { fusion.is_first_fault(fault, nodes, edges, 8) }
+  claim if succeeds { fusion.is_greedy(result.stage_of, nodes, edges, 8, are_same) }
+  claim if succeeds {
+    every left in result.unfused { left.is_explained(result.stage_of, nodes, edges, 8, are_same) }
+  }
+
+  fusion.fuse(nodes, edges, 8, are_same)
 }
 
 fn plan_by_device(nodes: [Node<Device>], edges: [Edge]) -> Plan {
@@ -32,7 +41,23 @@ fn plan_by_device(nodes: [Node<Device>], edges: [Edge]) -> Plan {
   fusion.fuse(nodes, edges, 8, (a, b) => a == b)
 }
 
-fn main() { Console.print("{plan_by_name([], []).saving + plan_by_device([], []).saving}") }
+fn plan_with_limit(nodes: [Node<Device>], edges: [Edge], results: [Int]) -> Plan {
+  claim never panics
+  claim if succeeds {
+    every stage in result.stages {
+      stage.nodes.size <= 1 or stage.reads.size + stage.writes.size <= 4
+    }
+  }
+
+  claim if succeeds { result.keeps_results(edges, results) }
+
+  fusion.fuse(nodes, edges, 8, (a, b) => a == b, results, max_values: 4)
+}
+
+fn main() {
+  Console.print("{plan_by_name([], []).saving + plan_by_device([], []).saving}")
+  Console.print("{plan_with_limit([], [], []).saving}")
+}
 END
 
 stet prove --thorough

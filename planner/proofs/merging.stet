@@ -2,7 +2,7 @@
 
 part of merging
 
-// The edge with this rank can be fused, and it's the best one between its two groups.
+// The edge with this rank can be fused if its values fit, and it's the best one between its groups.
 spec fn is_open<Kind>(
   rank: Int,
   group_of: [Int],
@@ -15,6 +15,20 @@ spec fn is_open<Kind>(
   is_first_edge(ranked, group_of, rank)
     and ranked.get(rank) is some(edge)
     and edge.can_fuse(group_of, nodes, ranked, max_size, can_share)
+}
+
+// The edge is open, and hasn't been set aside for its values.
+spec fn needs_try<Kind>(
+  rank: Int,
+  limit: ValueLimit,
+  nodes: [Node<Kind>],
+  ranked: [Edge],
+  max_size: Int,
+  can_share: pure fn(Kind, Kind) -> Bool,
+) -> Bool {
+  opaque
+  is_open(rank, limit.group_of, nodes, ranked, max_size, can_share)
+    and not limit.has_refused(rank, ranked)
 }
 
 // A merge makes no group smaller and takes away no kind, so it can only help by ending a detour.
@@ -57,24 +71,29 @@ proof fn only_grows<Kind>(nodes: [Node<Kind>], before: [Int], after: [Int], part
   claim stage_size(nodes, before, part) <= stage_size(nodes, after, whole)
 }
 
-// If none of the first `count` ranks is open, none of those edges can be fused.
+// If none of the first `count` ranks needs a try, none of those edges can be fused.
 proof fn none_can_fuse<Kind>(
   count: Int,
-  group_of: [Int],
+  limit: ValueLimit,
   nodes: [Node<Kind>],
   ranked: [Edge],
   edges: [Edge],
   max_size: Int,
   can_share: pure fn(Kind, Kind) -> Bool,
 ) {
+  spec group_of = limit.group_of
+
   require 0 <= count <= ranked.size, is_permutation(ranked, edges)
+  require limit.refusals_stand(ranked), limit.edges == edges
   require every group in group_of { 0 <= group < max_count }
   require every rank in 0..count {
-    not is_open(rank, group_of, nodes, ranked, max_size, can_share)
+    not needs_try(rank, limit, nodes, ranked, max_size, can_share)
   }
 
   claim every rank in 0..count {
-    not ranked[rank].can_fuse(group_of, nodes, edges, max_size, can_share)
+    not ranked[rank].can_fuse_with_values(
+      group_of, nodes, edges, max_size, can_share, limit.results, limit.max_values,
+    )
   } by {
     edge = ranked[rank]
     first = ranked.find_where(
@@ -82,9 +101,9 @@ proof fn none_can_fuse<Kind>(
         and group_of.get(other.to) == group_of.get(edge.to)
     ) else 0
 
-    // The first edge between the same two groups isn't open.
+    // The first edge between the same two groups needs no try.
     prove 0 <= first <= rank and is_first_edge(ranked, group_of, first)
-    prove not is_open(first, group_of, nodes, ranked, max_size, can_share)
+    prove not needs_try(first, limit, nodes, ranked, max_size, can_share)
     paths.ignores_order(ranked, edges, group_of)
   }
 }
@@ -105,7 +124,7 @@ spec fn is_ranking(ranked: [Edge], positions: [Int], edges: [Edge]) -> Bool {
 
 proof fn chose_best<Kind>(
   rank: Int,
-  before: [Int],
+  limit: ValueLimit,
   after: [Int],
   nodes: [Node<Kind>],
   ranked: [Edge],
@@ -114,29 +133,40 @@ proof fn chose_best<Kind>(
   max_size: Int,
   can_share: pure fn(Kind, Kind) -> Bool,
 ) {
+  spec before = limit.group_of
+
+  require limit.refusals_stand(ranked), limit.edges == edges
   require every group in before { 0 <= group < max_count }
   require is_ranking(ranked, positions, edges),
     is_permutation(ranked, edges),
     0 <= rank < ranked.size
   require every better in 0..rank {
-    not is_open(better, before, nodes, ranked, max_size, can_share)
+    not needs_try(better, limit, nodes, ranked, max_size, can_share)
   }
 
   require is_open(rank, before, nodes, ranked, max_size, can_share),
+    limit.fits(ranked[rank]),
     ranked[rank].was_fused(before, after)
-  claim is_best_merge(before, after, nodes, edges, max_size, can_share, [], none)
 
-  none_can_fuse(rank, before, nodes, ranked, edges, max_size, can_share)
+  claim is_best_merge(
+    before, after, nodes, edges, max_size, can_share, limit.results, limit.max_values,
+  )
+
+  none_can_fuse(rank, limit, nodes, ranked, edges, max_size, can_share)
   paths.ignores_order(ranked, edges, before)
   index = positions[rank]
 
   // This is the edge that `is_best_merge` asks for.
   prove edges.get(index) == ranked[rank]
     and ranked[rank].can_fuse(before, nodes, ranked, max_size, can_share)
-    and edges[index].can_fuse(before, nodes, edges, max_size, can_share)
+    and edges[index].can_fuse_with_values(
+      before, nodes, edges, max_size, can_share, limit.results, limit.max_values,
+    )
   prove every other, rival in edges {
     if rival.cost > edges[index].cost or (rival.cost == edges[index].cost and other < index) {
-      not rival.can_fuse(before, nodes, edges, max_size, can_share)
+      not rival.can_fuse_with_values(
+        before, nodes, edges, max_size, can_share, limit.results, limit.max_values,
+      )
     }
   }
 }
