@@ -24,10 +24,14 @@ fn main() {
   scales = [0.0, 0.5, 1.0]
   scaled = List.filled_by(scales.size, kind => Node<Int> { kind, size: 1 })
   Console.print("{fusion.fuse(scaled, edges, 8, (a, b) => scales[a] - scales[b] < 0.7).stage_of}")
+
+  limited = fusion.fuse(named, edges, 8, (_, _) => true, results: [0, 1], max_values: 2)
+  Console.print("{limited.stages.map(stage => stage.writes)}")
 }
 END
 
 stet release > release.log 2>&1 || { cat release.log; exit 1; }
 if grep '^Proved' release.log; then exit 1; fi
 test "$(out/main)" = "[0, 0, 1]
-[0, 1, 1]"
+[0, 1, 1]
+[[0, 1], [2]]"
