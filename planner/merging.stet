@@ -110,7 +110,6 @@ internal fn merge_all<Kind: Key>(
       // blocked. A refusal for values ends when either of its groups merges.
       spec waiting = due.items()
       for at, earlier in reopened {
-        invariant is_heap(due.items(), is_better)
         invariant every kept in waiting { due.items().has(kept) }
         invariant every done in reopened[..at] { done > newest or due.items().has(done) }
 
@@ -223,12 +222,22 @@ fn try_edge<Kind: Key>(
 
   combined = try graph.try_merge(from, to, kept)
   partition.merge(kept, absorbed, nodes)
+
+  // Groups have only gained kinds, so what's known of them stays true.
   proof comparisons.survive_merge(compared, old partition, partition, nodes, can_share)
   prove partition.group_of == after_merge(before, from, to, kept)
   proof opens_only_combined(before, from, to, kept, combined, nodes, ranked, max_size, can_share)
   released = limit.merge(kept, absorbed)
   prove limit.group_of == partition.group_of
   proof value_limit.refusals_survive_merge(old limit, limit, kept, absorbed, released, ranked)
+
+  // An edge that's no longer set aside is one of those that were released.
+  prove every other in 0..ranked.size {
+    if (old limit).has_refused(other, ranked) {
+      limit.has_refused(other, ranked) or released.has(other)
+    }
+  }
+
   combined + released
 }
 

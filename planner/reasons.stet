@@ -53,8 +53,6 @@ internal fn list_unfused<Kind: Key>(
         == (at < index and stage_of.get(other.from) != stage_of.get(other.to))
     }
 
-    invariant are_edges_in_order(unfused.map(left => left.edge), index)
-
     invariant every ends, reason in known {
       stage_of.get(ends.0) is some(from)
         and stage_of.get(ends.1) is some(to)
@@ -197,8 +195,6 @@ proof fn has_no_new_detour(edges: [Edge], group_of: [Int], stage_of: [Int], from
   require not has_detour(edges, group_of, from, to)
   require every stage in stage_of { Int.min_value() <= stage <= Int.max_value() }
   claim not has_detour(edges, stage_of, stage_of[from], stage_of[to])
-
-  prove every node, stage in stage_of { group_in(stage, group_of, stage_of) == group_of[node] }
 
   paths.survives(edges, stage_of, edges, group_of, stage => group_in(stage, group_of, stage_of))
 }

@@ -92,7 +92,7 @@ internal fn Tally.count_together(self, from: Int, to: Int) -> Int {
   claim result == value_count(from, after_merge(@group_of, from, to, from), @edges, @results)
 
   proof has_bounded_entries(self, from)
-  proof has_bounded_entries(self, to)
+  proof has_bounded_entries(self, to)  // The same goes for the other group.
   proof joined_entries_cross(self, from, to)
   (ours, theirs) = (@boundaries[from].size, @boundaries[to].size)
   (smaller, larger) = if ours <= theirs { (from, to) } else { (to, from) }
@@ -105,7 +105,7 @@ internal fn Tally.merge(edit self, kept: Int, absorbed: Int) {
   claim @is_for(old @edges, old @results, after_merge(old @group_of, kept, absorbed, kept))
 
   proof has_bounded_entries(self, kept)
-  proof has_bounded_entries(self, absorbed)
+  proof has_bounded_entries(self, absorbed)  // The same goes for the other group.
   moved = replace(edit @boundaries[absorbed], Map())
   join(edit @boundaries[kept], moved, @total_uses)
   @group_of = proof_only(after_merge(@group_of, kept, absorbed, kept))

@@ -223,7 +223,6 @@ internal proof fn refusals_survive_merge(
   } by {
     from = after.group_of[edge.from]
     to = after.group_of[edge.to]
-    prove before.has_refused(rank, ranked)
     values.has_same_count(
       from,
       after_merge(before.group_of, from, to, from),
@@ -245,6 +244,5 @@ internal proof fn covers_group(limit: ValueLimit, partition: Partition, group: I
 
   if members.size > 1 {
     prove members.count_of(members[0]) == 1 and members.count_of(members[1]) == 1
-    prove members[0] != members[1]
   }
 }

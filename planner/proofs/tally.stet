@@ -85,25 +85,11 @@ proof fn some_uses_cross(value: Int, group: Int, group_of: [Int], edges: [Edge],
   claim (0 < uses_in(value, group, group_of, edges) < all_uses(value, edges, results))
     == (is_read(value, group, group_of, edges)
       or is_written(value, group, group_of, edges, results))
-
-  inside = edges.count(edge => edge.from == value and group_of.get(edge.to) == group)
-  outside = edges.count(edge => edge.from == value and group_of.get(edge.to) != group)
-  prove edges.count(edge => edge.from == value) == inside + outside
-  count_range(edges, edge => edge.from == value and group_of.get(edge.to) == group)
-  count_range(edges, edge => edge.from == value and group_of.get(edge.to) != group)
 }
 
 proof fn has_bounded_entries(tally: Tally, group: Int) {
   require tally.is_valid(), 0 <= group < tally.group_of.size
   claim is_bounded(tally.boundaries[group], tally.total_uses)
-
-  prove every value: Int {
-    if tally.boundaries[group].get(value) is some(uses) {
-      0 <= value < tally.total_uses.size and 0 < uses < tally.total_uses[value] <= max_count + 2
-    }
-  } by {
-    some_uses_cross(value, group, tally.group_of, tally.edges, tally.results)
-  }
 }
 
 proof fn joined_entries_cross(tally: Tally, from: Int, to: Int) {
