@@ -1,7 +1,7 @@
 # Notes
 
 ## Open questions
-None.
+- Which barrier should a reason name, if several lead between the same two stages? The ticket doesn't say. For now a barrier names itself, and any other edge names the one that comes first in the list of edges.
 
 ## Rules that must always hold
 1. I can run the stages, and the nodes in each, in the order given. Nothing waits for something later, so stages never wait on each other.
@@ -14,6 +14,7 @@ None.
 8. If my input is valid, I get a plan. If it isn't, I'm told of a fault that it really has.
 9. No stage of several nodes reads and writes more values than my value limit.
 10. If I run the stages in order, give each only its reads and keep only its writes, every node has the values that it needs and I end with every result. Nothing is read or written without need.
+11. Every edge that I mark as a barrier is listed as unfused, and its cost is never in the saving.
 
 ## Other rules
 - The same arguments always give the same plan.
@@ -26,4 +27,6 @@ None.
 - Several edges between two groups are each ranked by their own cost, though a merge saves them all.
 - A stage's inputs and outputs are edges, in the order that they were given. Its reads and writes are values, in rising order. A node that feeds three nodes in other stages makes three outputs and one write.
 - With no value limit, the results that I name change only the stages' writes.
-- If the input has several faults, the first one is reported, in this order: the size limit, the nodes, the edges, the graph's size, a cycle, the value limit, the results. An edge that dangles and has a negative cost is reported as dangling.
+- Two groups with a barrier between them never merge, even across another edge. That edge is unfused too, and its reason names the barrier.
+- The order of my barriers, and any repeats, don't change the plan.
+- If the input has several faults, the first one is reported, in this order: the size limit, the nodes, the edges, the graph's size, a cycle, the value limit, the results, the barriers. An edge that dangles and has a negative cost is reported as dangling.
