@@ -48,7 +48,7 @@ pub spec fn is_first_fault<Kind>(
     :graph_too_large =>
       have_valid_numbers(nodes, edges, max_size) and not are_in_range(nodes, edges, max_size)
     :cyclic(cycle) => are_in_range(nodes, edges, max_size) and is_cycle(cycle, edges)
-    :negative_value_limit | :dangling_result(_) => false
+    :negative_value_limit | :dangling_result(_) | :dangling_barrier(_) => false
   }
 }
 
@@ -306,7 +306,7 @@ pub spec fn is_first_reason<Kind>(
       and can_mix(nodes, stage_of, from, to, can_share)
       and stage_of.has(middle)
       and runs_between(edges, stage_of, from, middle, to)
-    :too_many_values(_) => false
+    :barrier(_) | :too_many_values(_) => false
   }
 }
 

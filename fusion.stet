@@ -34,6 +34,7 @@ pub data UnfusedEdge { edge: Int, reason: Reason }
 
 // Why the stages at the two ends of an edge can't merge. If several apply, the first is given.
 pub type Reason =
+  | barrier(Int)  // This edge if it's a barrier, or else the first one between the stages.
   | too_large
   | incompatible(Int, Int)  // A node of the earlier stage, and one of the later.
   | would_cycle(Int)        // A third stage, which has to run between them.
@@ -42,6 +43,7 @@ pub type Reason =
 pub Reason is Shown {
   fn text(self) -> Text {
     match self {
+      :barrier(edge) => "edge {edge} is a barrier"
       :too_large => "the merged stage would be over the size limit"
       :incompatible(earlier, later) => "nodes {earlier} and {later} can't share a stage"
       :would_cycle(stage) => "stage {stage} has to run in between"
@@ -59,7 +61,8 @@ pub type InvalidInput =
   | cyclic(List<Int>)   // Each node has an edge to the next, and the last to the first.
   | graph_too_large
   | negative_value_limit
-  | dangling_result(Int)  // This holds a position in the list of results.
+  | dangling_result(Int)   // This holds a position in the list of results.
+  | dangling_barrier(Int)  // This holds a position in the list of barriers.
 
 pub InvalidInput is Shown {
   fn text(self) -> Text {
@@ -72,6 +75,7 @@ pub InvalidInput is Shown {
       :graph_too_large => "the graph has more than 2^30 nodes or edges"
       :negative_value_limit => "the value limit is negative"
       :dangling_result(at) => "result {at} refers to a node that doesn't exist"
+      :dangling_barrier(at) => "barrier {at} refers to an edge that doesn't exist"
     }
   }
 }
@@ -85,6 +89,9 @@ pub InvalidInput is Shown {
 //
 // A node is a result if it's in `results`, or if no edge leaves it. Its stage always writes it.
 // No merge is made that would leave a stage with more than `max_values` reads and writes in all.
+//
+// `barriers` are positions in `edges`. A barrier's two ends never share a stage, so no other edge
+// between their stages is fused either.
 pub fn fuse<Kind: Key>(
   nodes: [Node<Kind>],
   edges: [Edge],
@@ -92,6 +99,7 @@ pub fn fuse<Kind: Key>(
   can_share: pure fn(Kind, Kind) -> Bool,
   results: [Int] = [],
   max_values: Int? = none,
+  barriers: [Int] = [],
 ) -> Plan fails InvalidInput {
   claim never panics
   claim terminates
@@ -165,5 +173,5 @@ pub fn fuse<Kind: Key>(
     is_greedy_with_values(result.stage_of, nodes, edges, max_size, can_share, results, max_values)
   }
 
-  planning.make_plan(nodes, edges, max_size, can_share, results, max_values)
+  planning.make_plan(nodes, edges, max_size, can_share, results, max_values, barriers)
 }

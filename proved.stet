@@ -10,6 +10,7 @@ pub fn fuse_with_any_test(
   allowed: Set<(Int, Int)>,
   results: [Int],
   max_values: Int?,
+  barriers: [Int],
 ) -> Plan {
-  fusion.fuse(nodes, edges, max_size, (a, b) => allowed.has((a, b)), results, max_values)
+  fusion.fuse(nodes, edges, max_size, (a, b) => allowed.has((a, b)), results, max_values, barriers)
 }

@@ -35,6 +35,19 @@ internal fn check_values(node_count: Int, results: [Int], max_values: Int?) fail
   }
 }
 
+internal fn check_barriers(edge_count: Int, barriers: [Int]) fails InvalidInput {
+  if barriers.find_where(edge => not (0 <= edge < edge_count)) is some(at) {
+    fail :dangling_barrier(at)
+  }
+}
+
+// Returns whether each edge is a barrier.
+internal fn mark_barriers(edge_count: Size, barriers: [Int]) -> List<Bool> {
+  var marks = List.filled(edge_count, false)
+  for edge in barriers { marks[edge] = true }
+  marks
+}
+
 // Where a node is in the search for a run order. The numbers are positions in those lists.
 type Visit = unseen | on_path(Int) | in_order(Int)
 

@@ -1,4 +1,7 @@
 // Chooses the merges: always across the costliest edge that can be fused, until there's none.
+//
+// Only the best-ranked edge between two groups can merge them. Barriers are ranked ahead of all the
+// other edges, and are never tried, so two groups with one between them stay apart.
 
 part proofs/merging
 
@@ -20,6 +23,7 @@ internal fn merge_all<Kind: Key>(
   max_size: Int,
   can_share: pure fn(Kind, Kind) -> Bool,
   edit limit: ValueLimit,
+  barriers: [Int],
 ) -> (Partition, GroupGraph) {
   spec results = old limit.results
   spec max_values = old limit.max_values
@@ -44,11 +48,11 @@ internal fn merge_all<Kind: Key>(
     result.0.group_of, nodes, edges, max_size, can_share, results, max_values,
   )
 
-  (ranked, positions) = rank_edges(edges)
+  (ranked, barrier_count, positions) = rank_edges(edges, barriers)
   var partition = Partition.new(nodes), graph = GroupGraph.new(ranked, run_order), due = Heap<Int>()
   var compared = Comparisons.new()
   spec var history = History { states: [partition.group_of] }
-  for newest in 0..ranked.size {
+  for newest in barrier_count..ranked.size {
     // The rules on sizes and kinds hold after every merge, and not just at the end.
     invariant partition.is_legal(nodes, max_size, can_share)
     invariant graph.is_for(ranked, partition.group_of) and due.size == 0
@@ -113,7 +117,7 @@ internal fn merge_all<Kind: Key>(
         invariant every kept in waiting { due.items().has(kept) }
         invariant every done in reopened[..at] { done > newest or due.items().has(done) }
 
-        if earlier <= newest { due.push(earlier, is_better) }
+        if barrier_count <= earlier <= newest { due.push(earlier, is_better) }
       }
     }
   }
@@ -122,17 +126,20 @@ internal fn merge_all<Kind: Key>(
   (partition, graph)
 }
 
-// Returns the edges with the costliest first, and where each came from. An edge's rank is its
-// position in that list.
-fn rank_edges(edges: [Edge]) -> (List<Edge>, ProofOnly<List<Int>>) {
+// Returns the edges with the barriers first and then the costliest, how many are barriers, and
+// where each came from. An edge's rank is its position in that list.
+fn rank_edges(edges: [Edge], barriers: [Int]) -> (List<Edge>, Int, ProofOnly<List<Int>>) {
   proved require every edge in edges { edge.cost >= 0 }
   claim never panics
-  claim is_permutation(result.0, edges) and is_ranking(result.0, result.1, edges)
+  claim is_permutation(result.0, edges) and is_ranking(result.0, result.2, edges)
+
+  is_barrier = input.mark_barriers(edges.size, barriers)
 
   // The sort is stable, so a tie goes to the earlier edge.
   var positions = List.filled_by(edges.size, index => index)
   spec indexes = positions
-  positions.sort_by(index => -edges[index].cost)
+  positions.sort_by(index => if is_barrier[index] { Int.min_value() } else { -edges[index].cost })
+  barrier_count = positions.partition_point(index => is_barrier[index])
   ranked = positions.map(index => edges[index])
   proof permutation_map(positions, indexes, index => edges.get(index)
     else Edge { from: 0, to: 0, cost: 0 })
@@ -147,7 +154,7 @@ fn rank_edges(edges: [Edge]) -> (List<Edge>, ProofOnly<List<Int>>) {
     }
   }
 
-  (ranked, proof_only(positions))
+  (ranked, barrier_count, proof_only(positions))
 }
 
 // Merges the groups at an edge's ends, if they can be. Returns the edges to try again, which are

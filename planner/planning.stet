@@ -18,6 +18,7 @@ pub inline fn make_plan<Kind: Key>(
   can_share: pure fn(Kind, Kind) -> Bool,
   results: [Int],
   max_values: Int?,
+  barriers: [Int],
 ) -> Plan fails InvalidInput {
   claim if succeeds {
     every stage in result.stages { stage.size == total_size(stage.nodes, nodes) }
@@ -27,9 +28,10 @@ pub inline fn make_plan<Kind: Key>(
   run_order = input.run_order(nodes.size, edges)
   proof input.ordered_graph_is_acyclic(edges, run_order)
   input.check_values(nodes.size, results, max_values)
+  input.check_barriers(edges.size, barriers)
   var limit = ValueLimit.new(nodes.size, edges, results, max_values)
   var (partition, graph) =
-    merging.merge_all(nodes, edges, run_order, max_size, can_share, edit limit)
+    merging.merge_all(nodes, edges, run_order, max_size, can_share, edit limit, barriers)
 
   group_order = staging.order_groups(partition, edges, graph)
   stage_of = staging.number_stages(partition, group_order)
@@ -50,8 +52,17 @@ pub inline fn make_plan<Kind: Key>(
     value_limit.covers_group(limit, partition, group_order[at])
   }
 
-  unfused =
-    reasons.list_unfused(nodes, edges, partition, edit graph, stage_of, max_size, can_share, limit)
+  unfused = reasons.list_unfused(
+    nodes,
+    edges,
+    partition,
+    edit graph,
+    stage_of,
+    max_size,
+    can_share,
+    limit,
+    barriers,
+  )
   saving = staging.saving(edges, stage_of)
   plan = Plan { stages, stage_of, unfused, saving }
   proof values.can_run_on_lists(plan, edges, results)

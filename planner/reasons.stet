@@ -7,6 +7,7 @@ import ../fusion {
 }
 import ./group_graph { GroupGraph }
 import ./groups { Partition }
+import ./input
 import ./paths
 import ./value_limit { ValueLimit }
 import ./values
@@ -20,6 +21,7 @@ internal fn list_unfused<Kind: Key>(
   max_size: Int,
   can_share: pure fn(Kind, Kind) -> Bool,
   limit: ValueLimit,
+  barriers: [Int],
 ) -> List<UnfusedEdge> {
   proved require graph.is_valid(), graph.group_of == partition.group_of
   proved require is_permutation(graph.edges, edges), are_same_stages(partition.group_of, stage_of)
@@ -46,6 +48,8 @@ internal fn list_unfused<Kind: Key>(
 
   proof group_graph.names_groups(graph)
   given: ProofOnly<List<Edge>> = proof_only(edges)
+  is_barrier = input.mark_barriers(edges.size, barriers)
+  first_barriers = find_first_barriers(edges, is_barrier, stage_of)
   var unfused = List<UnfusedEdge>(), known = Map<(Int, Int), Reason>()
   for index, edge in edges {
     invariant every at, other in edges {
@@ -63,9 +67,15 @@ internal fn list_unfused<Kind: Key>(
     if stage_of[edge.from] == stage_of[edge.to] { continue }
     from = partition.group_of[edge.from]
     to = partition.group_of[edge.to]
-    reason = known.get_or_insert_by((from, to), () => {
-      explain(from, to, nodes, given, partition, edit graph, stage_of, max_size, can_share, limit)
-    })
+    reason: Reason = if is_barrier[index] {
+      :barrier(index)
+    } else if first_barriers.get((stage_of[edge.from], stage_of[edge.to])) is some(first) {
+      :barrier(first)
+    } else {
+      known.get_or_insert_by((from, to), () => {
+        explain(from, to, nodes, given, partition, edit graph, stage_of, max_size, can_share, limit)
+      })
+    }
 
     unfused.push(UnfusedEdge { edge: index, reason })
   }
@@ -73,7 +83,18 @@ internal fn list_unfused<Kind: Key>(
   unfused
 }
 
-// Returns the first reason that two linked groups can't merge.
+// Returns the first barrier that leads from one stage to another, for each two that have one.
+fn find_first_barriers(edges: [Edge], is_barrier: [Bool], stage_of: [Int]) -> Map<(Int, Int), Int> {
+  var firsts = Map<(Int, Int), Int>()
+  for index, edge in edges {
+    if not is_barrier[index] { continue }
+    _ = firsts.get_or_insert((stage_of[edge.from], stage_of[edge.to]), index)
+  }
+
+  firsts
+}
+
+// Returns the first reason that two linked groups can't merge, if there's no barrier between them.
 fn explain<Kind: Key>(
   from: Int,
   to: Int,

@@ -136,6 +136,7 @@ fn expect_true_reasons(problem: Problem, plan: Plan) {
     fits = earlier.size + later.size <= problem.max_size
     can_mix = earlier.nodes.all(a => later.nodes.all(b => problem.can_pair(a, b)))
     expect match left.reason {
+      :barrier(_) => false
       :too_large => not fits
       :incompatible(a, b) =>
         fits and earlier.nodes.has(a) and later.nodes.has(b) and not problem.can_pair(a, b)
