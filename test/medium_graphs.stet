@@ -72,8 +72,18 @@ fn value_count(members: [Int], neighbors: [Neighbors]) -> Int {
   })
 }
 
+fn would_fuse(edge: Edge, stage_of: [Int], merged: [Int]) -> Bool {
+  merged.has(stage_of[edge.from]) and merged.has(stage_of[edge.to])
+}
+
 // After each merge, it starts again from the costliest edge, and remembers nothing.
-fn plain_stages(nodes: [Node<Int>], edges: [Edge], max_size: Int, max_values: Int?) -> List<Int> {
+fn plain_stages(
+  nodes: [Node<Int>],
+  edges: [Edge],
+  max_size: Int,
+  max_values: Int?,
+  barriers: [Int],
+) -> List<Int> {
   neighbors = list_neighbors(edges)
   ranked = edges.sorted_by(edge => -edge.cost)
   var stage_of = List.filled_by(nodes.size, node => node)
@@ -82,6 +92,7 @@ fn plain_stages(nodes: [Node<Int>], edges: [Edge], max_size: Int, max_values: In
     best = ranked.first_where(edge => {
       (start, end) = (stage_of[edge.from], stage_of[edge.to])
       if start == end { return false }
+      if barriers.any(at => would_fuse(edges[at], stage_of, [start, end])) { return false }
       if max_values is some(most)
           and value_count(stages[start].members + stages[end].members, neighbors) > most {
         return false
@@ -98,7 +109,7 @@ fn plain_stages(nodes: [Node<Int>], edges: [Edge], max_size: Int, max_values: In
 // Names each node's stage by the first node in it.
 fn first_nodes(stage_of: [Int]) -> List<Int?> { stage_of.map(stage => stage_of.find(stage)) }
 
-fn compare(shape: Shape, max_size: Int, max_values: Int? = none) {
+fn compare(shape: Shape, max_size: Int, max_values: Int? = none, barrier_count: Size = 0) {
   var rng = random.new(max_size), numbering = List.filled_by(node_count, node => node)
   rng.shuffle(edit numbering)
   edges = shape.edges(node_count)
@@ -108,10 +119,14 @@ fn compare(shape: Shape, max_size: Int, max_values: Int? = none) {
     size: rng.below(4),
   })
 
-  plan = fusion.fuse(nodes, edges, max_size, can_share, max_values: max_values)
-  if first_nodes(plan.stage_of) != first_nodes(plain_stages(nodes, edges, max_size, max_values)) {
+  barriers = List.filled_by(barrier_count, _ => Int(rng.below(edges.size)))
+  plan = fusion.fuse(nodes, edges, max_size, can_share, max_values: max_values, barriers: barriers)
+  expected = plain_stages(nodes, edges, max_size, max_values, barriers)
+  if first_nodes(plan.stage_of) != first_nodes(expected) {
     values = if max_values is some(most) { " and {most} values" } else { "" }
-    panic("the stages differ for {shape}, with a limit of {max_size}{values}")
+    panic(
+      "the stages differ for {shape}, with {barrier_count} barriers, a limit of {max_size}{values}"
+    )
   }
 }
 
@@ -119,5 +134,7 @@ fn main() {
   for shape in Shape.all {
     for max_size in [8, 100, 3 * node_count] { compare(shape, max_size) }
     for max_values in [3, 8] { compare(shape, 100, max_values) }
+    compare(shape, 3 * node_count, barrier_count: 40)
+    compare(shape, 100, max_values: 8, barrier_count: 40)
   }
 }

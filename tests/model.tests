@@ -12,6 +12,7 @@ data Problem {
   clashes: Int,
   results: List<Int> = [],
   max_values: Int? = none,
+  barriers: List<Int> = [],
 }
 
 fn Problem.allows(self, a: Int, b: Int) -> Bool { (@clashes >> (a * 4 + b)) & 1 == 0 }
@@ -54,11 +55,19 @@ fn Problem.has_too_many_values(self, members: [Int]) -> Bool {
   @max_values is some(most) and @value_count(members) > most
 }
 
+// The barriers that lead from one stage to another, which may be the same one, in rising order.
+fn Problem.barriers_between(self, stage_of: [Int], from: Int, to: Int) -> List<Int> {
+  @barriers
+    .filter(edge => stage_of[@edges[edge].from] == from and stage_of[@edges[edge].to] == to)
+    .sorted()
+}
+
 fn Problem.is_legal(self, stage_of: [Int], stage: Int) -> Bool {
   members = indexes(@nodes.size).filter(node => stage_of[node] == stage)
   (members.size == 1 or members.sum(node => @nodes[node].size) <= @max_size)
     and members.all(a => members.all(b => a == b or @can_pair(a, b)))
     and (members.size == 1 or not @has_too_many_values(members))
+    and @barriers_between(stage_of, stage, stage).is_empty()
     and not @has_path(stage_of, stage, stage)
 }
 
@@ -129,14 +138,21 @@ fn expect_run_gives_results(problem: Problem, plan: Plan) {
 
 fn expect_true_reasons(problem: Problem, plan: Plan) {
   expect plan.unfused.map(left => left.edge) == plan.stages.flat_map(stage => stage.inputs).sorted()
+  expect problem.barriers.all(edge => plan.unfused.count(left => left.edge == edge) == 1)
   for left in plan.unfused {
     from = plan.stage_of[problem.edges[left.edge].from]
     to = plan.stage_of[problem.edges[left.edge].to]
     (earlier, later) = (plan.stages[from], plan.stages[to])
     fits = earlier.size + later.size <= problem.max_size
     can_mix = earlier.nodes.all(a => later.nodes.all(b => problem.can_pair(a, b)))
+    barriers = problem.barriers_between(plan.stage_of, from, to)
+    expect barriers.is_empty() or left.reason is :barrier(_)
     expect match left.reason {
-      :barrier(_) => false
+      :barrier(edge) => if barriers.has(left.edge) {
+        edge == left.edge
+      } else {
+        barriers.first() == edge
+      }
       :too_large => not fits
       :incompatible(a, b) =>
         fits and earlier.nodes.has(a) and later.nodes.has(b) and not problem.can_pair(a, b)
@@ -165,6 +181,7 @@ fn expect_right_plan(problem: Problem) {
     (a, b) => problem.allows(a, b),
     problem.results,
     problem.max_values,
+    problem.barriers,
   )
   expect_sound_stages(problem, plan)
   expect_run_gives_results(problem, plan)
@@ -223,6 +240,28 @@ test "larger random graphs with a value limit" {
   for seed in 0..60 { expect_right_plan(limited_problem(seed, 60)) }
 }
 
+// Half have a value limit. The other rules are often loose, so that the barriers are what decides.
+fn barred_problem(seed: Int, node_count: Size) -> Problem {
+  var problem = limited_problem(seed, node_count), rng = random.new(seed + 2)
+  if rng.below(2) == 0 { problem.max_values = none }
+  if rng.below(2) == 0 { problem.clashes = 0 }
+  if problem.edges.is_empty() { return problem }
+  for _ in 0..=rng.below(node_count / 2) { problem.barriers.push(rng.below(problem.edges.size)) }
+  problem
+}
+
+test "small random graphs with barriers" {
+  for seed in 0..2_000 { expect_right_plan(barred_problem(seed, 2 + seed % 12)) }
+}
+
+test "a random graph with barriers, from any seed" (seed: u32) {
+  expect_right_plan(barred_problem(seed, 2 + seed % 30))
+}
+
+test "larger random graphs with barriers" {
+  for seed in 0..60 { expect_right_plan(barred_problem(seed, 60)) }
+}
+
 test "every graph of four nodes" {
   (max_size, clashes) = each((2, 0), (3, 0), (4, 1 << 1), (4, 1 << 6))
   expect_right_for_four_nodes(max_size, clashes, max_values: none)
@@ -232,17 +271,28 @@ test "every graph of four nodes, with a value limit" {
   expect_right_for_four_nodes(max_size: each(3, 4), clashes: 0, max_values: each(1, 2))
 }
 
-// Each of the six possible edges is missing or has one of three costs.
-fn expect_right_for_four_nodes(max_size: Int, clashes: Int, max_values: Int?) {
+test "every graph of four nodes, with a barrier" {
+  expect_right_for_four_nodes(max_size: 4, clashes: 0, max_values: none, barrier: each(0..6))
+}
+
+// Each of the six possible edges is missing or has one of three costs. `barrier` is one of the six.
+fn expect_right_for_four_nodes(
+  max_size: Int,
+  clashes: Int,
+  max_values: Int?,
+  barrier: Int? = none,
+) {
   nodes = indexes(4).map(kind => Node { kind, size: 1 })
   for code in 0..1 << 12 {
-    var edges = List<Edge>()
+    var edges = List<Edge>(), barriers = List<Int>()
     for at, (from, to) in [(0, 1), (0, 2), (0, 3), (1, 2), (1, 3), (2, 3)] {
       cost = (code >> (2 * at)) & 3
-      if cost > 0 { edges.push(Edge { from, to, cost }) }
+      if cost == 0 { continue }
+      if barrier == at { barriers.push(edges.size) }
+      edges.push(Edge { from, to, cost })
     }
 
-    expect_right_plan(Problem { nodes, edges, max_size, clashes, max_values })
+    expect_right_plan(Problem { nodes, edges, max_size, clashes, max_values, barriers })
   }
 }
 
