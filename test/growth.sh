@@ -28,6 +28,7 @@ for shape in chain fan_out fan_in fork_join residual training grid layered tangl
   for costs in random longest earliest latest; do
     expect_growth $nearly_linear shaped ":$shape, :$costs, :few, none" 2000
     expect_growth $nearly_linear shaped ":$shape, :$costs, :few, 8" 2000
+    expect_growth $nearly_linear barred ":$shape, :$costs" 2000
     expect_growth $quadratic shaped ":$shape, :$costs, :distinct, none" 500
   done
 done

@@ -10,8 +10,8 @@ pub type Costs = random | longest | earliest | latest
 // has a kind of its own, and all can share.
 pub type Kinds = few | distinct
 
-pub fn shaped(shape: Shape, costs: Costs, kinds: Kinds, max_values: Int?, count: Size) -> Int {
-  edges = shape.edges(count).map(edge => Edge {
+fn costed_edges(shape: Shape, costs: Costs, count: Size) -> List<Edge> {
+  shape.edges(count).map(edge => Edge {
     ..edge,
     cost: match costs {
       :random => edge.cost
@@ -20,7 +20,10 @@ pub fn shaped(shape: Shape, costs: Costs, kinds: Kinds, max_values: Int?, count:
       :latest => edge.to
     },
   })
+}
 
+pub fn shaped(shape: Shape, costs: Costs, kinds: Kinds, max_values: Int?, count: Size) -> Int {
+  edges = costed_edges(shape, costs, count)
   nodes = List.filled_by(count, node => Node<Int> {
     kind: if kinds == :distinct { node } else { Int(node % 100 == 50) },
     size: 1,
@@ -33,6 +36,14 @@ pub fn shaped(shape: Shape, costs: Costs, kinds: Kinds, max_values: Int?, count:
     (a, b) => kinds == :distinct or a == b,
     max_values: max_values,
   ).stages.size
+}
+
+// Only the barriers keep nodes apart, and there's one for every 25 nodes.
+pub fn barred(shape: Shape, costs: Costs, count: Size) -> Int {
+  edges = costed_edges(shape, costs, count)
+  nodes = List.filled(count, Node { kind: 0, size: 1 })
+  barriers = shapes.pick_barriers(edges.size, count / 25)
+  fusion.fuse(nodes, edges, count, (_, _) => true, barriers: barriers).stages.size
 }
 
 // Two chains become groups, and then the edge between them is refused again and again, as the other

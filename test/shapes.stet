@@ -40,3 +40,11 @@ pub fn Shape.edges(self, count: Size) -> List<Edge> {
 
   edges
 }
+
+// Returns the positions of that many different edges, in no particular order.
+pub fn pick_barriers(edge_count: Size, count: Size) -> List<Int> {
+  var rng = random.new(2), positions = List.filled_by(edge_count, edge => edge)
+  rng.shuffle(edit positions)
+  positions.truncate(count)
+  positions
+}
