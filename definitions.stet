@@ -1,7 +1,8 @@
 // The terms that the claims on `fuse` are written in. None of this is compiled.
 //
-// A term that ends in `_with_values` covers every call. Its plain form is for a call that gives no
-// results and no value limit.
+// A term that ends in `_with_barriers` covers every call. Its `_with_values` form is for a call
+// that gives no barriers, and its plain form for one that gives no results and no value limit
+// either.
 
 part of fusion
 
@@ -21,6 +22,10 @@ spec fn Edge.dangles(self, node_count: Int) -> Bool {
 
 pub spec fn are_values_in_range(node_count: Int, results: [Int], max_values: Int?) -> Bool {
   is_within(0, max_values) and every node in results { 0 <= node < node_count }
+}
+
+pub spec fn are_barriers_in_range(edge_count: Int, barriers: [Int]) -> Bool {
+  every edge in barriers { 0 <= edge < edge_count }
 }
 
 pub spec fn is_within(count: Int, max_values: Int?) -> Bool {
@@ -68,6 +73,27 @@ pub spec fn is_first_fault_with_values<Kind>(
       and are_values_in_range(nodes.size, results[..at], max_values)
       and not (0 <= results[at] < nodes.size)
     else => is_first_fault(fault, nodes, edges, max_size)
+  }
+}
+
+pub spec fn is_first_fault_with_barriers<Kind>(
+  fault: InvalidInput,
+  nodes: [Node<Kind>],
+  edges: [Edge],
+  max_size: Int,
+  results: [Int],
+  max_values: Int?,
+  barriers: [Int],
+) -> Bool {
+  if fault is :dangling_barrier(at) {
+    are_in_range(nodes, edges, max_size)
+      and is_acyclic(edges)
+      and are_values_in_range(nodes.size, results, max_values)
+      and 0 <= at < barriers.size
+      and are_barriers_in_range(edges.size, barriers[..at])
+      and not (0 <= barriers[at] < edges.size)
+  } else {
+    is_first_fault_with_values(fault, nodes, edges, max_size, results, max_values)
   }
 }
 
@@ -283,6 +309,46 @@ pub spec fn UnfusedEdge.is_explained_with_values<Kind>(
   }
 }
 
+pub spec fn UnfusedEdge.is_explained_with_barriers<Kind>(
+  self,
+  stage_of: [Int],
+  nodes: [Node<Kind>],
+  edges: [Edge],
+  max_size: Int,
+  can_share: pure fn(Kind, Kind) -> Bool,
+  results: [Int],
+  max_values: Int?,
+  barriers: [Int],
+) -> Bool {
+  edge = edges.get(@edge) else return false
+  if @reason is :barrier(named) {
+    barriers.has(named)
+      and edge.is_beside(named, stage_of, edges)
+      and if barriers.has(@edge) {
+        named == @edge
+      } else {
+        every other in barriers { named <= other or not edge.is_beside(other, stage_of, edges) }
+      }
+  } else {
+    not edge.is_barred(stage_of, edges, barriers)
+      and @is_explained_with_values(
+        stage_of, nodes, edges, max_size, can_share, results, max_values,
+      )
+  }
+}
+
+// This edge starts in the same stage as the one at that position, and ends in the same stage too.
+pub spec fn Edge.is_beside(self, position: Int, stage_of: [Int], edges: [Edge]) -> Bool {
+  edges.get(position) is some(other)
+    and stage_of.get(other.from) == stage_of.get(@from)
+    and stage_of.get(other.to) == stage_of.get(@to)
+}
+
+// Fusing this edge would fuse a barrier, which may be the edge itself.
+pub spec fn Edge.is_barred(self, stage_of: [Int], edges: [Edge], barriers: [Int]) -> Bool {
+  any barrier in barriers { @is_beside(barrier, stage_of, edges) }
+}
+
 // The reason is true of the two stages, and none that would be given before it is.
 pub spec fn is_first_reason<Kind>(
   reason: Reason,
@@ -416,6 +482,21 @@ pub spec fn Edge.can_fuse_with_values<Kind>(
     and is_within(@merged_count(stage_of, edges, results), max_values)
 }
 
+pub spec fn Edge.can_fuse_with_barriers<Kind>(
+  self,
+  stage_of: [Int],
+  nodes: [Node<Kind>],
+  edges: [Edge],
+  max_size: Int,
+  can_share: pure fn(Kind, Kind) -> Bool,
+  results: [Int],
+  max_values: Int?,
+  barriers: [Int],
+) -> Bool {
+  @can_fuse_with_values(stage_of, nodes, edges, max_size, can_share, results, max_values)
+    and not @is_barred(stage_of, edges, barriers)
+}
+
 // The stages at the edge's ends have become one, with the number of either. No other has changed.
 pub spec fn Edge.was_fused(self, before: [Int], after: [Int]) -> Bool {
   before.get(@from) is some(from)
@@ -450,8 +531,21 @@ pub spec fn is_greedy_with_values<Kind>(
   results: [Int],
   max_values: Int?,
 ) -> Bool {
+  is_greedy_with_barriers(stage_of, nodes, edges, max_size, can_share, results, max_values, [])
+}
+
+pub spec fn is_greedy_with_barriers<Kind>(
+  stage_of: [Int],
+  nodes: [Node<Kind>],
+  edges: [Edge],
+  max_size: Int,
+  can_share: pure fn(Kind, Kind) -> Bool,
+  results: [Int],
+  max_values: Int?,
+  barriers: [Int],
+) -> Bool {
   any history: History {
-    history.is_greedy(nodes, edges, max_size, can_share, results, max_values)
+    history.is_greedy(nodes, edges, max_size, can_share, results, max_values, barriers)
       and history.states.last() is some(end)
       and are_same_stages(end, stage_of)
   }
@@ -465,6 +559,7 @@ pub spec fn History.is_greedy<Kind>(
   can_share: pure fn(Kind, Kind) -> Bool,
   results: [Int],
   max_values: Int?,
+  barriers: [Int],
 ) -> Bool {
   @states.size > 0 and @states[0] == range_list(0, nodes.size) and every i in 1..@states.size {
     is_best_merge(
@@ -476,6 +571,7 @@ pub spec fn History.is_greedy<Kind>(
       can_share,
       results,
       max_values,
+      barriers,
     )
   }
 }
@@ -490,15 +586,18 @@ pub spec fn is_best_merge<Kind>(
   can_share: pure fn(Kind, Kind) -> Bool,
   results: [Int],
   max_values: Int?,
+  barriers: [Int],
 ) -> Bool {
   opaque
   any index, edge in edges {
     edge.was_fused(before, after)
-      and edge.can_fuse_with_values(before, nodes, edges, max_size, can_share, results, max_values)
+      and edge.can_fuse_with_barriers(
+        before, nodes, edges, max_size, can_share, results, max_values, barriers,
+      )
       and every other, rival in edges {
         if rival.cost > edge.cost or (rival.cost == edge.cost and other < index) {
-          not rival.can_fuse_with_values(
-            before, nodes, edges, max_size, can_share, results, max_values,
+          not rival.can_fuse_with_barriers(
+            before, nodes, edges, max_size, can_share, results, max_values, barriers,
           )
         }
       }

@@ -106,9 +106,10 @@ pub fn fuse<Kind: Key>(
   claim succeeds
     == (are_in_range(nodes, edges, max_size)
       and is_acyclic(edges)
-      and are_values_in_range(nodes.size, results, max_values))
+      and are_values_in_range(nodes.size, results, max_values)
+      and are_barriers_in_range(edges.size, barriers))
   claim if fails fault {
-    is_first_fault_with_values(fault, nodes, edges, max_size, results, max_values)
+    is_first_fault_with_barriers(fault, nodes, edges, max_size, results, max_values, barriers)
   }
 
   claim if succeeds { result.has_each_node_once(nodes.size) }
@@ -133,6 +134,13 @@ pub fn fuse<Kind: Key>(
 
   claim if succeeds {
     result.saving == edges.sum(edge => if result.is_fused(edge) { edge.cost } else { 0 })
+  }
+
+  // No barrier is inside a stage, so none is in that saving.
+  claim if succeeds {
+    every barrier in barriers {
+      not result.is_fused(edges[barrier]) and any left in result.unfused { left.edge == barrier }
+    }
   }
 
   claim if succeeds { result.lists_handoffs(edges) }
@@ -163,14 +171,16 @@ pub fn fuse<Kind: Key>(
 
   claim if succeeds {
     every left in result.unfused {
-      left.is_explained_with_values(
-        result.stage_of, nodes, edges, max_size, can_share, results, max_values,
+      left.is_explained_with_barriers(
+        result.stage_of, nodes, edges, max_size, can_share, results, max_values, barriers,
       )
     }
   }
 
   claim if succeeds {
-    is_greedy_with_values(result.stage_of, nodes, edges, max_size, can_share, results, max_values)
+    is_greedy_with_barriers(
+      result.stage_of, nodes, edges, max_size, can_share, results, max_values, barriers,
+    )
   }
 
   planning.make_plan(nodes, edges, max_size, can_share, results, max_values, barriers)

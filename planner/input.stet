@@ -1,8 +1,8 @@
 // Checks what the caller passed in, and puts the nodes in an order that they can run in.
 
 import ../fusion {
-  Edge, InvalidInput, Node, are_in_range, are_values_in_range, has_edge, is_acyclic, is_cycle,
-  is_first_fault,
+  Edge, InvalidInput, Node, are_barriers_in_range, are_in_range, are_values_in_range, has_edge,
+  is_acyclic, is_cycle, is_first_fault,
 }
 
 // The most nodes or edges that a graph may have. An Order has enough labels for this many items.
@@ -36,6 +36,8 @@ internal fn check_values(node_count: Int, results: [Int], max_values: Int?) fail
 }
 
 internal fn check_barriers(edge_count: Int, barriers: [Int]) fails InvalidInput {
+  claim succeeds == are_barriers_in_range(edge_count, barriers)
+
   if barriers.find_where(edge => not (0 <= edge < edge_count)) is some(at) {
     fail :dangling_barrier(at)
   }
@@ -43,6 +45,11 @@ internal fn check_barriers(edge_count: Int, barriers: [Int]) fails InvalidInput 
 
 // Returns whether each edge is a barrier.
 internal fn mark_barriers(edge_count: Size, barriers: [Int]) -> List<Bool> {
+  proved require are_barriers_in_range(edge_count, barriers)
+  claim never panics
+  claim result.size == edge_count
+  claim every edge, mark in result { mark == barriers.has(edge) }
+
   var marks = List.filled(edge_count, false)
   for edge in barriers { marks[edge] = true }
   marks

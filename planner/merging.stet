@@ -6,8 +6,8 @@
 part proofs/merging
 
 import ../fusion {
-  Edge, History, Node, after_merge, are_in_range, can_mix, has_detour, is_best_merge,
-  is_greedy_with_values, stage_size,
+  Edge, History, Node, after_merge, are_barriers_in_range, are_in_range, can_mix, has_detour,
+  is_best_merge, is_greedy_with_barriers, stage_size,
 }
 import ./comparisons { Comparisons }
 import ./group_graph { GroupGraph, is_bypassed, is_first_edge, keeps_detours }
@@ -27,7 +27,7 @@ internal fn merge_all<Kind: Key>(
 ) -> (Partition, GroupGraph) {
   spec results = old limit.results
   spec max_values = old limit.max_values
-  proved require are_in_range(nodes, edges, max_size)
+  proved require are_in_range(nodes, edges, max_size), are_barriers_in_range(edges.size, barriers)
   proved require lists_each_once(run_order, nodes.size)
   proved require every edge in edges { comes_before(run_order, edge.from, edge.to) }
   proved require limit.is_valid(), limit.edges == edges, limit.has_refused_nothing()
@@ -38,14 +38,15 @@ internal fn merge_all<Kind: Key>(
   claim is_permutation(result.1.edges, edges)
   claim limit.is_for(edges, results, max_values) and limit.group_of == result.0.group_of
   claim result.0.is_legal(nodes, max_size, can_share)
+  claim every barrier in barriers { is_handoff(edges[barrier], result.0.group_of) }
   claim every edge in edges {
-    not edge.can_fuse_with_values(
-      result.0.group_of, nodes, edges, max_size, can_share, results, max_values,
+    not edge.can_fuse_with_barriers(
+      result.0.group_of, nodes, edges, max_size, can_share, results, max_values, barriers,
     )
   }
 
-  claim is_greedy_with_values(
-    result.0.group_of, nodes, edges, max_size, can_share, results, max_values,
+  claim is_greedy_with_barriers(
+    result.0.group_of, nodes, edges, max_size, can_share, results, max_values, barriers,
   )
 
   (ranked, barrier_count, positions) = rank_edges(edges, barriers)
@@ -58,9 +59,10 @@ internal fn merge_all<Kind: Key>(
     invariant graph.is_for(ranked, partition.group_of) and due.size == 0
     invariant limit.is_for(edges, results, max_values) and limit.group_of == partition.group_of
     invariant limit.refusals_stand(ranked)
-    invariant history.is_greedy(nodes, edges, max_size, can_share, results, max_values)
+    invariant history.is_greedy(nodes, edges, max_size, can_share, results, max_values, barriers)
       and history.states.last() == partition.group_of
-    invariant every rank in 0..newest {
+    invariant every rank in 0..barrier_count { is_handoff(ranked[rank], partition.group_of) }
+    invariant every rank in barrier_count..newest {
       not needs_try(rank, limit, nodes, ranked, max_size, can_share)
     }
 
@@ -68,10 +70,15 @@ internal fn merge_all<Kind: Key>(
     while due.pop(is_better) is some(rank) {
       // The links follow the groups, and never form a cycle.
       invariant graph.is_for(ranked, partition.group_of)
-      invariant history.is_greedy(nodes, edges, max_size, can_share, results, max_values)
+      invariant history.is_greedy(nodes, edges, max_size, can_share, results, max_values, barriers)
         and history.states.last() == partition.group_of
       invariant is_heap(due.items(), is_better)
-      invariant every waiting in due.items() { 0 <= waiting <= newest }
+      invariant every waiting in due.items() { barrier_count <= waiting <= newest }
+
+      // No merge fuses a barrier.
+      invariant every barrier in 0..barrier_count {
+        is_handoff(ranked[barrier], partition.group_of)
+      }
 
       // No merge makes an earlier comparison of two groups' kinds untrue.
       invariant compared.are_true(partition, nodes, can_share)
@@ -81,14 +88,14 @@ internal fn merge_all<Kind: Key>(
       invariant limit.refusals_stand(ranked)
 
       // No edge that has had its turn is forgotten while it could be fused.
-      invariant every tried in 0..=newest {
+      invariant every tried in barrier_count..=newest {
         due.items().has(tried) or not needs_try(tried, limit, nodes, ranked, max_size, can_share)
       }
 
       decreases (partition.count(), due.size)
 
       spec before = limit
-      prove every better in 0..rank {
+      prove every better in barrier_count..rank {
         not needs_try(better, before, nodes, ranked, max_size, can_share)
       }
 
@@ -105,7 +112,8 @@ internal fn merge_all<Kind: Key>(
       ) else continue
 
       proof chose_best(
-        rank, before, partition.group_of, nodes, ranked, positions, edges, max_size, can_share,
+        rank, before, partition.group_of, nodes, ranked, barrier_count, positions, edges, barriers,
+        max_size, can_share,
       )
       spec history = History { states: history.states + [partition.group_of] }
 
@@ -115,23 +123,30 @@ internal fn merge_all<Kind: Key>(
       spec waiting = due.items()
       for at, earlier in reopened {
         invariant every kept in waiting { due.items().has(kept) }
-        invariant every done in reopened[..at] { done > newest or due.items().has(done) }
+        invariant every done in reopened[..at] {
+          if barrier_count <= done <= newest { due.items().has(done) }
+        }
 
         if barrier_count <= earlier <= newest { due.push(earlier, is_better) }
       }
     }
   }
 
-  proof none_can_fuse(ranked.size, limit, nodes, ranked, edges, max_size, can_share)
+  proof none_can_fuse(
+    ranked.size, limit, nodes, ranked, barrier_count, positions, edges, barriers, max_size,
+    can_share,
+  )
+  proof ranks_barriers_first(ranked, barrier_count, positions, edges, barriers)
   (partition, graph)
 }
 
 // Returns the edges with the barriers first and then the costliest, how many are barriers, and
 // where each came from. An edge's rank is its position in that list.
 fn rank_edges(edges: [Edge], barriers: [Int]) -> (List<Edge>, Int, ProofOnly<List<Int>>) {
-  proved require every edge in edges { edge.cost >= 0 }
+  proved require every edge in edges { edge.cost >= 0 }, are_barriers_in_range(edges.size, barriers)
   claim never panics
-  claim is_permutation(result.0, edges) and is_ranking(result.0, result.2, edges)
+  claim is_permutation(result.0, edges)
+    and is_ranking(result.0, result.1, result.2, edges, barriers)
 
   is_barrier = input.mark_barriers(edges.size, barriers)
 
@@ -145,11 +160,11 @@ fn rank_edges(edges: [Edge], barriers: [Int]) -> (List<Edge>, Int, ProofOnly<Lis
     else Edge { from: 0, to: 0, cost: 0 })
   prove every index in 0..edges.size { indexes[index] == index and positions.has(index) }
   prove every j in 0..positions.size {
-    every i in 0..j { ranked[i].cost >= ranked[j].cost }
+    every i in barrier_count..j { ranked[i].cost >= ranked[j].cost }
   }
 
   prove every j in 0..positions.size {
-    every i in 0..j {
+    every i in barrier_count..j {
       ranked[i].cost != ranked[j].cost or positions[i] < positions[j]
     }
   }
@@ -192,6 +207,10 @@ fn try_edge<Kind: Key>(
       and partition.count() < (old partition).count()
   }
 
+  claim every better in 0..rank {
+    if is_handoff(ranked[better], before) { is_handoff(ranked[better], partition.group_of) }
+  }
+
   claim every other in 0..ranked.size {
     if needs_try(other, limit, nodes, ranked, max_size, can_share) {
       other != rank
@@ -227,6 +246,7 @@ fn try_edge<Kind: Key>(
     (to, from)
   }
 
+  proof fuses_no_better_edge(graph, rank, from, to, kept)
   combined = try graph.try_merge(from, to, kept)
   partition.merge(kept, absorbed, nodes)
 

@@ -2,12 +2,13 @@
 // since a group that was in the way at the time may have joined one of the edge's ends later.
 
 import ../fusion {
-  Edge, Node, Reason, UnfusedEdge, after_merge, are_edges_in_order, are_same_stages, can_mix,
-  has_detour, is_first_reason, is_within, runs_between, stage_size, value_count,
+  Edge, Node, Reason, UnfusedEdge, after_merge, are_barriers_in_range, are_edges_in_order,
+  are_same_stages, can_mix, has_detour, is_first_reason, is_within, runs_between, stage_size,
+  value_count,
 }
 import ./group_graph { GroupGraph }
 import ./groups { Partition }
-import ./input
+import ./input { are_among }
 import ./paths
 import ./value_limit { ValueLimit }
 import ./values
@@ -27,9 +28,11 @@ internal fn list_unfused<Kind: Key>(
   proved require is_permutation(graph.edges, edges), are_same_stages(partition.group_of, stage_of)
   proved require partition.is_accurate(nodes)
   proved require limit.is_valid(), limit.edges == edges, limit.group_of == partition.group_of
+  proved require are_barriers_in_range(edges.size, barriers)
   proved require every edge in edges {
-    not edge.can_fuse_with_values(
+    not edge.can_fuse_with_barriers(
       partition.group_of, nodes, edges, max_size, can_share, limit.results, limit.max_values,
+      barriers,
     )
   }
 
@@ -41,8 +44,8 @@ internal fn list_unfused<Kind: Key>(
 
   claim are_edges_in_order(result.map(left => left.edge), edges.size)
   claim every left in result {
-    left.is_explained_with_values(
-      stage_of, nodes, edges, max_size, can_share, limit.results, limit.max_values,
+    left.is_explained_with_barriers(
+      stage_of, nodes, edges, max_size, can_share, limit.results, limit.max_values, barriers,
     )
   }
 
@@ -55,6 +58,12 @@ internal fn list_unfused<Kind: Key>(
     invariant every at, other in edges {
       (any left in unfused { left.edge == at })
         == (at < index and stage_of.get(other.from) != stage_of.get(other.to))
+    }
+
+    invariant every left in unfused {
+      left.is_explained_with_barriers(
+        stage_of, nodes, edges, max_size, can_share, limit.results, limit.max_values, barriers,
+      )
     }
 
     invariant every ends, reason in known {
@@ -72,6 +81,7 @@ internal fn list_unfused<Kind: Key>(
     } else if first_barriers.get((stage_of[edge.from], stage_of[edge.to])) is some(first) {
       :barrier(first)
     } else {
+      prove not edge.is_barred(stage_of, edges, barriers)
       known.get_or_insert_by((from, to), () => {
         explain(from, to, nodes, given, partition, edit graph, stage_of, max_size, can_share, limit)
       })
@@ -85,6 +95,20 @@ internal fn list_unfused<Kind: Key>(
 
 // Returns the first barrier that leads from one stage to another, for each two that have one.
 fn find_first_barriers(edges: [Edge], is_barrier: [Bool], stage_of: [Int]) -> Map<(Int, Int), Int> {
+  proved require are_among(edges, stage_of.size), is_barrier.size == edges.size
+  claim never panics
+  claim every ends, first in result {
+    edges.get(first) is some(edge)
+      and is_barrier[first]
+      and ends == (stage_of[edge.from], stage_of[edge.to])
+  }
+
+  claim every index, edge in edges {
+    if is_barrier[index] {
+      result.get((stage_of[edge.from], stage_of[edge.to])) is some(first) and first <= index
+    }
+  }
+
   var firsts = Map<(Int, Int), Int>()
   for index, edge in edges {
     if not is_barrier[index] { continue }

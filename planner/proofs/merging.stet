@@ -31,6 +31,27 @@ spec fn needs_try<Kind>(
     and not limit.has_refused(rank, ranked)
 }
 
+spec fn is_handoff(edge: Edge, group_of: [Int]) -> Bool {
+  group_of.get(edge.from) != group_of.get(edge.to)
+}
+
+// No better edge leads from the one group to the other, and no edge at all leads back.
+proof fn fuses_no_better_edge(graph: GroupGraph, rank: Int, from: Int, to: Int, kept: Int) {
+  spec before = graph.group_of
+  spec after = after_merge(before, from, to, kept)
+  spec ranked = graph.edges
+
+  require graph.is_valid(), graph.has_link(from, to), kept == from or kept == to
+  require is_first_edge(ranked, before, rank)
+  require before.get(ranked[rank].from) == from, before.get(ranked[rank].to) == to
+
+  claim every better in 0..rank {
+    if is_handoff(ranked[better], before) { is_handoff(ranked[better], after) }
+  }
+
+  group_graph.links_one_way(graph, from, to)
+}
+
 // A merge makes no group smaller and takes away no kind, so it can only help by ending a detour.
 proof fn opens_only_combined<Kind>(
   before: [Int],
@@ -71,13 +92,16 @@ proof fn only_grows<Kind>(nodes: [Node<Kind>], before: [Int], after: [Int], part
   claim stage_size(nodes, before, part) <= stage_size(nodes, after, whole)
 }
 
-// If none of the first `count` ranks needs a try, none of those edges can be fused.
+// If only barriers need a try among the first `count` ranks, none of those edges can be fused.
 proof fn none_can_fuse<Kind>(
   count: Int,
   limit: ValueLimit,
   nodes: [Node<Kind>],
   ranked: [Edge],
+  barrier_count: Int,
+  positions: [Int],
   edges: [Edge],
+  barriers: [Int],
   max_size: Int,
   can_share: pure fn(Kind, Kind) -> Bool,
 ) {
@@ -86,13 +110,14 @@ proof fn none_can_fuse<Kind>(
   require 0 <= count <= ranked.size, is_permutation(ranked, edges)
   require limit.refusals_stand(ranked), limit.edges == edges
   require every group in group_of { 0 <= group < max_count }
-  require every rank in 0..count {
+  require is_ranking(ranked, barrier_count, positions, edges, barriers)
+  require every rank in barrier_count..count {
     not needs_try(rank, limit, nodes, ranked, max_size, can_share)
   }
 
   claim every rank in 0..count {
-    not ranked[rank].can_fuse_with_values(
-      group_of, nodes, edges, max_size, can_share, limit.results, limit.max_values,
+    not ranked[rank].can_fuse_with_barriers(
+      group_of, nodes, edges, max_size, can_share, limit.results, limit.max_values, barriers,
     )
   } by {
     edge = ranked[rank]
@@ -101,25 +126,50 @@ proof fn none_can_fuse<Kind>(
         and group_of.get(other.to) == group_of.get(edge.to)
     ) else 0
 
-    // The first edge between the same two groups needs no try.
+    // The first edge between the same two groups is a barrier, or needs no try.
     prove 0 <= first <= rank and is_first_edge(ranked, group_of, first)
-    prove not needs_try(first, limit, nodes, ranked, max_size, can_share)
+    prove first < barrier_count or not needs_try(first, limit, nodes, ranked, max_size, can_share)
     paths.ignores_order(ranked, edges, group_of)
   }
 }
 
-// The ranked edges are at these positions among the caller's. The costliest are first, and those
-// that tie are in the same order.
-spec fn is_ranking(ranked: [Edge], positions: [Int], edges: [Edge]) -> Bool {
+// The ranked edges are at these positions among the caller's. The barriers are first. Then come
+// the costliest, and those that tie are in the same order.
+spec fn is_ranking(
+  ranked: [Edge],
+  barrier_count: Int,
+  positions: [Int],
+  edges: [Edge],
+  barriers: [Int],
+) -> Bool {
   opaque
-  positions.size == ranked.size
+  0 <= barrier_count <= positions.size == ranked.size
     and (every index in 0..edges.size { positions.has(index) })
     and every j, index in positions {
-      edges.get(index) == ranked[j] and every i in 0..j {
-        ranked[i].cost > ranked[j].cost
-          or (ranked[i].cost == ranked[j].cost and positions[i] < index)
-      }
+      edges.get(index) == ranked[j]
+        and barriers.has(index) == (j < barrier_count)
+        and every i in barrier_count..j {
+          ranked[i].cost > ranked[j].cost
+            or (ranked[i].cost == ranked[j].cost and positions[i] < index)
+        }
     }
+}
+
+proof fn ranks_barriers_first(
+  ranked: [Edge],
+  barrier_count: Int,
+  positions: [Int],
+  edges: [Edge],
+  barriers: [Int],
+) {
+  require is_ranking(ranked, barrier_count, positions, edges, barriers)
+  claim every barrier in barriers {
+    if edges.get(barrier) is some(edge) {
+      any rank in 0..barrier_count { ranked[rank] == edge }
+    }
+  } by {
+    prove if 0 <= barrier < edges.size { positions.has(barrier) }
+  }
 }
 
 proof fn chose_best<Kind>(
@@ -128,8 +178,10 @@ proof fn chose_best<Kind>(
   after: [Int],
   nodes: [Node<Kind>],
   ranked: [Edge],
+  barrier_count: Int,
   positions: [Int],
   edges: [Edge],
+  barriers: [Int],
   max_size: Int,
   can_share: pure fn(Kind, Kind) -> Bool,
 ) {
@@ -137,10 +189,10 @@ proof fn chose_best<Kind>(
 
   require limit.refusals_stand(ranked), limit.edges == edges
   require every group in before { 0 <= group < max_count }
-  require is_ranking(ranked, positions, edges),
+  require is_ranking(ranked, barrier_count, positions, edges, barriers),
     is_permutation(ranked, edges),
-    0 <= rank < ranked.size
-  require every better in 0..rank {
+    barrier_count <= rank < ranked.size
+  require every better in barrier_count..rank {
     not needs_try(better, limit, nodes, ranked, max_size, can_share)
   }
 
@@ -149,23 +201,28 @@ proof fn chose_best<Kind>(
     ranked[rank].was_fused(before, after)
 
   claim is_best_merge(
-    before, after, nodes, edges, max_size, can_share, limit.results, limit.max_values,
+    before, after, nodes, edges, max_size, can_share, limit.results, limit.max_values, barriers,
   )
 
-  none_can_fuse(rank, limit, nodes, ranked, edges, max_size, can_share)
+  none_can_fuse(
+    rank, limit, nodes, ranked, barrier_count, positions, edges, barriers, max_size, can_share,
+  )
   paths.ignores_order(ranked, edges, before)
   index = positions[rank]
+  prove not ranked[rank].is_barred(before, edges, barriers) by {
+    ranks_barriers_first(ranked, barrier_count, positions, edges, barriers)
+  }
 
   // This is the edge that `is_best_merge` asks for.
   prove edges.get(index) == ranked[rank]
     and ranked[rank].can_fuse(before, nodes, ranked, max_size, can_share)
-    and edges[index].can_fuse_with_values(
-      before, nodes, edges, max_size, can_share, limit.results, limit.max_values,
+    and edges[index].can_fuse_with_barriers(
+      before, nodes, edges, max_size, can_share, limit.results, limit.max_values, barriers,
     )
   prove every other, rival in edges {
     if rival.cost > edges[index].cost or (rival.cost == edges[index].cost and other < index) {
-      not rival.can_fuse_with_values(
-        before, nodes, edges, max_size, can_share, limit.results, limit.max_values,
+      not rival.can_fuse_with_barriers(
+        before, nodes, edges, max_size, can_share, limit.results, limit.max_values, barriers,
       )
     }
   }
