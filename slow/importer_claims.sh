@@ -54,9 +54,33 @@ fn plan_with_limit(nodes: [Node<Device>], edges: [Edge], results: [Int]) -> Plan
   fusion.fuse(nodes, edges, 8, (a, b) => a == b, results, max_values: 4)
 }
 
+// The terms on values hold of a call that gives no barriers.
+fn plan_with_values(nodes: [Node<Text>], edges: [Edge], results: [Int]) -> Plan {
+  claim if fails fault { fusion.is_first_fault_with_values(fault, nodes, edges, 8, results, 4) }
+  claim if succeeds {
+    fusion.is_greedy_with_values(result.stage_of, nodes, edges, 8, are_same, results, 4)
+  }
+
+  claim if succeeds {
+    every left in result.unfused {
+      left.is_explained_with_values(result.stage_of, nodes, edges, 8, are_same, results, 4)
+    }
+  }
+
+  fusion.fuse(nodes, edges, 8, are_same, results, max_values: 4)
+}
+
+fn plan_with_barriers(nodes: [Node<Text>], edges: [Edge], barriers: [Int]) -> Plan {
+  claim never panics
+  claim if succeeds { every barrier in barriers { not result.is_fused(edges[barrier]) } }
+
+  fusion.fuse(nodes, edges, 8, are_same, barriers: barriers)
+}
+
 fn main() {
   Console.print("{plan_by_name([], []).saving + plan_by_device([], []).saving}")
   Console.print("{plan_with_limit([], [], []).saving}")
+  Console.print("{plan_with_values([], [], []).saving + plan_with_barriers([], [], []).saving}")
 }
 END
 

@@ -27,6 +27,9 @@ fn main() {
 
   limited = fusion.fuse(named, edges, 8, (_, _) => true, results: [0, 1], max_values: 2)
   Console.print("{limited.stages.map(stage => stage.writes)}")
+
+  barred = fusion.fuse(named, edges, 8, (_, _) => true, barriers: [1])
+  Console.print("{barred.unfused[0].reason}")
 }
 END
 
@@ -34,4 +37,5 @@ stet release > release.log 2>&1 || { cat release.log; exit 1; }
 if grep '^Proved' release.log; then exit 1; fi
 test "$(out/main)" = "[0, 0, 1]
 [0, 1, 1]
-[[0, 1], [2]]"
+[[0, 1], [2]]
+edge 1 is a barrier"
