@@ -1,5 +1,5 @@
 # fusion
-A Stet package that merges neighboring nodes of an acyclic graph into larger stages, to save the cost of handing data between them. It merges across the costliest edges first, and refuses any merge that would be too large, join incompatible kinds, make stages wait on each other or need too many values.
+A Stet package that merges neighboring nodes of an acyclic graph into larger stages, to save the cost of handing data between them. It merges across the costliest edges first, and refuses any merge that would cross a barrier, be too large, join incompatible kinds, make stages wait on each other or need too many values.
 
 Add it with `stet add PATH_TO_THIS_FOLDER local/fusion`.
 
@@ -36,7 +36,7 @@ saved 40
 demo/main.stet is a longer example, which plans a neural network's kernels. Build it with `stet build demo/main.stet -o tmp/demo`, and run `tmp/demo`.
 
 ## Using it
-There's one function, `fuse(nodes, edges, max_size, can_share)`, which also takes an optional `results` and `max_values`. Nodes, edges and stages are known by their positions in their lists.
+There's one function, `fuse(nodes, edges, max_size, can_share)`, which also takes an optional `results`, `max_values` and `barriers`. Nodes, edges and stages are known by their positions in their lists.
 
 - Every two nodes in a stage have to pass `can_share` in both orders, even if they're of the same kind. So a test can say "at most one matrix product in a stage".
 - A kind is any type that can be a Map's key, such as an integer, a text, or a variant, record or list of those. A float, a Map, a Set or a type with its own `equals` is refused when you compile, since your test could tell two equal ones apart, and only one would be asked about. Keep those in a list of your own, use their positions as the kinds, and pass `(a, b) => can_share(layouts[a], layouts[b])`.
@@ -55,12 +55,13 @@ A reason is about the finished stages at the edge's two ends, and is the first o
 
 | Reason | What it means |
 |-|-|
+| `:barrier(edge)` | That edge is a barrier, and leads from the one to the other. |
 | `:too_large` | Together they'd be over the size limit. |
 | `:incompatible(a, b)` | Node `a` of the earlier stage can't be with node `b` of the later one. |
 | `:would_cycle(stage)` | That third stage has to run between them. |
 | `:too_many_values(count)` | Together they'd read and write that many values, which is over the value limit. |
 
-`fuse` fails with an `InvalidInput` if a size, a cost or a limit is negative, if an edge or a result names a node that doesn't exist, if the graph has a cycle (it lists one), or if there are over 2^30 nodes or edges.
+`fuse` fails with an `InvalidInput` if a size, a cost or a limit is negative, if an edge or a result names a node that doesn't exist, if a barrier names an edge that doesn't, if the graph has a cycle (it lists one), or if there are over 2^30 nodes or edges.
 
 ## Values
 Each node makes one value, which is known by the node's position, and which every edge from that node carries. A node is a *result* if no edge leaves it, or if you list it in `results`, in any order and with any repeats.
@@ -98,12 +99,43 @@ edge 4: the merged stage's value count would be 5, which is over the limit
 - A node that's over the limit by itself is no error. It stays alone, unless a merge gives a stage that's within the limit. So a stage of one node can have more values than you allowed.
 - A count can fall as a stage grows, so a refused edge may fit later, and then goes ahead of every cheaper edge. But each merge has to fit by itself, with no looking ahead.
 
+## Barriers
+If a value has to go through memory between two steps, so that it's rounded there or so that you can time them apart, list that edge's position in `barriers`. They may come in any order, with repeats. A barrier is never fused, whatever it costs. It's a handoff like any other: it's listed once as unfused, it's an output and an input, and its value is written and read.
+
+```stet
+import local/fusion { Edge, Node }
+
+fn main() {
+  nodes = List.filled(4, Node { kind: 0, size: 1 })
+  edges = [(0, 1, 9), (1, 2, 2), (2, 3, 5), (0, 3, 7)]
+    .map(((from, to, cost)) => Edge { from, to, cost })
+
+  plan = fusion.fuse(nodes, edges, 8, (_, _) => true, barriers: [3])
+  for stage in plan.stages { Console.print("run {stage.nodes}") }
+  for left in plan.unfused { Console.print("edge {left.edge}: {left.reason}") }
+  Console.print("saved {plan.saving}")
+}
+```
+```text
+run [0, 1]
+run [2, 3]
+edge 1: edge 3 is a barrier
+edge 3: edge 3 is a barrier
+saved 14
+```
+
+- Every other edge between a barrier's two stages is left unfused too, as edge 1 is here, since fusing it would fuse the barrier.
+- A barrier's reason names itself. Any other edge names the barrier between its stages that comes first in your list of edges.
+- A barrier keeps just its own two ends apart. Another edge from the same node can still be fused, so if every reader needs the rounded value, mark each of their edges.
+
 ## Speed
 With no value limit, each shape of graph in test/shapes.stet takes at most about half a second at 50,000 nodes. At a million nodes, chains, fans and residual networks take 1 to 3 seconds, a grid about 18, and a graph with random edges from anywhere about 70.
 
 Two things can make it about quadratic.
 - The search for a stage in the middle may visit everything between an edge's two ends. A chain of 50,000 nodes takes about 5 seconds if each node also has a costlier edge to the one that's 25,000 further on.
 - `can_share` is asked about each pair of different kinds in the two groups. A stage of 50,000 nodes that all have different kinds takes 1 to 3 seconds, even with a quick test. So leave out of a kind what your test doesn't read, such as a node's name.
+
+Barriers cost little. A residual network of 250,000 nodes with 10,000 barriers takes under a second, with or without a value limit of 8.
 
 With a value limit of 8, a chain or a residual network of 250,000 nodes takes under a second, and the other shapes in test/shapes.stet take up to about three times as long as with none. A limit can make these shapes much slower.
 - **A stage that grows many times while it feeds many nodes.** Each edge that's refused for its values is tried again whenever one of its stages grows, which can be quadratic. A chain of 5,000 nodes whose last feeds 5,000 more takes about 2 seconds if the later edges are the costlier ones. With 25,000 of each it takes about 40, against 0.03 with no limit. A size limit of 100 nodes brings that down to 0.2.
@@ -124,10 +156,11 @@ Of every plan:
 - A stage's size is the sum of its nodes' sizes, and no stage of several nodes is over the size limit.
 - Every two nodes in a stage pass `can_share`, in both orders.
 - The saving is the total cost of the edges inside stages.
+- Every barrier leads from one stage to another and is listed as unfused, so its cost is never in the saving.
 - An edge is listed as unfused, as an output of its first node's stage and as an input of its second's, just if those stages differ. Those lists hold nothing else, and have each edge once, in the order given.
 - A stage's reads and writes are just the values described above, in rising order with no repeats. No stage of several nodes has more of them than the value limit.
 - Each value that a node needs is made in its own stage, or else is read by that stage and written by an earlier one. Every result is written. A stage only reads what one of its nodes needs, and only writes a result or what a later stage reads.
-- Each reason is true of the finished stages, including its count of values, and is the first that applies. So no edge is left that could be fused.
+- Each reason is true of the finished stages, including its count of values or the barrier that it names, and is the first that applies. So no edge is left that could be fused.
 - The stages are the ones that you get by always merging across the costliest edge that can be fused, with a tie going to the one that's listed first.
 
 No rule rests on a check at run time. The two `panic` calls in the code are proved never to be reached.
@@ -136,4 +169,4 @@ No rule rests on a check at run time. The two `panic` calls in the code are prov
 
 Your release doesn't have to prove any of this. If you write a claim that rests on these, such as `claim never panics`, Stet proves them again for your kinds, which takes about a minute (slow/importer_claims.sh has an example).
 
-**Only tested:** the wording of reasons and failures, that the demo prints the right plan, that a separate program can import the package, and that kinds such as floats are refused. As a check on the claims themselves, the tests also compare plans with slow, plain versions: on every graph of four nodes with three levels of cost, on about 4,000 random graphs of up to 60 nodes, and on 45 graphs of 1,000, with and without a value limit. Graphs of 50,000 nodes are run and timed, and so are a chain and a residual network of 250,000 with a value limit of 8. test/growth.sh fails if the work on a few thousand nodes grows much faster than the graph, or faster than its square where each node has its own kind.
+**Only tested:** the wording of reasons and failures, that the demo prints the right plan, that a separate program can import the package, and that kinds such as floats are refused. As a check on the claims themselves, the tests also compare plans with slow, plain versions: on every graph of four nodes with three levels of cost, on about 6,000 random graphs of up to 60 nodes, and on 63 graphs of 1,000, with and without a value limit and barriers. Graphs of 50,000 nodes are run and timed, and so are a chain and a residual network of 250,000 with a value limit of 8, and that network with 10,000 barriers. test/growth.sh fails if the work on a few thousand nodes grows much faster than the graph, or faster than its square where each node has its own kind.
