@@ -386,11 +386,6 @@ internal proof fn has_no_cycle(graph: GroupGraph, handoffs: [Edge]) {
   input.rules_out_cycles(handoffs, group => graph.order.place(group))
 }
 
-internal proof fn links_one_way(graph: GroupGraph, from: Int, to: Int) {
-  require graph.is_valid(), graph.has_link(from, to)
-  claim not feeds(graph.edges, graph.group_of, to, from)
-}
-
 // Each group has the number of one of its nodes.
 internal proof fn names_groups(graph: GroupGraph) {
   require graph.is_valid()

@@ -61,7 +61,6 @@ internal fn merge_all<Kind: Key>(
     invariant limit.refusals_stand(ranked)
     invariant history.is_greedy(nodes, edges, max_size, can_share, results, max_values, barriers)
       and history.states.last() == partition.group_of
-    invariant every rank in 0..barrier_count { is_handoff(ranked[rank], partition.group_of) }
     invariant every rank in barrier_count..newest {
       not needs_try(rank, limit, nodes, ranked, max_size, can_share)
     }
@@ -83,8 +82,10 @@ internal fn merge_all<Kind: Key>(
       // No merge makes an earlier comparison of two groups' kinds untrue.
       invariant compared.are_true(partition, nodes, can_share)
 
-      // An edge that's set aside for its values is still over the limit.
+      // The counts of values follow the groups.
       invariant limit.is_for(edges, results, max_values) and limit.group_of == partition.group_of
+
+      // An edge that's set aside for its values is still over the limit.
       invariant limit.refusals_stand(ranked)
 
       // No edge that has had its turn is forgotten while it could be fused.

@@ -55,11 +55,6 @@ internal fn list_unfused<Kind: Key>(
   first_barriers = find_first_barriers(edges, is_barrier, stage_of)
   var unfused = List<UnfusedEdge>(), known = Map<(Int, Int), Reason>()
   for index, edge in edges {
-    invariant every at, other in edges {
-      (any left in unfused { left.edge == at })
-        == (at < index and stage_of.get(other.from) != stage_of.get(other.to))
-    }
-
     invariant every left in unfused {
       left.is_explained_with_barriers(
         stage_of, nodes, edges, max_size, can_share, limit.results, limit.max_values, barriers,

@@ -48,8 +48,6 @@ proof fn fuses_no_better_edge(graph: GroupGraph, rank: Int, from: Int, to: Int, 
   claim every better in 0..rank {
     if is_handoff(ranked[better], before) { is_handoff(ranked[better], after) }
   }
-
-  group_graph.links_one_way(graph, from, to)
 }
 
 // A merge makes no group smaller and takes away no kind, so it can only help by ending a detour.
@@ -167,8 +165,6 @@ proof fn ranks_barriers_first(
     if edges.get(barrier) is some(edge) {
       any rank in 0..barrier_count { ranked[rank] == edge }
     }
-  } by {
-    prove if 0 <= barrier < edges.size { positions.has(barrier) }
   }
 }
 
