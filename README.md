@@ -147,8 +147,8 @@ The claims are on `fuse` in fusion.stet, and their terms are in definitions.stet
 
 Of every call:
 - It ends, and doesn't panic.
-- It returns a plan just if the input is valid, which includes having no cycle.
-- A failure names a fault that the input has, and the first one if there are several. A `:cyclic` list is a real cycle with no node twice, though it may be any of the graph's cycles.
+- It returns a plan if the input is valid, and fails if it isn't. A graph with a cycle isn't valid.
+- A failure names a fault that the input has. If there are several, it's the first in this order: the size limit, the nodes, the edges, the graph's size, a cycle, the value limit, the results, the barriers. A `:cyclic` list is a real cycle with no node twice, though it may be any of the graph's cycles.
 
 Of every plan:
 - Every edge leads to a later stage, or to a later node of its own stage. So stages never wait on each other.
@@ -157,16 +157,20 @@ Of every plan:
 - Every two nodes in a stage pass `can_share`, in both orders.
 - The saving is the total cost of the edges inside stages.
 - Every barrier leads from one stage to another and is listed as unfused, so its cost is never in the saving.
-- An edge is listed as unfused, as an output of its first node's stage and as an input of its second's, just if those stages differ. Those lists hold nothing else, and have each edge once, in the order given.
-- A stage's reads and writes are just the values described above, in rising order with no repeats. No stage of several nodes has more of them than the value limit.
+- Every edge between two stages is listed as unfused, as an output of the earlier stage and as an input of the later. Those lists hold nothing else, and have each edge once, in the order given.
+- A stage's reads and writes are exactly those that "Values" describes, in rising order with no repeats. No stage of several nodes has more of them than the value limit.
 - Each value that a node needs is made in its own stage, or else is read by that stage and written by an earlier one. Every result is written. A stage only reads what one of its nodes needs, and only writes a result or what a later stage reads.
 - Each reason is true of the finished stages, including its count of values or the barrier that it names, and is the first that applies. So no edge is left that could be fused.
-- The stages are the ones that you get by always merging across the costliest edge that can be fused, with a tie going to the one that's listed first.
+- The stages are the ones that you get by always merging across the costliest edge that can be fused, until there's none. A tie goes to the one that's listed first. Another plan may save more.
 
 No rule rests on a check at run time. The two `panic` calls in the code are proved never to be reached.
 
-**Where the proofs stop.** They're made for Int kinds with any test that returns (proved.stet), and for the kinds and tests in demo/ and test/. The same code runs for your kinds, and a panic in your `can_share` is a panic in `fuse`. They assume that memory doesn't run out, and that Stet's standard library works as it says. They say nothing of speed.
+**Where the proofs stop.** They cover Int kinds with any `can_share` that returns (proved.stet), and the kinds and tests in demo/ and test/. Other kinds run the same code, but the package's proofs aren't made for them. A panic in your `can_share` is a panic in `fuse`. The proofs assume that memory doesn't run out, and that Stet's standard library works as it says. They say nothing of speed.
 
 Your release doesn't have to prove any of this. If you write a claim that rests on these, such as `claim never panics`, Stet proves them again for your kinds, which takes about a minute (slow/importer_claims.sh has an example).
 
-**Only tested:** the wording of reasons and failures, that the demo prints the right plan, that a separate program can import the package, and that kinds such as floats are refused. As a check on the claims themselves, the tests also compare plans with slow, plain versions: on every graph of four nodes with three levels of cost, on about 6,000 random graphs of up to 60 nodes, and on 63 graphs of 1,000, with and without a value limit and barriers. Graphs of 50,000 nodes are run and timed, and so are a chain and a residual network of 250,000 with a value limit of 8, and that network with 10,000 barriers. test/growth.sh fails if the work on a few thousand nodes grows much faster than the graph, or faster than its square where each node has its own kind.
+**Only tested:** the wording of reasons and failures, that the demo prints the right plan, that a separate program can import the package, and that kinds such as floats are refused.
+
+As a check on the claims themselves, the tests also compare plans with slow, plain versions: on every graph of four nodes with three levels of cost, on about 6,000 random graphs of up to 60 nodes, and on 63 graphs of 1,000, with and without a value limit and barriers.
+
+Speed is tested only on a few shapes of graph, and others can be far slower. Those in test/shapes.stet are run and timed at 50,000 nodes, and so are a chain and a residual network of 250,000 with a value limit of 8, and that network with 10,000 barriers. test/growth.sh fails if the work on those shapes, at a few thousand nodes, grows much faster than the graph, or faster than its square where each node has its own kind.
