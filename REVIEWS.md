@@ -36,3 +36,35 @@ README.md gives each of these, so I don't count them as bugs. Each could hurt a 
 2. **A value limit can be quadratic.** README.md's chain of 25,000 nodes whose last feeds 25,000 more took 47 seconds with a limit of 8, about as it says.
 3. **A barrier doesn't round a value for all of its readers.** With 0→1 (5), 0→2 (3) and barriers [0], node 2 shares node 0's stage, so it can get the unrounded value while node 1 gets the rounded one. The ticket's case 4 asks for this.
 4. **A stage of one node can be over either limit, and nothing in the plan flags it.** Three nodes that feed a fourth, with `max_values: 2`, give a stage with three reads and a write. A node of size 9 with a size limit of 8 gives a stage of size 9. A caller whose limits are the hardware's has to check each stage.
+
+## 2027-01-08, at c9a102e
+I found no new bug. The code hasn't changed since the review above, so its bug is still open. I looked where that review didn't, and didn't go through what README.md calls proved.
+
+### What I tried
+All of it went through separate programs that import the package.
+- 6,000 random graphs of up to 300 nodes, with shuffled node numbers. With no barriers, every field of every plan is as it was before the ticket (f9ce62f). A second run gives the same plans, the largest value limit acts as none, results change only the writes if there's no value limit, and scaling the sizes with their limit changes only the sizes.
+- Times before and after the ticket, for six shapes at 250,000 nodes, with and without a value limit. They're about the same.
+- 1,500 such graphs with barriers, in a development build, and as a Python library called from four threads. The plans match the native build's, and a saving of over 64 bits reaches Python whole. JavaScript and Wasm libraries build, but I didn't run them.
+- Kinds that are `()`, optionals, tuples, arrays, durations, recursive variants and Frozen values, and a plan that's computed in a `const`. An importer's `claim never panics` proves for Bool, list, record and variant kinds.
+- Times for 20 shapes at 50,000 nodes, each as written, numbered backward, shuffled and with its edges reversed. They include a transformer, recurrent networks, an FFT, a stencil and a tiled Cholesky. All took about a second or less, except the first gap below.
+- A million nodes, where README.md's times are about right and memory peaked at about 1 GB. A cycle of a million nodes, and a million parallel edges, repeated barriers or results.
+
+### Named gaps, for the owner to decide
+README.md says that both of these can be quadratic, so I don't count them as bugs. Times are from single runs, up to three at once on four cores.
+
+1. **An ordinary size limit can bring on the quadratic search.** README.md warns that a value limit can slow a plan, but mentions a size limit only as a cure. The graph adds up k values one at a time, and then divides each by the total, as an unrolled softmax does. It has 3k nodes of size 1, all kinds can share, and there are no barriers. The edges, in order, are:
+   - For each i below k: i→k+i, and k+i−1→k+i if i > 0.
+   - For each i below k: i→2k+i and 2k−1→2k+i.
+
+   | With k = 83,333 | No limit that binds | Size limit 16 | Value limit 8 |
+   |-|-|-|-|
+   | Every edge costs 1 | 0.1 s | | |
+   | Edge j costs j² mod 1009 | 3 s | **109 s** | **145 s** |
+   | Edges from a running sum cost 1, and the rest 2 | 36 s | 38 s | |
+
+2. **README.md's advice for kinds that hold floats can lead to its other quadratic case.** It says to keep them in a list and use their positions as the kinds, but not to list equal ones just once. Take a chain of 250,000 nodes with equal costs and no limit that binds, whose node i has the scale i mod 3, and the test `scales[a] - scales[b] < 5.0`. With a position for each node, as fusion.tests does it, the plan takes **109 seconds**. With three positions it takes under a second.
+
+### Limits on an importer's proofs
+Neither is promised, and both are refused plainly at release, but a reader of "It ends, and doesn't panic" may expect them to work.
+- README.md's kind of call can't be released from a file that says `must not panic`: "`fuse` may panic". That's so even if the calling function has `claim never panics`.
+- `claim never panics` isn't proved with README.md's test, `(a, b) => can_share(layouts[a], layouts[b])`, since the two indexes aren't shown to be in range. It proves with `layouts.get(a)` and `layouts.get(b)`.
