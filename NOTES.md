@@ -1,8 +1,5 @@
 # Notes
 
-## Open questions
-- Which barrier should a reason name, if several lead between the same two stages? The ticket doesn't say. For now a barrier names itself, and any other edge names the one that comes first in the list of edges.
-
 ## Rules that must always hold
 1. I can run the stages, and the nodes in each, in the order given. Nothing waits for something later, so stages never wait on each other.
 2. Each of my nodes is in exactly one stage.
@@ -18,6 +15,7 @@
 
 ## Other rules
 - The same arguments always give the same plan.
+- If several stages have to run between two others, a reason may name any of them.
 - A node that's over the size limit by itself is no error, and gets a stage of its own.
 - A node that's over the value limit by itself is no error. It stays alone, unless a merge gives a stage that's within the limit.
 - The test of kinds is about a whole stage. Every two nodes in it have to pass, in both orders, even if they're of the same kind.

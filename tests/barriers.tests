@@ -84,7 +84,10 @@ test "a path around a barrier is cut at its cheapest edge" {
 }
 
 test "a barrier names itself, and another edge names the first one between its stages" {
-  plan = Graph { node_count: 2, edges: [(0, 1, 5), (0, 1, 1), (0, 1, 9)] }.plan(barriers: [2, 1])
+  (first, last) = each((5, 9), (9, 5))
+  graph = Graph { node_count: 2, edges: [(0, 1, first), (0, 1, 1), (0, 1, last)] }
+  plan = graph.plan(barriers: [2, 1])
+  expect members(plan) == [[0], [1]] and plan.saving == 0
   expect reasons(plan) == [(0, :barrier(1)), (1, :barrier(1)), (2, :barrier(2))]
 }
 
