@@ -5,18 +5,21 @@ set -eu
 
 status=0
 
-# With four times the nodes, the call may take at most LIMIT times the work.
+# With four times the nodes, the call may take at most LIMIT times the work. That goes for each
+# choice, if ARGUMENTS has an `each`.
 # Usage: expect_growth LIMIT FUNCTION ARGUMENTS NODES
 expect_growth() {
-  stet eval test/growth.stet --cost "$2($3, each($4, 4 * $4))" | awk -v limit="$1" -v call="$2($3)" '
+  stet eval test/growth.stet -v --cost "$2($3, each($4, 4 * $4))" | awk -v limit="$1" -v call="$2($3)" '
     /PANIC|fails/ { print; has_failed = 1 }
-    /units of work/ { sub(/.*: /, ""); work[++count] = $1 }
+    /units of work/ { split($0, parts, ": "); choice[++count] = parts[1]; work[count] = parts[2] + 0 }
     END {
-      if (has_failed || count != 2) { print call ": no result"; exit 1 }
-      if (work[2] > limit * work[1]) {
-        printf "%s: %.1f times the work, and the limit is %s\n", call, work[2] / work[1], limit
-        exit 1
+      if (has_failed || count == 0 || count % 2) { print call ": no result"; exit 1 }
+      for (at = 2; at <= count; at += 2) {
+        if (work[at] <= limit * work[at - 1]) continue
+        if (!has_failed++) print call
+        printf "%s: %.1f times the work, and the limit is %s\n", choice[at], work[at] / work[at - 1], limit
       }
+      exit has_failed > 0
     }' || status=1
 }
 
@@ -31,6 +34,12 @@ for shape in chain fan_out fan_in fork_join residual training grid layered tangl
     expect_growth $nearly_linear barred ":$shape, :$costs" 2000
     expect_growth $quadratic shaped ":$shape, :$costs, :distinct, none" 500
   done
+done
+
+limits=':unlimited, :size(4), :size(16), :size(100), :values(2), :values(8), :values(17)'
+limits="$limits, :barriers(1), :barriers(25)"
+for workload in softmax training_step long_skips; do
+  expect_growth $nearly_linear everyday ":$workload, each(Costs.all), each($limits)" 4000
 done
 
 for refusal in detour clash; do expect_growth $quadratic retried ":$refusal" 150; done

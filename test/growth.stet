@@ -2,28 +2,32 @@
 
 import fusion { Edge, Node }
 import ./shapes { Shape }
+import ./workloads { Workload, with_costs }
 
 // Which edges are the costliest.
-pub type Costs = random | longest | earliest | latest
+pub type Costs = random | longest | earliest | latest | shortest | equal
 
 // With `few`, one node in a hundred can't share a stage with the others. With `distinct`, each node
 // has a kind of its own, and all can share.
 pub type Kinds = few | distinct
 
-fn costed_edges(shape: Shape, costs: Costs, count: Size) -> List<Edge> {
-  shape.edges(count).map(edge => Edge {
+// The edges come with random costs.
+fn costed(edges: [Edge], costs: Costs, count: Size) -> List<Edge> {
+  edges.map(edge => Edge {
     ..edge,
     cost: match costs {
       :random => edge.cost
-      :longest => edge.to - edge.from
+      :longest => (edge.to - edge.from).abs()
       :earliest => count - edge.to
       :latest => edge.to
+      :shortest => count - (edge.to - edge.from).abs()
+      :equal => 1
     },
   })
 }
 
 pub fn shaped(shape: Shape, costs: Costs, kinds: Kinds, max_values: Int?, count: Size) -> Int {
-  edges = costed_edges(shape, costs, count)
+  edges = costed(shape.edges(count), costs, count)
   nodes = List.filled_by(count, node => Node<Int> {
     kind: if kinds == :distinct { node } else { Int(node % 100 == 50) },
     size: 1,
@@ -40,10 +44,26 @@ pub fn shaped(shape: Shape, costs: Costs, kinds: Kinds, max_values: Int?, count:
 
 // Only the barriers keep nodes apart, and there's one for every 25 nodes.
 pub fn barred(shape: Shape, costs: Costs, count: Size) -> Int {
-  edges = costed_edges(shape, costs, count)
+  edges = costed(shape.edges(count), costs, count)
   nodes = List.filled(count, Node { kind: 0, size: 1 })
   barriers = shapes.pick_barriers(edges.size, count / 25)
   fusion.fuse(nodes, edges, count, (_, _) => true, barriers: barriers).stages.size
+}
+
+// What keeps a workload's nodes apart. With `barriers(n)`, there's one on the edge from every nth
+// node to the next.
+pub type Limit = unlimited | size(Int) | values(Int) | barriers(Int)
+
+pub fn everyday(workload: Workload, costs: Costs, limit: Limit, count: Size) -> Int {
+  edges = costed(with_costs(workload.edges(count), (at, _) => at * at % 1009), costs, count)
+  nodes = List.filled(count, Node { kind: 0, size: 1 })
+  max_size = if limit is :size(most) { most } else { count }
+  max_values: Int? = if limit is :values(most) { most } else { none }
+  barriers = List.filled_by(edges.size, at => at).filter(at => {
+    limit is :barriers(gap) and edges[at].from % gap == 0 and edges[at].to == edges[at].from + 1
+  })
+
+  fusion.fuse(nodes, edges, max_size, (_, _) => true, [], max_values, barriers).stages.size
 }
 
 // Two chains become groups, and then the edge between them is refused again and again, as the other
