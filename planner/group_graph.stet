@@ -2,11 +2,12 @@
 //
 // Two linked groups can merge unless there's a detour, which is a path from one to the other
 // through a third. The groups are kept in an order that they can run in, so a search for a detour
-// only has to look between its two ends.
+// only has to look between its two ends. It stops as soon as both ends have reached one chain.
 
 part proofs/group_graph, proofs/detours
 
 import ../fusion { Edge, after_merge, feeds, has_detour, is_acyclic, leads_to, runs_between }
+import ./chains { Chains }
 import ./input { are_among, comes_before, lists_each_once, max_count }
 import ./order { Order }
 import ./paths
@@ -19,15 +20,19 @@ type Links = Map<Int, Size>
 type Side {
   links: List<Links>,
   is_reached: List<Bool>,
-  reached: List<Int> = [],  // The first is where the search began.
-  expanded: Size = 0,       // How many of those have had their links followed.
-  work: Int = 0,            // How many links that was.
+  reached: List<Int> = [],          // The first is where the search began.
+  expanded: Size = 0,               // How many of those have had their links followed.
+  work: Int = 0,                    // How many links that was.
+  on_chain: Map<u32, Int> = Map(),  // The latest group to be reached on each chain.
 }
 
 internal type GroupGraph {
   forward: Side,
   backward: Side,
   order: Order,
+  chains: Chains,
+  allowance: Int,  // The chains are found afresh whenever one side's searches have done this much.
+  work_left: Int,
   // The links stand for these edges, with the nodes in these groups.
   pub readonly edges: ProofOnly<List<Edge>>,
   pub readonly group_of: ProofOnly<List<Int>>,
@@ -56,10 +61,14 @@ internal fn GroupGraph.new(edges: [Edge], run_order: [u32]) -> GroupGraph {
     _ = backward.links[edge.to].get_or_insert(edge.from, position)
   }
 
+  allowance = 4 * (run_order.size + edges.size)
   GroupGraph {
     forward,
     backward,
     order: Order.new(run_order),
+    chains: Chains.new(run_order.size),
+    allowance,
+    work_left: allowance,
     edges: proof_only(edges),
     group_of: proof_only(group_of),
   }
@@ -134,6 +143,7 @@ fn GroupGraph.join(edit self, from: Int, to: Int, kept: Int) -> List<Size> {
 
   absorbed = if kept == from { to } else { from }
   @order.remove(absorbed)
+  @chains.merge(kept, absorbed)
   @forward.links[from].swap_remove(to)
   @backward.links[to].swap_remove(from)
 
@@ -232,9 +242,10 @@ fn GroupGraph.search(edit self, from: Int, to: Int) -> Outcome {
   claim if result is :forward_ended { @forward.has_ended(@backward.links, @order, from, to) }
   claim if result is :backward_ended { @backward.has_ended(@forward.links, @order, to, from) }
 
+  @refresh_chains()
   proof follows_links(self, from, to)
-  @forward.restart(from)
-  @backward.restart(to)
+  @forward.restart(from, @chains)
+  @backward.restart(to, @chains)
   loop {
     invariant @forward.is_searching(@backward.links, @order, from, to)
     invariant @backward.is_searching(@forward.links, @order, to, from)
@@ -246,12 +257,22 @@ fn GroupGraph.search(edit self, from: Int, to: Int) -> Outcome {
     forward_work = @forward.work_after_next() else return :forward_ended
     backward_work = @backward.work_after_next() else return :backward_ended
     meeting = if forward_work <= backward_work {
-      @forward.expand(@backward, @order)
+      @forward.expand(@backward, @order, @chains)
     } else {
-      @backward.expand(@forward, @order)
+      @backward.expand(@forward, @order, @chains)
     }
 
     if meeting is some(group) { return :detour(group) }
+  }
+}
+
+// Counts the latest search against the allowance, and finds the chains afresh if that's used up.
+fn GroupGraph.refresh_chains(edit self) {
+  if @forward.work <= @work_left {
+    @work_left -= @forward.work
+  } else {
+    @chains = Chains.find(@backward.links, @order, @edges, @group_of)
+    @work_left = @allowance
   }
 }
 
@@ -262,7 +283,7 @@ fn Side.new(group_count: Size) -> Side {
   }
 }
 
-fn Side.restart(edit self, start: Int) {
+fn Side.restart(edit self, start: Int, chains: Chains) {
   proved require @is_tidy(@links.size)
   claim never panics
   claim identical(@links, old @links) and @is_reached.size == @links.size
@@ -274,6 +295,8 @@ fn Side.restart(edit self, start: Int) {
   @reached.push(start)
   @expanded = 0
   @work = 0
+  @on_chain = Map()
+  if chains.chain_of[start] is some(chain) { @on_chain[chain] = start }
 }
 
 // Returns none if there's no group left to expand.
@@ -281,7 +304,7 @@ fn Side.work_after_next(self) -> Int? { @work + @links[try @reached.get(@expande
 
 // Follows the next group's links. Returns a group that the other side can reach too, if it meets
 // one.
-fn Side.expand(edit self, other: Side, order: Order) -> Int? {
+fn Side.expand(edit self, other: Side, order: Order, chains: Chains) -> Int? {
   spec start = (old @reached)[0]
   spec goal = other.reached[0]
   proved require @expanded < @reached.size, other.reached.size > 0, order.is_valid()
@@ -310,7 +333,6 @@ fn Side.expand(edit self, other: Side, order: Order) -> Int? {
   group = @reached[@expanded]
   @expanded += 1
   links = @links[group]
-  @work += links.size
   for neighbor, _ in links {
     invariant @has_marked(other.links, order, start, goal) and (old @reached).is_prefix_of(@reached)
     invariant every found in @reached { (old @reached).has(found) or links.has(found) }
@@ -319,12 +341,21 @@ fn Side.expand(edit self, other: Side, order: Order) -> Int? {
       _rest.has(done) or not order.lies_between(done, start, goal) or @is_reached.get(done) == true
     }
 
+    @work += 1
     if @is_reached[neighbor] or not order.is_between(neighbor, @reached[0], other.reached[0]) {
       continue
     }
 
     // The second test finds a short detour at once, even if both ends have very many links.
     if other.is_reached[neighbor] or other.links[other.reached[0]].has(neighbor) { return neighbor }
+    if chains.chain_of[neighbor] is some(chain) {
+      if other.on_chain.get(chain) is some(far) and order.is_between(neighbor, @reached[0], far) {
+        return neighbor
+      }
+
+      @on_chain[chain] = neighbor
+    }
+
     @is_reached[neighbor] = true
     @reached.push(neighbor)
   }

@@ -1,3 +1,5 @@
+import random
+
 // The nodes run in the order of their numbers.
 fn graph_of(node_count: Size, pairs: [(Int, Int)]) -> GroupGraph {
   edges = pairs.map(((from, to)) => Edge { from, to, cost: 1 })
@@ -41,6 +43,44 @@ test "every link leads to a later group, whatever is merged" (drawn: List<(Small
     group_of = group_of.map(group => if group == from or group == to { kept } else { group })
     for (start, end) in pairs.map(((x, y)) => (group_of[x], group_of[y])) {
       expect start == end or graph.order.label(start) < graph.order.label(end)
+    }
+  }
+}
+
+fn GroupGraph.has_path(self, from: Int, to: Int) -> Bool {
+  var pending: List<Int> = [from], seen = Set<Int>()
+  while pending.pop() is some(group) {
+    pending.extend(@forward.links[group].keys().filter(next => seen.add(next)))
+  }
+
+  seen.has(to)
+}
+
+// Small graphs seldom use up their allowance, so this one's is cut.
+test "a search finds just the real detours, however often the chains are found" {
+  allowance = each(0, 30, 300)
+  for seed in 0..100 {
+    var rng = random.new(seed)
+    pairs = List.filled_by(40 + seed, _ => {
+      from = rng.below(39)
+      (Int(from), from + 1 + rng.below(39 - from))
+    })
+
+    var graph = graph_of(40, pairs), group_of = List.filled_by(40, node => node)
+    graph.allowance = allowance
+    graph.work_left = 0
+    for (a, b) in pairs {
+      (from, to) = (group_of[a], group_of[b])
+      if from == to { continue }
+      if graph.find_detour(from, to) is some(middle) {
+        expect graph.has_path(from, middle) and graph.has_path(middle, to)
+        continue
+      }
+
+      expect graph.forward.links[from].all((next, _) => not graph.has_path(next, to))
+      kept = if rng.below(2) == 0 { from } else { to }
+      expect graph.try_merge(from, to, kept) is not none
+      group_of = group_of.map(group => if group == from or group == to { kept } else { group })
     }
   }
 }

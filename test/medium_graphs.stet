@@ -4,6 +4,7 @@
 import fusion { Edge, Node }
 import random
 import ./shapes { Shape }
+import ./workloads { Workload, with_costs }
 
 const node_count = 1_000
 
@@ -109,11 +110,16 @@ fn plain_stages(
 // Names each node's stage by the first node in it.
 fn first_nodes(stage_of: [Int]) -> List<Int?> { stage_of.map(stage => stage_of.find(stage)) }
 
-fn compare(shape: Shape, max_size: Int, max_values: Int? = none, barrier_count: Size = 0) {
+fn compare(
+  name: Str,
+  given: [Edge],
+  max_size: Int,
+  max_values: Int? = none,
+  barrier_count: Size = 0,
+) {
   var rng = random.new(max_size), numbering = List.filled_by(node_count, node => node)
   rng.shuffle(edit numbering)
-  edges = shape.edges(node_count)
-    .map(edge => Edge { ..edge, from: numbering[edge.from], to: numbering[edge.to] })
+  edges = given.map(edge => Edge { ..edge, from: numbering[edge.from], to: numbering[edge.to] })
   nodes = List.filled_by(node_count, _ => Node<Int> {
     kind: if rng.below(20) == 0 { 1 + rng.below(3) } else { 0 },
     size: rng.below(4),
@@ -125,16 +131,23 @@ fn compare(shape: Shape, max_size: Int, max_values: Int? = none, barrier_count: 
   if first_nodes(plan.stage_of) != first_nodes(expected) {
     values = if max_values is some(most) { " and {most} values" } else { "" }
     panic(
-      "the stages differ for {shape}, with {barrier_count} barriers, a limit of {max_size}{values}"
+      "the stages differ for {name}, with {barrier_count} barriers, a limit of {max_size}{values}"
     )
   }
 }
 
 fn main() {
   for shape in Shape.all {
-    for max_size in [8, 100, 3 * node_count] { compare(shape, max_size) }
-    for max_values in [3, 8] { compare(shape, 100, max_values) }
-    compare(shape, 3 * node_count, barrier_count: 40)
-    compare(shape, 100, max_values: 8, barrier_count: 40)
+    edges = shape.edges(node_count)
+    for max_size in [8, 100, 3 * node_count] { compare(shape.name, edges, max_size) }
+    for max_values in [3, 8] { compare(shape.name, edges, 100, max_values) }
+    compare(shape.name, edges, 3 * node_count, barrier_count: 40)
+    compare(shape.name, edges, 100, max_values: 8, barrier_count: 40)
+  }
+
+  for workload in Workload.all {
+    edges = with_costs(workload.edges(node_count), (at, _) => at)
+    compare(workload.name, edges, 16, barrier_count: 40)
+    compare(workload.name, edges, 3 * node_count, max_values: 8)
   }
 }

@@ -1,0 +1,107 @@
+// Remembers long paths through the groups, so that a search needn't walk them again for each edge.
+//
+// A chain is a set of groups that lie along one path. Of any two, the earlier leads to the later,
+// and that stays true as groups merge. Finding the chains takes a pass over the whole graph, so
+// it's only done once the searches have cost several times that, and then again whenever they have.
+
+import ../fusion { Edge, after_merge, leads_to }
+import ./input { max_count }
+import ./order { Order }
+import ./paths
+
+internal type Chains { pub readonly chain_of: List<u32?> }
+
+// No group is on a chain at first.
+internal fn Chains.new(group_count: Size) -> Chains {
+  Chains { chain_of: List<u32?>.filled(group_count, none) }
+}
+
+// Cuts the groups into chains, starting with the longest path. `sources` has the groups that each
+// one waits for.
+internal fn Chains.find(
+  sources: [Map<Int, Size>],
+  order: Order,
+  edges: ProofOnly<List<Edge>>,
+  group_of: ProofOnly<List<Int>>,
+) -> Chains {
+  proved require sources.size == group_of.size == order.capacity(), sources.size <= max_count
+  proved require are_sources(sources, edges, group_of)
+  claim never panics
+  claim terminates
+  claim result.are_true(edges, group_of)
+
+  var ends =
+    List.filled_by(sources.size, group => group).filter(group => not sources[group].is_empty())
+  ends.sort_by_int(group => order.label(group))
+  depths = measure_depths(sources, ends)
+  ends.sort_by_int(group => -depths[group])
+
+  var chains = Chains.new(sources.size)
+  for chain, end in ends {
+    invariant chains.are_true(edges, group_of)
+    invariant every taken in chains.chain_of {
+      if taken is some(earlier) { earlier < chain }
+    }
+
+    var next: Int? = if chains.chain_of[end] is none { end } else { none }
+    while next is some(group) {
+      chains.chain_of[group] = u32(chain)
+      next = chains.deepest_free(sources[group], depths)
+    }
+  }
+
+  chains
+}
+
+// A group is only on one chain. It stays on the one that was found first, which tends to be longer.
+internal fn Chains.merge(edit self, kept: Int, absorbed: Int) {
+  proved require 0 <= kept < @chain_of.size, 0 <= absorbed < @chain_of.size
+  claim never panics
+
+  theirs = @chain_of[absorbed].take() else return
+  @chain_of[kept] = min(@chain_of[kept] else theirs, theirs)
+}
+
+// Returns the length of the longest path to each group, given the groups in running order.
+fn measure_depths(sources: [Map<Int, Size>], groups: [Int]) -> List<Int> {
+  var depths = List.filled(sources.size, 0)
+  for group in groups {
+    var depth = 0
+    for source, _ in sources[group] { depth = max(depth, depths[source] + 1) }
+    depths[group] = depth
+  }
+
+  depths
+}
+
+// Returns the deepest of the groups that isn't on a chain yet.
+fn Chains.deepest_free(self, groups: Map<Int, Size>, depths: [Int]) -> Int? {
+  var deepest: Int? = none
+  for group, _ in groups {
+    if @chain_of[group] is not none { continue }
+    if depths[group] >= depths[deepest else group] { deepest = group }
+  }
+
+  deepest
+}
+
+// The rest is for proofs.
+
+internal spec fn are_sources(sources: [Map<Int, Size>], edges: [Edge], group_of: [Int]) -> Bool {
+  every group, links in sources {
+    every source, _ in links {
+      0 <= source < sources.size and leads_to(edges, group_of, source, group)
+    }
+  }
+}
+
+// Of any two groups on a chain, one leads to the other.
+internal spec fn Chains.are_true(self, edges: [Edge], group_of: [Int]) -> Bool {
+  @chain_of.size == group_of.size and every a, ours in @chain_of {
+    every b, theirs in @chain_of {
+      if ours is not none and ours == theirs {
+        leads_to(edges, group_of, a, b) or leads_to(edges, group_of, b, a)
+      }
+    }
+  }
+}
