@@ -47,6 +47,11 @@ fn plan_training_step() {
   check(totals(by_size) == (43_762, 129_140, 5_211_656_900))
 }
 
+fn plan_clipped_step() {
+  plan = timed_plan("clipped step", 249_996, Workload.clipped_step.edges(249_996))
+  check(totals(plan) == (1, 0, 479_154))
+}
+
 fn plan_steps_timed_apart() {
   count = 250_000
   edges =
@@ -69,5 +74,6 @@ fn plan_steps_timed_apart() {
 fn main() {
   plan_softmax()
   plan_training_step()
+  plan_clipped_step()
   plan_steps_timed_apart()
 }
