@@ -38,7 +38,7 @@ done
 
 limits=':unlimited, :size(4), :size(16), :size(100), :values(2), :values(8), :values(17)'
 limits="$limits, :barriers(1), :barriers(25)"
-for workload in softmax training_step long_skips; do
+for workload in softmax training_step clipped_step long_skips; do
   expect_growth $nearly_linear everyday ":$workload, each(Costs.all), each($limits)" 4000
 done
 
