@@ -16,14 +16,21 @@ import ./paths
 // the position of the first of them.
 type Links = Map<Int, Size>
 
+// A search follows this many of a group's links, and then gives the other groups a turn. So it
+// soon finds a short detour, even between two groups that have very many links.
+const links_per_turn = 16
+
+// A group whose links from this position on have yet to be followed.
+data Turn { group: Int, position: Size }
+
 // The links in one direction, and the state of the latest search along them.
 type Side {
   links: List<Links>,
   is_reached: List<Bool>,
   reached: List<Int> = [],          // The first is where the search began.
-  expanded: Size = 0,               // How many of those have had their links followed.
-  work: Int = 0,                    // How many links that was.
-  on_chain: Map<u32, Int> = Map(),  // The latest group to be reached on each chain.
+  on_chain: Map<u32, Int> = Map(),  // The latest of those on each chain.
+  turns: Deque<Turn> = Deque(),
+  work: Int = 0,  // How many links have been followed.
 }
 
 internal type GroupGraph {
@@ -251,7 +258,6 @@ fn GroupGraph.search(edit self, from: Int, to: Int) -> Outcome {
     invariant @backward.is_searching(@forward.links, @order, to, from)
     invariant every group in @forward.reached { leads_to(@edges, @group_of, from, group) }
     invariant every group in @backward.reached { leads_to(@edges, @group_of, group, to) }
-    decreases 2 * max_count + 2 - @forward.expanded - @backward.expanded
 
     proof ending_rules_out_detours(self, from, to)
     forward_work = @forward.work_after_next() else return :forward_ended
@@ -288,26 +294,31 @@ fn Side.restart(edit self, start: Int, chains: Chains) {
   claim never panics
   claim identical(@links, old @links) and @is_reached.size == @links.size
   claim every is_reached in @is_reached { not is_reached }
-  claim @reached == [start] and @expanded == 0 and @work == 0
+  claim @reached == [start]
+    and @turns.items() == [Turn { group: start, position: 0 }]
+    and @work == 0
 
   for group in @reached { @is_reached[group] = false }
   @reached.clear()
   @reached.push(start)
-  @expanded = 0
+  @turns.clear()
+  @turns.push_back(Turn { group: start, position: 0 })
   @work = 0
   @on_chain = Map()
   if chains.chain_of[start] is some(chain) { @on_chain[chain] = start }
 }
 
-// Returns none if there's no group left to expand.
-fn Side.work_after_next(self) -> Int? { @work + @links[try @reached.get(@expanded)].size }
+// Returns none if there's no turn left to take.
+fn Side.work_after_next(self) -> Int? {
+  next = try @turns.first()
+  @work + min(@links[next.group].size - next.position, links_per_turn)
+}
 
-// Follows the next group's links. Returns a group that the other side can reach too, if it meets
-// one.
+// Takes the next turn. Returns a group that the other side can reach too, if it meets one.
 fn Side.expand(edit self, other: Side, order: Order, chains: Chains) -> Int? {
   spec start = (old @reached)[0]
   spec goal = other.reached[0]
-  proved require @expanded < @reached.size, other.reached.size > 0, order.is_valid()
+  proved require @turns.size > 0, other.reached.size > 0, order.is_valid()
   proved require @is_searching(other.links, order, start, goal), other.is_tidy(@links.size)
   proved require every a: Int {
     every b: Int { link(@links, a, b) is none or order.has(b) }
@@ -315,11 +326,9 @@ fn Side.expand(edit self, other: Side, order: Order, chains: Chains) -> Int? {
 
   claim never panics
   claim identical(@links, old @links) and @is_tidy(@links.size)
-  claim if result is none {
-    @is_searching(other.links, order, start, goal) and @expanded == old @expanded + 1
-  }
+  claim if result is none { @is_searching(other.links, order, start, goal) }
 
-  spec expanding = (old @reached)[old @expanded]
+  spec expanding = (old @turns)[0].group
   claim every group in @reached {
     (old @reached).has(group) or link(@links, expanding, group) is not none
   }
@@ -330,17 +339,18 @@ fn Side.expand(edit self, other: Side, order: Order, chains: Chains) -> Int? {
       and (other.reached.has(group) or link(other.links, goal, group) is not none)
   }
 
-  group = @reached[@expanded]
-  @expanded += 1
+  Turn { group, position } = @turns.remove(0)
   links = @links[group]
-  for neighbor, _ in links {
+  end = min(position + links_per_turn, links.size)
+  for at in position..end {
     invariant @has_marked(other.links, order, start, goal) and (old @reached).is_prefix_of(@reached)
     invariant every found in @reached { (old @reached).has(found) or links.has(found) }
-    invariant every at, was_reached in old @is_reached { @is_reached[at] or not was_reached }
-    invariant every done, _ in links {
-      _rest.has(done) or not order.lies_between(done, start, goal) or @is_reached.get(done) == true
+    invariant every index, was_reached in old @is_reached { @is_reached[index] or not was_reached }
+    invariant every done in links.keys()[position..at] {
+      not order.lies_between(done, start, goal) or @is_reached.get(done) == true
     }
 
+    neighbor = links.key_at(at)
     @work += 1
     if @is_reached[neighbor] or not order.is_between(neighbor, @reached[0], other.reached[0]) {
       continue
@@ -358,8 +368,10 @@ fn Side.expand(edit self, other: Side, order: Order, chains: Chains) -> Int? {
 
     @is_reached[neighbor] = true
     @reached.push(neighbor)
+    @turns.push_back(Turn { group: neighbor, position: 0 })
   }
 
+  if end < links.size { @turns.push_back(Turn { group, position: end }) }
   none
 }
 

@@ -83,17 +83,17 @@ spec fn Side.has_marked(self, opposite: [Links], order: Order, start: Int, goal:
     }
 }
 
-// Also, an expanded group's neighbors have been reached, if they lie between the ends.
+// Also, a reached group's neighbors between the ends have been reached, or have a turn to come.
 spec fn Side.is_searching(self, opposite: [Links], order: Order, start: Int, goal: Int) -> Bool {
   @has_marked(opposite, order, start, goal)
-    and @expanded <= @reached.size
-    and 0 <= @work <= @expanded * (1 << 32)
-    and every i in 0..@expanded {
-      every neighbor: Int {
-        if link(@links, @reached[i], neighbor) is not none
-            and order.lies_between(neighbor, start, goal) {
-          @is_reached.get(neighbor) == true
-        }
+    and (every next in @turns.items() {
+      @reached.has(next.group) and next.position <= @links[next.group].size
+    })
+    and every group in @reached {
+      every at, neighbor in @links[group].keys() {
+        not order.lies_between(neighbor, start, goal)
+          or @is_reached.get(neighbor) == true
+          or any next in @turns.items() { next.group == group and next.position <= at }
       }
     }
 }
