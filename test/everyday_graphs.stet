@@ -71,9 +71,18 @@ fn plan_steps_timed_apart() {
   }
 }
 
+fn plan_broom() {
+  edges = with_costs(Workload.broom.edges(50_000), (at, _) => at)
+  plan = timed_plan("broom, 8 values", 50_000, edges, max_values: 8)
+  check(totals(plan) == (24_994, 24_993, 312_812_466))
+  check((plan.stage_of[..25_000] + plan.stage_of.last_items(7)).all(stage => stage == 0))
+  check(plan.unfused.all(left => left.reason == :too_many_values(9)))
+}
+
 fn main() {
   plan_softmax()
   plan_training_step()
   plan_clipped_step()
   plan_steps_timed_apart()
+  plan_broom()
 }
