@@ -10,7 +10,7 @@ status=0
 # Usage: expect_growth LIMIT FUNCTION ARGUMENTS NODES
 expect_growth() {
   stet eval test/growth.stet -v --cost "$2($3, each($4, 4 * $4))" | awk -v limit="$1" -v call="$2($3)" '
-    /PANIC|fails/ { print; has_failed = 1 }
+    /PANIC|TOO LONG|fails/ { print; has_failed = 1 }
     /units of work/ { split($0, parts, ": "); choice[++count] = parts[1]; work[count] = parts[2] + 0 }
     END {
       if (has_failed || count == 0 || count % 2) { print call ": no result"; exit 1 }
@@ -38,7 +38,7 @@ done
 
 limits=':unlimited, :size(4), :size(16), :size(100), :values(2), :values(8), :values(17)'
 limits="$limits, :barriers(1), :barriers(25)"
-for workload in softmax training_step clipped_step long_skips; do
+for workload in softmax training_step clipped_step long_skips broom residual_broom; do
   expect_growth $nearly_linear everyday ":$workload, each(Costs.all), each($limits)" 4000
 done
 

@@ -3,7 +3,7 @@
 
 import fusion { Edge }
 
-pub type Workload = softmax | training_step | clipped_step | long_skips | broom
+pub type Workload = softmax | training_step | clipped_step | long_skips | broom | residual_broom
 
 // Every edge costs 1. The last few nodes have none, if the shape doesn't divide the count evenly.
 pub fn Workload.edges(self, count: Size) -> List<Edge> {
@@ -12,7 +12,8 @@ pub fn Workload.edges(self, count: Size) -> List<Edge> {
     :training_step => training_step(count / 6, is_clipped: false)
     :clipped_step => training_step(count / 6, is_clipped: true)
     :long_skips => chain(count) + List.filled_by(count / 2, i => (Int(i), i + count / 2))
-    :broom => chain(count / 2) + List.filled_by(count / 2, i => (count / 2 - 1, count / 2 + i))
+    :broom => broom(count / 2)
+    :residual_broom => List.filled_by(count / 8 - 1, i => (4 * i, 4 * i + 4)) + broom(count / 2)
   }
 
   pairs.map(((from, to)) => Edge { from, to, cost: 1 })
@@ -24,6 +25,11 @@ pub fn with_costs(edges: [Edge], cost: fn(Int, Edge) -> Int) -> List<Edge> {
 }
 
 fn chain(count: Size) -> List<(Int, Int)> { List.filled_by(count - 1, i => (i, i + 1)) }
+
+// A chain whose last node feeds as many more.
+fn broom(length: Size) -> List<(Int, Int)> {
+  chain(length) + List.filled_by(length, i => (length - 1, length + i))
+}
 
 // Adds up the values one at a time, and then divides each by the total.
 fn softmax(width: Int) -> List<(Int, Int)> {
