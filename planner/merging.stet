@@ -120,7 +120,7 @@ internal fn merge_all<Kind: Key>(
 
       // Groups only grow, so a refusal for size or kinds is final. A detour ends when its last
       // group joins one of its ends, and that combines a link of the detour with the one that it
-      // blocked. A refusal for values ends when either of its groups merges.
+      // blocked. A refusal for values may end when either of its groups merges.
       spec waiting = due.items()
       for at, earlier in reopened {
         invariant every kept in waiting { due.items().has(kept) }

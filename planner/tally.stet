@@ -15,6 +15,8 @@ type Boundary = Map<Int, Int>
 internal type Tally {
   total_uses: List<Int>,
   boundaries: List<Boundary>,
+  // The groups that have each value on their boundaries. It's empty until it's first needed.
+  holders: List<Set<Int>> = [],
   // The counts are for these edges and results, with the nodes in these groups.
   pub readonly edges: ProofOnly<List<Edge>>,
   pub readonly results: ProofOnly<List<Int>>,
@@ -99,6 +101,28 @@ internal fn Tally.count_together(self, from: Int, to: Int) -> Int {
   joined_size(@boundaries[larger], @boundaries[smaller], @total_uses)
 }
 
+// Returns the groups whose count together with `kept` may fall, if that takes in `absorbed`.
+// Returns none if any group's may, or if the list would be longer than `most`.
+//
+// Unless the kept group's own count falls, it takes a value that's new to that group, so that the
+// two now have it in common, or one that only the two now hold, so that it would stay inside.
+internal fn Tally.list_helped(edit self, kept: Int, absorbed: Int, most: Size) -> List<Int>? {
+  proved require @is_valid(), @has_two(kept, absorbed)
+  claim never panics
+
+  if @count_together(kept, absorbed) < @boundaries[kept].size { return none }
+  if @holders.is_empty() { @holders = list_holders(@boundaries) }
+  var helped = List<Int>()
+  for value, _ in @boundaries[absorbed] {
+    holders = @holders[value]
+    if @boundaries[kept].has(value) and holders.size > 3 { continue }
+    if helped.size + holders.size > most { return none }
+    helped.extend(holders.keys())
+  }
+
+  helped
+}
+
 internal fn Tally.merge(edit self, kept: Int, absorbed: Int) {
   proved require @is_valid(), @has_two(kept, absorbed)
   claim never panics
@@ -108,6 +132,10 @@ internal fn Tally.merge(edit self, kept: Int, absorbed: Int) {
   proof has_bounded_entries(self, absorbed)  // The same goes for the other group.
   moved = replace(edit @boundaries[absorbed], Map())
   join(edit @boundaries[kept], moved, @total_uses)
+  if not @holders.is_empty() {
+    hand_over(edit @holders, moved, @boundaries[kept], kept, absorbed)
+  }
+
   @group_of = proof_only(after_merge(@group_of, kept, absorbed, kept))
 
   prove every group, boundary in @boundaries {
@@ -125,6 +153,23 @@ internal fn Tally.merge(edit self, kept: Int, absorbed: Int) {
     } else {
       other_uses_remain(value, group, kept, absorbed, old @group_of, @edges)
     }
+  }
+}
+
+fn list_holders(boundaries: [Boundary]) -> List<Set<Int>> {
+  var holders = List.filled_by(boundaries.size, _ => Set<Int>())
+  for group, boundary in boundaries {
+    for value, _ in boundary { holders[value].add(group) }
+  }
+
+  holders
+}
+
+// Records that the moved values have left the absorbed group, and which ones the kept group holds.
+fn hand_over(edit holders: [Set<Int>], moved: Boundary, held: Boundary, kept: Int, absorbed: Int) {
+  for value, _ in moved {
+    holders[value].swap_remove(absorbed)
+    if held.has(value) { holders[value].add(kept) } else { holders[value].swap_remove(kept) }
   }
 }
 

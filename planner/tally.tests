@@ -19,3 +19,26 @@ test "a value is written until its last reader has joined" {
   tally.merge(kept, 2)
   expect tally.count_together(kept, 3) == 1
 }
+
+test "growing back along a chain doesn't help the nodes that it feeds" {
+  var tally = tally_of(6, [(0, 1), (1, 2), (2, 3), (2, 4), (2, 5), (0, 5)])
+  expect tally.list_helped(2, 1, most: 9) is some(helped)
+    and helped.filter(group => group > 2) == [5]
+  expect tally.list_helped(2, 1, most: 1) is none
+}
+
+type Small = Int where 0 <= it < 8
+
+test "every group whose count falls is listed as helped" (drawn: List<(Small, Small)>) {
+  pairs = drawn.filter(((a, b)) => a != b).map(((a, b)) => (Int(a), Int(b)))
+  var tally = tally_of(8, pairs)
+  for absorbed in 1..8 {
+    before = tally
+    helped = tally.list_helped(0, absorbed, most: 99)
+    tally.merge(0, absorbed)
+    for other in absorbed + 1..8 {
+      has_fallen = tally.count_together(0, other) < before.count_together(0, other)
+      if helped is some(listed) and has_fallen { expect listed.has(other) }
+    }
+  }
+}

@@ -1,7 +1,8 @@
 // Applies the limit on values, and remembers the edges that it has refused.
 //
 // A count can fall as a group grows, so a refusal isn't final. But the count depends only on which
-// nodes the two groups have, so the refusal stands until one of them merges.
+// nodes the two groups have, so the refusal stands until one of them merges. If that group has
+// many refusals, it keeps those whose counts the tally shows not to have fallen.
 
 import ../fusion { Edge, after_merge, is_within, value_count }
 import ./groups { Partition }
@@ -9,10 +10,16 @@ import ./input { are_among, max_count }
 import ./tally { Tally }
 import ./values
 
+// It costs less to try this many edges again than to find out which of them need it.
+const few_refusals = 32
+
+// The groups that one has been refused with, each with the rank of the edge that was tried.
+type Refusals = Map<Int, Size>
+
 internal type ValueLimit {
   pub readonly max_values: Int?,
   tally: Tally,
-  refused: List<Set<Size>>,  // The ranks of the edges refused at each group since it last merged.
+  refused: List<Refusals>,  // A refusal stands for as long as both of its groups have it.
   // It's for these edges and results, with the nodes in these groups.
   pub readonly edges: ProofOnly<List<Edge>>,
   pub readonly results: ProofOnly<List<Int>>,
@@ -34,9 +41,9 @@ internal fn ValueLimit.new(
   claim result.has_refused_nothing()
 
   (tally, refused) = if max_values is none {
-    (Tally.new(0, [], []), List<Set<Size>>())
+    (Tally.new(0, [], []), List<Refusals>())
   } else {
-    (Tally.new(node_count, edges, results), List.filled_by(node_count, _ => Set<Size>()))
+    (Tally.new(node_count, edges, results), List.filled_by(node_count, _ => Refusals()))
   }
 
   ValueLimit {
@@ -72,8 +79,8 @@ internal fn ValueLimit.refuse(edit self, rank: Size, from: Int, to: Int) {
     }
   }
 
-  @refused[from].add(rank)
-  @refused[to].add(rank)
+  @refused[from][to] = rank
+  @refused[to][from] = rank
 }
 
 // Returns the ranks of the refused edges that may fit now.
@@ -89,8 +96,17 @@ internal fn ValueLimit.merge(edit self, kept: Int, absorbed: Int) -> List<Size> 
   proof stays_within(self, kept, absorbed)
   @group_of = proof_only(after_merge(@group_of, kept, absorbed, kept))
   if @max_values is none { return [] }
+  count = @refused[kept].size
+  helped = if count > few_refusals { @tally.list_helped(kept, absorbed, most: count) } else { none }
   @tally.merge(kept, absorbed)
-  replace(edit @refused[kept], Set()).keys() + replace(edit @refused[absorbed], Set()).keys()
+  ours = release(edit @refused[kept], helped)
+  ours + release(edit @refused[absorbed], none)
+}
+
+// Removes the refusals with the given groups, or else all of them, and returns their ranks.
+fn release(edit refusals: Refusals, groups: List<Int>?) -> List<Size> {
+  listed = groups else return replace(edit refusals, Map()).values()
+  listed.filter_map(group => refusals.swap_remove(group))
 }
 
 // The rest is for proofs.

@@ -95,8 +95,8 @@ pub fn retried(refusal: Refusal, count: Size) -> Int {
   ).stages.size
 }
 
-// A chain's last node feeds the other half of the nodes. Those edges are refused for their values
-// each time that its group grows back along the chain. Each node has a kind of its own.
+// A chain's last node feeds the other half of the nodes. Those edges are refused for their values,
+// and then its group grows back along the chain. Each node has a kind of its own.
 pub fn broom(max_values: Int, count: Size) -> Int {
   end_of_chain = count / 2
   var edges = List<Edge>()

@@ -240,6 +240,22 @@ test "larger random graphs with a value limit" {
   for seed in 0..60 { expect_right_plan(limited_problem(seed, 60)) }
 }
 
+// A stage that has this many refused edges only tries some of them again as it grows.
+test "larger random graphs with a value limit, where one node feeds many" {
+  for seed in 0..30 {
+    var problem = limited_problem(seed, 20), rng = random.new(seed + 3)
+    for reader in 20..70 {
+      problem.nodes.push(problem.nodes[0])
+      problem.edges.push(Edge { from: 0, to: reader, cost: 12 })
+      if rng.below(3) == 0 {
+        problem.edges.push(Edge { from: rng.below(20), to: reader, cost: 0 })
+      }
+    }
+
+    expect_right_plan(problem)
+  }
+}
+
 // Half have a value limit. The other rules are often loose, so that the barriers are what decides.
 fn barred_problem(seed: Int, node_count: Size) -> Problem {
   var problem = limited_problem(seed, node_count), rng = random.new(seed + 2)
