@@ -37,7 +37,7 @@ for shape in chain fan_out fan_in fork_join residual training grid layered tangl
 done
 
 limits=':unlimited, :size(4), :size(16), :size(100), :values(2), :values(8), :values(17)'
-limits="$limits, :barriers(1), :barriers(25)"
+limits="$limits, :values(1_000_000), :barriers(1), :barriers(25)"
 for workload in softmax training_step clipped_step long_skips broom residual_broom; do
   expect_growth $nearly_linear everyday ":$workload, each(Costs.all), each($limits)" 4000
 done
