@@ -101,6 +101,15 @@ internal fn Tally.count_together(self, from: Int, to: Int) -> Int {
   joined_size(@boundaries[larger], @boundaries[smaller], @total_uses)
 }
 
+// Returns the sum of two groups' own counts, which takes no walk along either's values.
+internal fn Tally.count_apart(self, from: Int, to: Int) -> Int {
+  proved require @is_valid(), @has_two(from, to)
+  claim never panics
+  claim result >= value_count(from, after_merge(@group_of, from, to, from), @edges, @results)
+
+  @boundaries[from].size + @boundaries[to].size
+}
+
 // Returns the groups whose count together with `kept` may fall, if that takes in `absorbed`.
 // Returns none if any group's may, or if the list would be longer than `most`.
 //

@@ -64,6 +64,7 @@ internal fn ValueLimit.count_if_over(self, from: Int, to: Int) -> Int? {
   claim if result is some(count) { count == @merged_count(from, to) }
 
   most = try @max_values
+  if @tally.count_apart(from, to) <= most { return none }
   count = @tally.count_together(from, to)
   if count > most { count } else { none }
 }
