@@ -39,7 +39,7 @@ demo/main.stet is a longer example, which plans a neural network's kernels. Buil
 There's one function, `fuse(nodes, edges, max_size, can_share)`, which also takes an optional `results`, `max_values` and `barriers`. Nodes, edges and stages are known by their positions in their lists.
 
 - Every two nodes in a stage have to pass `can_share` in both orders, even if they're of the same kind. So a test can say "at most one matrix product in a stage".
-- A kind is any type that can be a Map's key, such as an integer, a text, or a variant, record or list of those. A float, a Map, a Set or a type with its own `equals` is refused when you compile, since your test could tell two equal ones apart, and only one would be asked about. Keep those in a list of your own, use their positions as the kinds, and pass `(a, b) => can_share(layouts[a], layouts[b])`.
+- A kind is any type that can be a Map's key, such as an integer, a text, or a variant, record or list of those. A float, a Map, a Set or a type with its own `equals` is refused when you compile, since your test could tell two equal ones apart, and only one would be asked about. "Kinds that hold floats", below, shows how to use those.
 - A stage's size is the sum of its nodes' sizes, and may equal `max_size`. A node that's over that limit by itself gets a stage of its own.
 - Of two edges with the same cost, the one that's listed first is tried first. Parallel edges are allowed, and edges that cost nothing are fused last.
 - The choice is greedy, so another plan may save more.
@@ -62,6 +62,32 @@ A reason is about the finished stages at the edge's two ends, and is the first o
 | `:too_many_values(count)` | Together they'd read and write that many values, which is over the value limit. |
 
 `fuse` fails with an `InvalidInput` if a size, a cost or a limit is negative, if an edge or a result names a node that doesn't exist, if a barrier names an edge that doesn't, if the graph has a cycle (it lists one), or if there are over 2^30 nodes or edges.
+
+## Kinds that hold floats
+Keep them in a list of your own, and use their positions as the kinds. **Give equal ones the same position.** Nothing tells the package that two positions hold the same thing, so it asks your test about every two different positions in a stage. With a position for each node, this chain takes minutes. With one for each of its three scales, it takes under a second.
+
+```stet
+import local/fusion { Edge, Node }
+
+fn main() {
+  node_scales = List.filled_by(250_000, node => F64(node % 3))
+  edges = List.filled_by(249_999, from => Edge { from, to: from + 1, cost: 1 })
+
+  // A float can't be a Map's key, but its bits can.
+  var distinct = Map<u64, F64>()
+  kinds = node_scales.map(scale => distinct.position_or_insert(scale.bits(), scale))
+  nodes = kinds.map(kind => Node { kind, size: 1 })
+  scales = distinct.values()
+
+  plan = fusion.fuse(nodes, edges, 1_000_000, (a, b) => scales[a] - scales[b] < 5.0)
+  Console.print("{scales.size} kinds, {plan.stages.size} stage, saved {plan.saving}")
+}
+```
+```text
+3 kinds, 1 stage, saved 249999
+```
+
+Do the same for Maps, Sets and types with their own `equals`, with a key that holds all that your test reads. Two may share a position only if your test can't tell them apart.
 
 ## Values
 Each node makes one value, which is known by the node's position, and which every edge from that node carries. A node is a *result* if no edge leaves it, or if you list it in `results`, in any order and with any repeats.

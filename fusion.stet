@@ -86,6 +86,7 @@ pub InvalidInput is Shown {
 // Every two nodes of a stage have to pass `can_share` in both orders, even if they're of one kind.
 // Only one node of each kind is asked about, so a kind has to be a Key, whose equal values no test
 // can tell apart. If yours holds a float, a Map or a Set, pass its position in a list of your own.
+// Give equal ones the same position, since the test is asked about every two positions in a stage.
 //
 // A node is a result if it's in `results`, or if no edge leaves it. Its stage always writes it.
 // No merge is made that would leave a stage with more than `max_values` reads and writes in all.
