@@ -28,7 +28,7 @@ internal fn Chains.find(
   proved require are_sources(sources, edges, group_of)
   claim never panics
   claim terminates
-  claim result.are_true(edges, group_of)
+  claim result.chain_of.size == sources.size and result.are_true(edges, group_of)
 
   var ends =
     List.filled_by(sources.size, group => group).filter(group => not sources[group].is_empty())
@@ -45,8 +45,29 @@ internal fn Chains.find(
 
     var next: Int? = if chains.chain_of[end] is none { end } else { none }
     while next is some(group) {
+      invariant chains.are_true(edges, group_of)
+      invariant every taken in chains.chain_of {
+        if taken is some(earlier) { earlier <= chain }
+      }
+
+      invariant if next is some(first) {
+        0 <= first < sources.size
+          and chains.chain_of[first] is none
+          and every later, taken in chains.chain_of {
+            if taken == chain { leads_to(edges, group_of, first, later) }
+          }
+      }
+
+      decreases chains.chain_of.count(taken => taken is none)
+
+      proof paths.starts_anywhere(edges, group_of, group)
       chains.chain_of[group] = u32(chain)
       next = chains.deepest_free(sources[group], depths)
+      prove every later, taken in chains.chain_of {
+        if next is some(source) and taken == chain { leads_to(edges, group_of, source, later) }
+      } by {
+        paths.joins_up(edges, group_of, next else 0, group, later)
+      }
     }
   }
 
@@ -55,8 +76,9 @@ internal fn Chains.find(
 
 // A group is only on one chain. It stays on the one that was found first, which tends to be longer.
 internal fn Chains.merge(edit self, kept: Int, absorbed: Int) {
-  proved require 0 <= kept < @chain_of.size, 0 <= absorbed < @chain_of.size
+  proved require 0 <= kept < @chain_of.size, 0 <= absorbed < @chain_of.size, kept != absorbed
   claim never panics
+  claim @have_merged(old self, kept, absorbed)
 
   theirs = @chain_of[absorbed].take() else return
   @chain_of[kept] = min(@chain_of[kept] else theirs, theirs)
@@ -64,8 +86,18 @@ internal fn Chains.merge(edit self, kept: Int, absorbed: Int) {
 
 // Returns the length of the longest path to each group, given the groups in running order.
 fn measure_depths(sources: [Map<Int, Size>], groups: [Int]) -> List<Int> {
+  proved require every group in groups { 0 <= group < sources.size }
+  proved require every links in sources {
+    every source, _ in links { 0 <= source < sources.size }
+  }
+
+  claim never panics
+  claim result.size == sources.size and every depth in result { depth >= 0 }
+
   var depths = List.filled(sources.size, 0)
-  for group in groups {
+  for at, group in groups {
+    invariant every known in depths { 0 <= known <= at }
+
     var depth = 0
     for source, _ in sources[group] { depth = max(depth, depths[source] + 1) }
     depths[group] = depth
@@ -76,6 +108,11 @@ fn measure_depths(sources: [Map<Int, Size>], groups: [Int]) -> List<Int> {
 
 // Returns the deepest of the groups that isn't on a chain yet.
 fn Chains.deepest_free(self, groups: Map<Int, Size>, depths: [Int]) -> Int? {
+  proved require depths.size == @chain_of.size
+  proved require every group, _ in groups { 0 <= group < depths.size }
+  claim never panics
+  claim if result is some(group) { groups.has(group) and @chain_of[group] is none }
+
   var deepest: Int? = none
   for group, _ in groups {
     if @chain_of[group] is not none { continue }
@@ -95,13 +132,71 @@ internal spec fn are_sources(sources: [Map<Int, Size>], edges: [Edge], group_of:
   }
 }
 
+internal spec fn Chains.are_together(self, a: Int, b: Int) -> Bool {
+  0 <= a < @chain_of.size
+    and 0 <= b < @chain_of.size
+    and @chain_of[a] is not none
+    and @chain_of[a] == @chain_of[b]
+}
+
 // Of any two groups on a chain, one leads to the other.
 internal spec fn Chains.are_true(self, edges: [Edge], group_of: [Int]) -> Bool {
-  @chain_of.size == group_of.size and every a, ours in @chain_of {
-    every b, theirs in @chain_of {
-      if ours is not none and ours == theirs {
+  opaque
+  every a in 0..@chain_of.size {
+    every b in 0..@chain_of.size {
+      if @are_together(a, b) {
         leads_to(edges, group_of, a, b) or leads_to(edges, group_of, b, a)
       }
     }
+  }
+}
+
+// The kept group is on either one's chain, the absorbed one is on none, and no other has changed.
+internal spec fn Chains.have_merged(self, before: Chains, kept: Int, absorbed: Int) -> Bool {
+  @chain_of.size == before.chain_of.size
+    and 0 <= absorbed < @chain_of.size
+    and every group, chain in @chain_of {
+      if group == absorbed {
+        chain is none
+      } else {
+        chain == before.chain_of[group] or (group == kept and chain == before.chain_of[absorbed])
+      }
+    }
+}
+
+internal proof fn survive_merge(
+  before: Chains,
+  after: Chains,
+  edges: [Edge],
+  group_of: [Int],
+  from: Int,
+  to: Int,
+  kept: Int,
+) {
+  spec absorbed = if kept == from { to } else { from }
+  spec merged = after_merge(group_of, from, to, kept)
+
+  require kept == from or kept == to, before.are_true(edges, group_of)
+  require after.have_merged(before, kept, absorbed)
+
+  claim after.are_true(edges, merged)
+
+  paths.survives(edges, group_of, edges, merged, group => if group == absorbed {
+    kept
+  } else {
+    group
+  })
+
+  prove every a in 0..after.chain_of.size {
+    every b in 0..after.chain_of.size {
+      if after.are_together(a, b) {
+        leads_to(edges, merged, a, b) or leads_to(edges, merged, b, a)
+      }
+    }
+  } by {
+    x = if after.chain_of[a] == before.chain_of[a] { a } else { absorbed }
+    y = if after.chain_of[b] == before.chain_of[b] { b } else { absorbed }
+    prove before.are_together(x, y)
+    prove leads_to(edges, group_of, x, y) or leads_to(edges, group_of, y, x)
   }
 }

@@ -172,6 +172,7 @@ fn GroupGraph.join(edit self, from: Int, to: Int, kept: Int) -> List<Size> {
     kept,
     absorbed,
   )
+  proof chains.survive_merge(old @chains, @chains, @edges, old @group_of, from, to, kept)
   proof still_stand_for(@forward.links, old self, from, to, kept)
   proof still_lead_forward(@forward.links, old @forward.links, @order, old @order, kept, absorbed)
   combined
@@ -251,6 +252,7 @@ fn GroupGraph.search(edit self, from: Int, to: Int) -> Outcome {
 
   @refresh_chains()
   proof follows_links(self, from, to)
+  proof follows_chains(self, from, to)
   @forward.restart(from, @chains)
   @backward.restart(to, @chains)
   loop {
@@ -258,25 +260,53 @@ fn GroupGraph.search(edit self, from: Int, to: Int) -> Outcome {
     invariant @backward.is_searching(@forward.links, @order, to, from)
     invariant every group in @forward.reached { leads_to(@edges, @group_of, from, group) }
     invariant every group in @backward.reached { leads_to(@edges, @group_of, group, to) }
+    invariant @forward.has_noted(@chains) and @backward.has_noted(@chains)
+    decreases @forward.steps_left() + @backward.steps_left()
 
+    proof ends_with_last_turn(@forward, @backward.links, @order, from, to)
+    proof ends_with_last_turn(@backward, @forward.links, @order, to, from)
     proof ending_rules_out_detours(self, from, to)
     forward_work = @forward.work_after_next() else return :forward_ended
     backward_work = @backward.work_after_next() else return :backward_ended
+    spec ahead = @forward.turns.items()[0].group
+    spec behind = @backward.turns.items()[0].group
+    prove @forward.reached.has(ahead) and @backward.reached.has(behind)
+    prove leads_to(@edges, @group_of, from, ahead) and leads_to(@edges, @group_of, behind, to)
+    prove every next: Int {
+      if link(@forward.links, ahead, next) is not none { leads_to(@edges, @group_of, from, next) }
+    }
+
+    prove every next: Int {
+      if link(@backward.links, behind, next) is not none { leads_to(@edges, @group_of, next, to) }
+    }
+
     meeting = if forward_work <= backward_work {
       @forward.expand(@backward, @order, @chains)
     } else {
       @backward.expand(@forward, @order, @chains)
     }
 
-    if meeting is some(group) { return :detour(group) }
+    if meeting is some(group) {
+      prove @group_of.get(group) == group
+      prove leads_to(@edges, @group_of, from, group)
+      prove leads_to(@edges, @group_of, group, to)
+      return :detour(group)
+    }
   }
 }
 
 // Counts the latest search against the allowance, and finds the chains afresh if that's used up.
 fn GroupGraph.refresh_chains(edit self) {
+  proved require @is_valid()
+  claim never panics
+  claim terminates
+  claim @is_valid()
+  claim identical(self, GroupGraph { ..old self, chains: @chains, work_left: @work_left })
+
   if @forward.work <= @work_left {
     @work_left -= @forward.work
   } else {
+    proof links_are_paths(self)
     @chains = Chains.find(@backward.links, @order, @edges, @group_of)
     @work_left = @allowance
   }
@@ -290,10 +320,11 @@ fn Side.new(group_count: Size) -> Side {
 }
 
 fn Side.restart(edit self, start: Int, chains: Chains) {
-  proved require @is_tidy(@links.size)
+  proved require @is_tidy(@links.size), 0 <= start < @links.size == chains.chain_of.size
   claim never panics
   claim identical(@links, old @links) and @is_reached.size == @links.size
   claim every is_reached in @is_reached { not is_reached }
+  claim @has_noted(chains)
   claim @reached == [start]
     and @turns.items() == [Turn { group: start, position: 0 }]
     and @work == 0
@@ -310,6 +341,10 @@ fn Side.restart(edit self, start: Int, chains: Chains) {
 
 // Returns none if there's no turn left to take.
 fn Side.work_after_next(self) -> Int? {
+  proved require every next in @turns.items() { 0 <= next.group < @links.size }
+  proved require 0 <= @work <= (max_count + 1) * most_steps
+  claim never panics
+
   next = try @turns.first()
   @work + min(@links[next.group].size - next.position, links_per_turn)
 }
@@ -320,15 +355,21 @@ fn Side.expand(edit self, other: Side, order: Order, chains: Chains) -> Int? {
   spec goal = other.reached[0]
   proved require @turns.size > 0, other.reached.size > 0, order.is_valid()
   proved require @is_searching(other.links, order, start, goal), other.is_tidy(@links.size)
+  proved require @has_noted(chains), other.has_noted(chains)
+  proved require every far in other.reached { order.has(far) }
   proved require every a: Int {
     every b: Int { link(@links, a, b) is none or order.has(b) }
   }
 
   claim never panics
   claim identical(@links, old @links) and @is_tidy(@links.size)
-  claim if result is none { @is_searching(other.links, order, start, goal) }
+  claim if result is none {
+    @is_searching(other.links, order, start, goal)
+      and @has_noted(chains)
+      and @steps_left() < (old self).steps_left()
+  }
 
-  spec expanding = (old @turns)[0].group
+  spec expanding = (old @turns).items()[0].group
   claim every group in @reached {
     (old @reached).has(group) or link(@links, expanding, group) is not none
   }
@@ -336,7 +377,11 @@ fn Side.expand(edit self, other: Side, order: Order, chains: Chains) -> Int? {
   claim if result is some(group) {
     link(@links, expanding, group) is not none
       and order.lies_between(group, start, goal)
-      and (other.reached.has(group) or link(other.links, goal, group) is not none)
+      and (other.reached.has(group)
+        or link(other.links, goal, group) is not none
+        or any far in other.reached {
+          chains.are_together(group, far) and order.lies_between(group, start, far)
+        })
   }
 
   Turn { group, position } = @turns.remove(0)
@@ -349,6 +394,19 @@ fn Side.expand(edit self, other: Side, order: Order, chains: Chains) -> Int? {
     invariant every done in links.keys()[position..at] {
       not order.lies_between(done, start, goal) or @is_reached.get(done) == true
     }
+
+    invariant @has_noted(chains) and (old @turns).items()[1..].is_prefix_of(@turns.items())
+    invariant every next in @turns.items() {
+      @reached.has(next.group) and next.position <= @links[next.group].size
+    }
+
+    invariant every found in @reached {
+      (old @reached).has(found)
+        or any next in @turns.items() { next.group == found and next.position == 0 }
+    }
+
+    invariant @work == old @work + at - position
+    invariant @steps_left() + 1 + links.size - position <= (old self).steps_left()
 
     neighbor = links.key_at(at)
     @work += 1

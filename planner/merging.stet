@@ -58,7 +58,7 @@ internal fn merge_all<Kind: Key>(
     invariant partition.is_legal(nodes, max_size, can_share)
     invariant graph.is_for(ranked, partition.group_of) and due.size == 0
     invariant limit.is_for(edges, results, max_values) and limit.group_of == partition.group_of
-    invariant limit.refusals_stand(ranked)
+    invariant limit.refusals_stand()
     invariant history.is_greedy(nodes, edges, max_size, can_share, results, max_values, barriers)
       and history.states.last() == partition.group_of
     invariant every rank in barrier_count..newest {
@@ -86,7 +86,7 @@ internal fn merge_all<Kind: Key>(
       invariant limit.is_for(edges, results, max_values) and limit.group_of == partition.group_of
 
       // An edge that's set aside for its values is still over the limit.
-      invariant limit.refusals_stand(ranked)
+      invariant limit.refusals_stand()
 
       // No edge that has had its turn is forgotten while it could be fused.
       invariant every tried in barrier_count..=newest {
@@ -192,13 +192,13 @@ fn try_edge<Kind: Key>(
     graph.is_for(ranked, partition.group_of)
   proved require compared.are_true(partition, nodes, can_share)
   proved require limit.is_valid(), limit.group_of == partition.group_of
-  proved require limit.refusals_stand(ranked), ranked.size <= max_count
+  proved require limit.refusals_stand(), ranked.size <= max_count
   claim never panics
   claim terminates
   claim compared.are_true(partition, nodes, can_share)
   claim partition.is_legal(nodes, max_size, can_share) and graph.is_for(ranked, partition.group_of)
   claim limit.is_for(old limit.edges, old limit.results, old limit.max_values)
-  claim limit.group_of == partition.group_of and limit.refusals_stand(ranked)
+  claim limit.group_of == partition.group_of and limit.refusals_stand()
   claim (result is not none)
     == (is_open(rank, before, nodes, ranked, max_size, can_share)
       and (old limit).fits(ranked[rank]))
@@ -234,6 +234,16 @@ fn try_edge<Kind: Key>(
   // This comes before the slower tests, since it may refuse an edge again after every merge.
   if limit.count_if_over(from, to) is not none {
     limit.refuse(rank, from, to)
+
+    // This may replace the two groups' earlier refusal, but that edge is no longer their best.
+    prove every other in 0..ranked.size {
+      if is_first_edge(ranked, before, other) and (old limit).has_refused(other, ranked) {
+        limit.has_refused(other, ranked)
+      }
+    } by {
+      has_one_best_edge(graph, rank, other)
+    }
+
     return none
   }
 
@@ -257,7 +267,7 @@ fn try_edge<Kind: Key>(
   proof opens_only_combined(before, from, to, kept, combined, nodes, ranked, max_size, can_share)
   released = limit.merge(kept, absorbed)
   prove limit.group_of == partition.group_of
-  proof value_limit.refusals_survive_merge(old limit, limit, kept, absorbed, released, ranked)
+  proof value_limit.refusals_survive_merge(old limit, limit, kept, absorbed, released)
 
   // An edge that's no longer set aside is one of those that were released.
   prove every other in 0..ranked.size {

@@ -107,6 +107,7 @@ internal fn Tally.count_apart(self, from: Int, to: Int) -> Int {
   claim never panics
   claim result >= value_count(from, after_merge(@group_of, from, to, from), @edges, @results)
 
+  proof joining_adds_nothing(self, from, to)
   @boundaries[from].size + @boundaries[to].size
 }
 
@@ -118,15 +119,40 @@ internal fn Tally.count_apart(self, from: Int, to: Int) -> Int {
 internal fn Tally.list_helped(edit self, kept: Int, absorbed: Int, most: Size) -> List<Int>? {
   proved require @is_valid(), @has_two(kept, absorbed)
   claim never panics
+  claim @is_for(old @edges, old @results, old @group_of)
+  claim if result is some(listed) {
+    every other in 0..@group_of.size {
+      other == kept
+        or other == absorbed
+        or listed.has(other)
+        or not is_helped(other, kept, absorbed, @group_of, @edges, @results)
+    }
+  }
 
+  proof has_bounded_entries(self, absorbed)
   if @count_together(kept, absorbed) < @boundaries[kept].size { return none }
   if @holders.is_empty() { @holders = list_holders(@boundaries) }
   var helped = List<Int>()
-  for value, _ in @boundaries[absorbed] {
+  moved = @boundaries[absorbed]
+  for value, _ in moved {
+    invariant every done: Int {
+      if moved.has(done) and not _rest.has(done) and @may_help(done, kept) {
+        every other in @holders[done] { helped.has(other) }
+      }
+    }
+
     holders = @holders[value]
     if @boundaries[kept].has(value) and holders.size > 3 { continue }
     if helped.size + holders.size > most { return none }
     helped.extend(holders.keys())
+  }
+
+  prove every other in 0..@group_of.size {
+    if other != kept and other != absorbed and not helped.has(other) {
+      not is_helped(other, kept, absorbed, @group_of, @edges, @results)
+    }
+  } by {
+    helps_only_holders(self, kept, absorbed, other)
   }
 
   helped
@@ -166,9 +192,32 @@ internal fn Tally.merge(edit self, kept: Int, absorbed: Int) {
 }
 
 fn list_holders(boundaries: [Boundary]) -> List<Set<Int>> {
+  proved require every boundary in boundaries {
+    every value: Int { not boundary.has(value) or 0 <= value < boundaries.size }
+  }
+
+  claim never panics
+  claim are_holders(result, boundaries)
+
   var holders = List.filled_by(boundaries.size, _ => Set<Int>())
   for group, boundary in boundaries {
-    for value, _ in boundary { holders[value].add(group) }
+    invariant every held, groups in holders {
+      every other: Int {
+        groups.has(other) == (other < group and holds(boundaries, other, held))
+      }
+    }
+
+    for value, _ in boundary {
+      invariant every held, groups in holders {
+        every other: Int {
+          groups.has(other)
+            == (holds(boundaries, other, held)
+              and (other < group or (other == group and not _rest.has(held))))
+        }
+      }
+
+      holders[value].add(group)
+    }
   }
 
   holders
@@ -176,7 +225,32 @@ fn list_holders(boundaries: [Boundary]) -> List<Set<Int>> {
 
 // Records that the moved values have left the absorbed group, and which ones the kept group holds.
 fn hand_over(edit holders: [Set<Int>], moved: Boundary, held: Boundary, kept: Int, absorbed: Int) {
+  proved require kept != absorbed
+  proved require every value: Int { not moved.has(value) or 0 <= value < holders.size }
+  claim never panics
+  claim every value, groups in holders {
+    every group: Int {
+      groups.has(group)
+        == if moved.has(value) and (group == kept or group == absorbed) {
+          group == kept and held.has(value)
+        } else {
+          (old holders)[value].has(group)
+        }
+    }
+  }
+
   for value, _ in moved {
+    invariant every done, groups in holders {
+      every group: Int {
+        groups.has(group)
+          == if moved.has(done) and not _rest.has(done) and (group == kept or group == absorbed) {
+            group == kept and held.has(done)
+          } else {
+            (old holders)[done].has(group)
+          }
+      }
+    }
+
     holders[value].swap_remove(absorbed)
     if held.has(value) { holders[value].add(kept) } else { holders[value].swap_remove(kept) }
   }
@@ -240,6 +314,7 @@ internal spec fn Tally.is_valid(self) -> Bool {
     and @group_of.size <= max_count
     and @edges.size <= max_count
     and are_among(@edges, @group_of.size)
+    and (@holders.is_empty() or are_holders(@holders, @boundaries))
     and (every value, total in @total_uses { total == all_uses(value, @edges, @results) })
     and every group, boundary in @boundaries {
       every value: Int {
@@ -259,4 +334,18 @@ internal spec fn Tally.is_for(self, edges: [Edge], results: [Int], group_of: [In
 
 internal spec fn Tally.has_two(self, one: Int, other: Int) -> Bool {
   one != other and 0 <= one < @group_of.size and 0 <= other < @group_of.size
+}
+
+// The other group's count together with `kept` falls, if that takes in `absorbed`.
+internal spec fn is_helped(
+  other: Int,
+  kept: Int,
+  absorbed: Int,
+  group_of: [Int],
+  edges: [Edge],
+  results: [Int],
+) -> Bool {
+  grown = after_merge(group_of, kept, absorbed, kept)
+  value_count(kept, after_merge(grown, kept, other, kept), edges, results)
+    < value_count(kept, after_merge(group_of, kept, other, kept), edges, results)
 }

@@ -7,7 +7,7 @@
 import ../fusion { Edge, after_merge, is_within, value_count }
 import ./groups { Partition }
 import ./input { are_among, max_count }
-import ./tally { Tally }
+import ./tally { Tally, is_helped }
 import ./values
 
 // It costs less to try this many edges again than to find out which of them need it.
@@ -70,16 +70,22 @@ internal fn ValueLimit.count_if_over(self, from: Int, to: Int) -> Int? {
 }
 
 internal fn ValueLimit.refuse(edit self, rank: Size, from: Int, to: Int) {
-  proved require @is_valid(), @has_two(from, to), @max_values is not none
+  proved require @is_valid(), @has_two(from, to), not @allows(from, to), @refusals_stand()
   claim never panics
+  claim @refusals_stand()
   claim @is_for(old @edges, old @results, old @max_values) and @group_of == old @group_of
   claim every group: Int {
     every other: Int {
-      @holds(group, other)
-        == ((old self).holds(group, other) or (other == rank and (group == from or group == to)))
+      @refusal(group, other)
+        == if (group == from and other == to) or (group == to and other == from) {
+          rank
+        } else {
+          (old self).refusal(group, other)
+        }
     }
   }
 
+  proof counts_either_way(self, from, to)
   @refused[from][to] = rank
   @refused[to][from] = rank
 }
@@ -106,8 +112,30 @@ internal fn ValueLimit.merge(edit self, kept: Int, absorbed: Int) -> List<Size> 
 
 // Removes the refusals with the given groups, or else all of them, and returns their ranks.
 fn release(edit refusals: Refusals, groups: List<Int>?) -> List<Size> {
+  claim never panics
+  claim every group: Int {
+    if groups is some(given) and not given.has(group) {
+      refusals.get(group) == (old refusals).get(group)
+    } else {
+      not refusals.has(group) and if (old refusals).get(group) is some(rank) { result.has(rank) }
+    }
+  }
+
   listed = groups else return replace(edit refusals, Map()).values()
-  listed.filter_map(group => refusals.swap_remove(group))
+  var ranks = List<Size>()
+  for at, group in listed {
+    invariant every other: Int {
+      if not listed[..at].has(other) {
+        refusals.get(other) == (old refusals).get(other)
+      } else {
+        not refusals.has(other) and if (old refusals).get(other) is some(rank) { ranks.has(rank) }
+      }
+    }
+
+    if refusals.swap_remove(group) is some(rank) { ranks.push(rank) }
+  }
+
+  ranks
 }
 
 // The rest is for proofs.
@@ -153,31 +181,34 @@ internal spec fn ValueLimit.fits(self, edge: Edge) -> Bool {
   is_within(edge.merged_count(@group_of, @edges, @results), @max_values)
 }
 
-internal spec fn ValueLimit.holds(self, group: Int, rank: Int) -> Bool {
-  0 <= group < @refused.size and 0 <= rank <= 1 << 56 and @refused[group].has(rank)
+internal spec fn ValueLimit.refusal(self, group: Int, other: Int) -> Int? {
+  if 0 <= group < @refused.size and @refused[group].get(other) is some(rank) { rank } else { none }
 }
 
 internal spec fn ValueLimit.has_refused_nothing(self) -> Bool {
   every ranks in @refused { ranks.is_empty() }
 }
 
-// The edge was refused, and neither of its groups has merged since.
+// The edge was refused, and neither of its groups has released it since.
 internal spec fn ValueLimit.has_refused(self, rank: Int, ranked: [Edge]) -> Bool {
   ranked.get(rank) is some(edge)
     and @group_of.get(edge.from) is some(from)
     and @group_of.get(edge.to) is some(to)
-    and @holds(from, rank)
-    and @holds(to, rank)
+    and @refusal(from, to) == rank
+    and @refusal(to, from) == rank
 }
 
-internal spec fn ValueLimit.refusals_stand(self, ranked: [Edge]) -> Bool {
+// Two groups that have a refusal with each other are still over the limit.
+internal spec fn ValueLimit.refusals_stand(self) -> Bool {
   opaque
-  every rank, edge in ranked {
-    if @has_refused(rank, ranked) { not @fits(edge) }
+  every a in 0..@refused.size {
+    every b in 0..@refused.size {
+      if @refusal(a, b) is not none and @refusal(b, a) is not none { a != b and not @allows(a, b) }
+    }
   }
 }
 
-// What the two groups held is now listed instead, and the other groups hold what they did.
+// Each refusal is either as it was, or is listed instead. None is left that the merge has undone.
 internal spec fn ValueLimit.has_released(
   self,
   before: ValueLimit,
@@ -185,15 +216,33 @@ internal spec fn ValueLimit.has_released(
   absorbed: Int,
   listed: [Int],
 ) -> Bool {
-  every group: Int {
-    every rank: Int {
-      if group == kept or group == absorbed {
-        not @holds(group, rank) and (listed.has(rank) or not before.holds(group, rank))
+  @refused.size == before.refused.size and every group in 0..@refused.size {
+    every other in 0..@refused.size {
+      if @refusal(group, other) is some(rank) {
+        before.refusal(group, other) == rank
+          and group != absorbed
+          and (group != kept
+            or other == kept
+            or other == absorbed
+            or not is_helped(other, kept, absorbed, before.group_of, @edges, @results))
       } else {
-        @holds(group, rank) == before.holds(group, rank)
+        if before.refusal(group, other) is some(rank) { listed.has(rank) } else { true }
       }
     }
   }
+}
+
+proof fn counts_either_way(limit: ValueLimit, a: Int, b: Int) {
+  claim limit.merged_count(a, b) == limit.merged_count(b, a)
+
+  values.has_same_count(
+    a,
+    after_merge(limit.group_of, a, b, a),
+    b,
+    after_merge(limit.group_of, b, a, b),
+    limit.edges,
+    limit.results,
+  )
 }
 
 proof fn stays_within(limit: ValueLimit, kept: Int, absorbed: Int) {
@@ -204,14 +253,7 @@ proof fn stays_within(limit: ValueLimit, kept: Int, absorbed: Int) {
 
   claim limit.is_met(after)
 
-  values.has_same_count(
-    kept,
-    after,
-    absorbed,
-    after_merge(before, absorbed, kept, absorbed),
-    limit.edges,
-    limit.results,
-  )
+  counts_either_way(limit, kept, absorbed)
   prove every group in after {
     if group != kept {
       value_count(group, after, limit.edges, limit.results)
@@ -228,26 +270,33 @@ internal proof fn refusals_survive_merge(
   kept: Int,
   absorbed: Int,
   released: [Int],
-  ranked: [Edge],
 ) {
-  require before.refusals_stand(ranked), after.has_released(before, kept, absorbed, released)
-  require after.is_for(before.edges, before.results, before.max_values), ranked.size <= max_count
+  require before.refusals_stand(), after.has_released(before, kept, absorbed, released)
+  require after.is_for(before.edges, before.results, before.max_values)
   require after.group_of == after_merge(before.group_of, kept, absorbed, kept)
-  claim after.refusals_stand(ranked)
+  claim after.refusals_stand()
 
-  prove every rank, edge in ranked {
-    if after.has_refused(rank, ranked) { not after.fits(edge) }
+  prove every a in 0..after.refused.size {
+    every b in 0..after.refused.size {
+      if after.refusal(a, b) is not none and after.refusal(b, a) is not none {
+        a != b and not after.allows(a, b)
+      }
+    }
   } by {
-    from = after.group_of[edge.from]
-    to = after.group_of[edge.to]
-    values.has_same_count(
-      from,
-      after_merge(before.group_of, from, to, from),
-      from,
-      after_merge(after.group_of, from, to, from),
-      after.edges,
-      after.results,
-    )
+    prove a != absorbed and b != absorbed and a != b and not before.allows(a, b)
+    if a == kept or b == kept {
+      counts_either_way(before, a, b)
+      counts_either_way(after, a, b)
+    } else {
+      values.has_same_count(
+        a,
+        after_merge(before.group_of, a, b, a),
+        a,
+        after_merge(after.group_of, a, b, a),
+        after.edges,
+        after.results,
+      )
+    }
   }
 }
 

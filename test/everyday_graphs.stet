@@ -13,7 +13,7 @@ fn timed_plan(
 ) -> Plan {
   nodes = List.filled(node_count, Node { kind: 0, size: 1 })
   start = Clock.monotonic()
-  plan = fusion.fuse(nodes, edges, max_size, (_, _) => true, [], max_values, barriers)
+  plan = fusion.fuse(nodes, edges, max_size, (a, b) => a == b, [], max_values, barriers)
   elapsed = Clock.monotonic() - start
   Console.print("{name}: {plan.stages.size} stages in {elapsed.ms()} ms")
   if elapsed >= 10s { panic("the plan took too long") }

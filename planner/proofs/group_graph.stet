@@ -20,6 +20,8 @@ spec fn GroupGraph.is_consistent(self) -> Bool {
     and (every group in @group_of { @order.has(group) and @group_of.get(group) == group })
     and are_mirrored(@forward.links, @backward.links)
     and stand_for(@forward.links, @edges, @group_of)
+    and @chains.chain_of.size == count
+    and @chains.are_true(@edges, @group_of)
 }
 
 spec fn are_mirrored(links: [Links], opposite: [Links]) -> Bool {
@@ -63,6 +65,7 @@ spec fn lead_forward(links: [Links], order: Order) -> Bool {
 spec fn Side.is_tidy(self, group_count: Int) -> Bool {
   @links.size == group_count
     and @is_reached.size == group_count
+    and @work >= 0
     and (every group in @reached { 0 <= group < group_count })
     and every group, is_reached in @is_reached { not is_reached or @reached.has(group) }
 }
@@ -86,6 +89,7 @@ spec fn Side.has_marked(self, opposite: [Links], order: Order, start: Int, goal:
 // Also, a reached group's neighbors between the ends have been reached, or have a turn to come.
 spec fn Side.is_searching(self, opposite: [Links], order: Order, start: Int, goal: Int) -> Bool {
   @has_marked(opposite, order, start, goal)
+    and @work + @steps_left() <= (max_count + 1) * most_steps
     and (every next in @turns.items() {
       @reached.has(next.group) and next.position <= @links[next.group].size
     })
@@ -96,6 +100,26 @@ spec fn Side.is_searching(self, opposite: [Links], order: Order, start: Int, goa
           or any next in @turns.items() { next.group == group and next.position <= at }
       }
     }
+}
+
+// A group takes a step for each of its links, and one more.
+const most_steps = (1 << 32) + 1
+
+// The search can't take more steps than this, even if it reaches every group.
+spec fn Side.steps_left(self) -> Int {
+  (max_count + 1 - @reached.size) * most_steps + steps_in(@turns.items(), @links)
+}
+
+spec fn steps_in(turns: [Turn], links: [Links]) -> Int {
+  claim result >= 0
+
+  turns.sum(next => 1 + max(0, (links.get(next.group)?.size else 0) - next.position))
+}
+
+spec fn Side.has_noted(self, chains: Chains) -> Bool {
+  chains.chain_of.size == @links.size and every chain, group in @on_chain {
+    @reached.has(group) and 0 <= group < @links.size and chains.chain_of[group] == chain
+  }
 }
 
 // No link leads out of what's been reached to a group between the ends, and only the start has one
@@ -110,6 +134,17 @@ spec fn Side.has_ended(self, opposite: [Links], order: Order, start: Int, goal: 
           @reached.has(neighbor)
         }
       }
+  }
+}
+
+proof fn ends_with_last_turn(side: Side, opposite: [Links], order: Order, start: Int, goal: Int) {
+  require side.is_searching(opposite, order, start, goal)
+  claim if side.turns.is_empty() { side.has_ended(opposite, order, start, goal) }
+
+  prove every group in side.reached {
+    every neighbor: Int {
+      if link(side.links, group, neighbor) is not none { side.links[group].keys().has(neighbor) }
+    }
   }
 }
 
@@ -138,6 +173,42 @@ proof fn follows_links(graph: GroupGraph, from: Int, to: Int) {
 
   paths.starts_anywhere(edges, group_of, from)
   paths.starts_anywhere(edges, group_of, to)  // The backward side starts here.
+}
+
+proof fn links_are_paths(graph: GroupGraph) {
+  require graph.is_consistent()
+  claim chains.are_sources(graph.backward.links, graph.edges, graph.group_of)
+
+  prove every group, sources in graph.backward.links {
+    every source, _ in sources {
+      graph.has_link(source, group) and leads_to(graph.edges, graph.group_of, source, group)
+    }
+  } by {
+    prove link(graph.backward.links, group, source) is not none and graph.has_link(source, group)
+    paths.takes_one_step(graph.edges, graph.group_of, source, group)
+  }
+}
+
+// A path from `from` or to `to` also goes on along any chain.
+proof fn follows_chains(graph: GroupGraph, from: Int, to: Int) {
+  spec edges = graph.edges
+  spec group_of = graph.group_of
+
+  require graph.is_valid()
+
+  claim every a: Int {
+    every b: Int {
+      if graph.chains.are_together(a, b) and graph.order.place(a) < graph.order.place(b) {
+        (if leads_to(edges, group_of, from, a) { leads_to(edges, group_of, from, b) })
+          and if leads_to(edges, group_of, b, to) { leads_to(edges, group_of, a, to) }
+      }
+    }
+  } by {
+    if leads_to(edges, group_of, b, a) { paths_lead_forward(graph, b, a) }
+    prove leads_to(edges, group_of, a, b)
+    if leads_to(edges, group_of, from, a) { paths.joins_up(edges, group_of, from, a, b) }
+    if leads_to(edges, group_of, b, to) { paths.joins_up(edges, group_of, a, b, to) }
+  }
 }
 
 // When a side ends, every other group can run either before both ends or after both.

@@ -50,6 +50,20 @@ proof fn fuses_no_better_edge(graph: GroupGraph, rank: Int, from: Int, to: Int, 
   }
 }
 
+proof fn has_one_best_edge(graph: GroupGraph, rank: Int, other: Int) {
+  spec group_of = graph.group_of
+  spec ranked = graph.edges
+
+  require graph.is_valid()
+  require is_first_edge(ranked, group_of, rank), is_first_edge(ranked, group_of, other)
+
+  claim group_of.get(ranked[other].from) != group_of.get(ranked[rank].from)
+    or group_of.get(ranked[other].to) != group_of.get(ranked[rank].to)
+    or other == rank
+  claim group_of.get(ranked[other].from) != group_of.get(ranked[rank].to)
+    or group_of.get(ranked[other].to) != group_of.get(ranked[rank].from)
+}
+
 // A merge makes no group smaller and takes away no kind, so it can only help by ending a detour.
 proof fn opens_only_combined<Kind>(
   before: [Int],
@@ -106,7 +120,7 @@ proof fn none_can_fuse<Kind>(
   spec group_of = limit.group_of
 
   require 0 <= count <= ranked.size, is_permutation(ranked, edges)
-  require limit.refusals_stand(ranked), limit.edges == edges
+  require limit.refusals_stand(), limit.edges == edges
   require every group in group_of { 0 <= group < max_count }
   require is_ranking(ranked, barrier_count, positions, edges, barriers)
   require every rank in barrier_count..count {
@@ -183,7 +197,7 @@ proof fn chose_best<Kind>(
 ) {
   spec before = limit.group_of
 
-  require limit.refusals_stand(ranked), limit.edges == edges
+  require limit.refusals_stand(), limit.edges == edges
   require every group in before { 0 <= group < max_count }
   require is_ranking(ranked, barrier_count, positions, edges, barriers),
     is_permutation(ranked, edges),
@@ -221,5 +235,10 @@ proof fn chose_best<Kind>(
         before, nodes, edges, max_size, can_share, limit.results, limit.max_values, barriers,
       )
     }
+  } by {
+    // These steps only make the proof quicker.
+    at = positions.find(other) else 0
+    prove 0 <= at < ranked.size and positions[at] == other and ranked[at] == rival
+    prove at < rank
   }
 }
