@@ -45,11 +45,6 @@ internal fn Chains.find(
 
     var next: Int? = if chains.chain_of[end] is none { end } else { none }
     while next is some(group) {
-      invariant chains.are_true(edges, group_of)
-      invariant every taken in chains.chain_of {
-        if taken is some(earlier) { earlier <= chain }
-      }
-
       invariant if next is some(first) {
         0 <= first < sources.size
           and chains.chain_of[first] is none
@@ -95,9 +90,7 @@ fn measure_depths(sources: [Map<Int, Size>], groups: [Int]) -> List<Int> {
   claim result.size == sources.size and every depth in result { depth >= 0 }
 
   var depths = List.filled(sources.size, 0)
-  for at, group in groups {
-    invariant every known in depths { 0 <= known <= at }
-
+  for group in groups {
     var depth = 0
     for source, _ in sources[group] { depth = max(depth, depths[source] + 1) }
     depths[group] = depth
@@ -186,17 +179,4 @@ internal proof fn survive_merge(
   } else {
     group
   })
-
-  prove every a in 0..after.chain_of.size {
-    every b in 0..after.chain_of.size {
-      if after.are_together(a, b) {
-        leads_to(edges, merged, a, b) or leads_to(edges, merged, b, a)
-      }
-    }
-  } by {
-    x = if after.chain_of[a] == before.chain_of[a] { a } else { absorbed }
-    y = if after.chain_of[b] == before.chain_of[b] { b } else { absorbed }
-    prove before.are_together(x, y)
-    prove leads_to(edges, group_of, x, y) or leads_to(edges, group_of, y, x)
-  }
 }

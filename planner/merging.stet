@@ -58,7 +58,7 @@ internal fn merge_all<Kind: Key>(
     invariant partition.is_legal(nodes, max_size, can_share)
     invariant graph.is_for(ranked, partition.group_of) and due.size == 0
     invariant limit.is_for(edges, results, max_values) and limit.group_of == partition.group_of
-    invariant limit.refusals_stand()
+    invariant limit.refusals_stand()  // No refusal has been undone by a merge.
     invariant history.is_greedy(nodes, edges, max_size, can_share, results, max_values, barriers)
       and history.states.last() == partition.group_of
     invariant every rank in barrier_count..newest {
@@ -240,8 +240,6 @@ fn try_edge<Kind: Key>(
       if is_first_edge(ranked, before, other) and (old limit).has_refused(other, ranked) {
         limit.has_refused(other, ranked)
       }
-    } by {
-      has_one_best_edge(graph, rank, other)
     }
 
     return none

@@ -283,10 +283,9 @@ internal proof fn refusals_survive_merge(
       }
     }
   } by {
-    prove a != absorbed and b != absorbed and a != b and not before.allows(a, b)
     if a == kept or b == kept {
       counts_either_way(before, a, b)
-      counts_either_way(after, a, b)
+      counts_either_way(after, a, b)  // So it doesn't matter which of the two was kept.
     } else {
       values.has_same_count(
         a,

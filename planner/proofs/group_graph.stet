@@ -140,12 +140,6 @@ spec fn Side.has_ended(self, opposite: [Links], order: Order, start: Int, goal: 
 proof fn ends_with_last_turn(side: Side, opposite: [Links], order: Order, start: Int, goal: Int) {
   require side.is_searching(opposite, order, start, goal)
   claim if side.turns.is_empty() { side.has_ended(opposite, order, start, goal) }
-
-  prove every group in side.reached {
-    every neighbor: Int {
-      if link(side.links, group, neighbor) is not none { side.links[group].keys().has(neighbor) }
-    }
-  }
 }
 
 // A path from `from` goes on along any link, and so does a path to `to`, backward.
@@ -184,7 +178,6 @@ proof fn links_are_paths(graph: GroupGraph) {
       graph.has_link(source, group) and leads_to(graph.edges, graph.group_of, source, group)
     }
   } by {
-    prove link(graph.backward.links, group, source) is not none and graph.has_link(source, group)
     paths.takes_one_step(graph.edges, graph.group_of, source, group)
   }
 }
@@ -205,8 +198,9 @@ proof fn follows_chains(graph: GroupGraph, from: Int, to: Int) {
     }
   } by {
     if leads_to(edges, group_of, b, a) { paths_lead_forward(graph, b, a) }
-    prove leads_to(edges, group_of, a, b)
     if leads_to(edges, group_of, from, a) { paths.joins_up(edges, group_of, from, a, b) }
+
+    // The same goes for the backward side.
     if leads_to(edges, group_of, b, to) { paths.joins_up(edges, group_of, a, b, to) }
   }
 }

@@ -50,20 +50,6 @@ proof fn fuses_no_better_edge(graph: GroupGraph, rank: Int, from: Int, to: Int, 
   }
 }
 
-proof fn has_one_best_edge(graph: GroupGraph, rank: Int, other: Int) {
-  spec group_of = graph.group_of
-  spec ranked = graph.edges
-
-  require graph.is_valid()
-  require is_first_edge(ranked, group_of, rank), is_first_edge(ranked, group_of, other)
-
-  claim group_of.get(ranked[other].from) != group_of.get(ranked[rank].from)
-    or group_of.get(ranked[other].to) != group_of.get(ranked[rank].to)
-    or other == rank
-  claim group_of.get(ranked[other].from) != group_of.get(ranked[rank].to)
-    or group_of.get(ranked[other].to) != group_of.get(ranked[rank].from)
-}
-
 // A merge makes no group smaller and takes away no kind, so it can only help by ending a detour.
 proof fn opens_only_combined<Kind>(
   before: [Int],
@@ -239,6 +225,5 @@ proof fn chose_best<Kind>(
     // These steps only make the proof quicker.
     at = positions.find(other) else 0
     prove 0 <= at < ranked.size and positions[at] == other and ranked[at] == rival
-    prove at < rank
   }
 }

@@ -118,7 +118,6 @@ proof fn size_counts_entries(tally: Tally, group: Int) {
   claim tally.boundaries[group].size
     == range_list(0, tally.total_uses.size).count(value => holds(tally.boundaries, group, value))
 
-  has_bounded_entries(tally, group)
   values.size_is_count(
     tally.boundaries[group].keys(),
     tally.total_uses.size,
@@ -164,8 +163,6 @@ proof fn counts_crossings(tally: Tally, group: Int, group_of: [Int]) {
     tally.crosses(value, group, group_of)
       == (is_read(value, group, group_of, tally.edges)
         or is_written(value, group, group_of, tally.edges, tally.results))
-  } by {
-    some_uses_cross(value, group, group_of, tally.edges, tally.results)
   }
 }
 
