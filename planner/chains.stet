@@ -28,7 +28,7 @@ internal fn Chains.find(
   proved require are_sources(sources, edges, group_of)
   claim never panics
   claim terminates
-  claim result.chain_of.size == sources.size and result.are_true(edges, group_of)
+  claim result.are_for(sources.size) and result.are_true(edges, group_of)
 
   var ends =
     List.filled_by(sources.size, group => group).filter(group => not sources[group].is_empty())
@@ -122,6 +122,13 @@ internal spec fn are_sources(sources: [Map<Int, Size>], edges: [Edge], group_of:
     every source, _ in links {
       0 <= source < sources.size and leads_to(edges, group_of, source, group)
     }
+  }
+}
+
+// There are this many groups, and no more chains.
+internal spec fn Chains.are_for(self, count: Int) -> Bool {
+  @chain_of.size == count and every taken in @chain_of {
+    if taken is some(chain) { chain < count }
   }
 }
 

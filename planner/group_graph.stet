@@ -16,21 +16,19 @@ import ./paths
 // the position of the first of them.
 type Links = Map<Int, Size>
 
-// A search follows this many of a group's links, and then gives the other groups a turn. So it
-// soon finds a short detour, even between two groups that have very many links.
-const links_per_turn = 16
-
-// A group whose links from this position on have yet to be followed.
-data Turn { group: Int, position: Size }
+// After each batch of a group's links, a search looks a few steps further, along a few links at
+// each step. So it soon finds a short detour, even between two groups that have very many links.
+const batch_size = 64
+const look_ahead = 4
 
 // The links in one direction, and the state of the latest search along them.
 type Side {
   links: List<Links>,
   is_reached: List<Bool>,
-  reached: List<Int> = [],          // The first is where the search began.
-  on_chain: Map<u32, Int> = Map(),  // The latest of those on each chain.
-  turns: Deque<Turn> = Deque(),
-  work: Int = 0,  // How many links have been followed.
+  on_chain: List<Int>,      // The latest group on each chain that any search has reached.
+  reached: List<Int> = [],  // The first is where the search began.
+  expanded: Size = 0,       // How many of those have had their links followed.
+  work: Int = 0,            // How many links that was.
 }
 
 internal type GroupGraph {
@@ -258,34 +256,18 @@ fn GroupGraph.search(edit self, from: Int, to: Int) -> Outcome {
   loop {
     invariant @forward.is_searching(@backward.links, @order, from, to)
     invariant @backward.is_searching(@forward.links, @order, to, from)
-    invariant every group in @forward.reached { leads_to(@edges, @group_of, from, group) }
-    invariant every group in @backward.reached { leads_to(@edges, @group_of, group, to) }
-    invariant @forward.has_noted(@chains) and @backward.has_noted(@chains)
-    decreases @forward.steps_left() + @backward.steps_left()
+    decreases 2 * max_count + 2 - @forward.expanded - @backward.expanded
 
-    proof ends_with_last_turn(@forward, @backward.links, @order, from, to)
-    proof ends_with_last_turn(@backward, @forward.links, @order, to, from)
     proof ending_rules_out_detours(self, from, to)
     forward_work = @forward.work_after_next() else return :forward_ended
     backward_work = @backward.work_after_next() else return :backward_ended
-    spec ahead = @forward.turns.items()[0].group
-    spec behind = @backward.turns.items()[0].group
-    prove @forward.reached.has(ahead) and @backward.reached.has(behind)
-    prove leads_to(@edges, @group_of, from, ahead) and leads_to(@edges, @group_of, behind, to)
-    prove every next: Int {
-      if link(@forward.links, ahead, next) is not none { leads_to(@edges, @group_of, from, next) }
-    }
-
-    prove every next: Int {
-      if link(@backward.links, behind, next) is not none { leads_to(@edges, @group_of, next, to) }
-    }
-
     meeting = if forward_work <= backward_work {
       @forward.expand(@backward, @order, @chains)
     } else {
       @backward.expand(@forward, @order, @chains)
     }
 
+    proof reaches_along_paths(self, from, to)
     if meeting is some(group) {
       prove @group_of.get(group) == group
       prove leads_to(@edges, @group_of, from, group)
@@ -316,100 +298,105 @@ fn Side.new(group_count: Size) -> Side {
   Side {
     links: List.filled_by(group_count, _ => Links()),
     is_reached: List.filled(group_count, false),
+    on_chain: List.filled(group_count, 0),
   }
 }
 
 fn Side.restart(edit self, start: Int, chains: Chains) {
-  proved require @is_tidy(@links.size), 0 <= start < @links.size == chains.chain_of.size
+  proved require @is_tidy(@links.size), 0 <= start < @links.size, chains.are_for(@links.size)
   claim never panics
-  claim identical(@links, old @links) and @is_reached.size == @links.size
+  claim identical(@links, old @links) and @is_reached.size == @on_chain.size == @links.size
   claim every is_reached in @is_reached { not is_reached }
-  claim @has_noted(chains)
-  claim @reached == [start]
-    and @turns.items() == [Turn { group: start, position: 0 }]
-    and @work == 0
+  claim @reached == [start] and @expanded == 0 and @work == 0
 
   for group in @reached { @is_reached[group] = false }
   @reached.clear()
   @reached.push(start)
-  @turns.clear()
-  @turns.push_back(Turn { group: start, position: 0 })
+  @expanded = 0
   @work = 0
-  @on_chain = Map()
   if chains.chain_of[start] is some(chain) { @on_chain[chain] = start }
 }
 
-// Returns none if there's no turn left to take.
-fn Side.work_after_next(self) -> Int? {
-  proved require every next in @turns.items() { 0 <= next.group < @links.size }
-  proved require 0 <= @work <= (max_count + 1) * most_steps
-  claim never panics
+// Returns none if there's no group left to expand.
+fn Side.work_after_next(self) -> Int? { @work + @links[try @reached.get(@expanded)].size }
 
-  next = try @turns.first()
-  @work + min(@links[next.group].size - next.position, links_per_turn)
-}
-
-// Takes the next turn. Returns a group that the other side can reach too, if it meets one.
+// Follows the next group's links. Returns a group that the other side can reach too, if it meets
+// one.
 fn Side.expand(edit self, other: Side, order: Order, chains: Chains) -> Int? {
   spec start = (old @reached)[0]
   spec goal = other.reached[0]
-  proved require @turns.size > 0, other.reached.size > 0, order.is_valid()
-  proved require @is_searching(other.links, order, start, goal), other.is_tidy(@links.size)
-  proved require @has_noted(chains), other.has_noted(chains)
-  proved require every far in other.reached { order.has(far) }
-  proved require every a: Int {
-    every b: Int { link(@links, a, b) is none or order.has(b) }
-  }
-
+  proved require @expanded < @reached.size, @can_search(other, order, chains)
+  proved require @is_searching(other.links, order, start, goal)
   claim never panics
   claim identical(@links, old @links) and @is_tidy(@links.size)
   claim if result is none {
-    @is_searching(other.links, order, start, goal)
-      and @has_noted(chains)
-      and @steps_left() < (old self).steps_left()
+    @is_searching(other.links, order, start, goal) and @expanded == old @expanded + 1
   }
 
-  spec expanding = (old @turns).items()[0].group
-  claim every group in @reached {
-    (old @reached).has(group) or link(@links, expanding, group) is not none
+  claim (old @reached).is_prefix_of(@reached) and @is_connected()
+  claim if result is some(group) { @meets_at(group, other, order, chains) }
+
+  group = @reached[@expanded]
+  count = @links[group].size
+  var done = 0
+  while done < count {
+    invariant identical(@links, old @links) and @has_grown_from(old self) and 0 <= done <= count
+    invariant @has_marked(other.links, order, start, goal) and @is_connected()
+    invariant @expanded == old @expanded and @work == old @work + done
+    invariant @has_followed(group, 0, done, order, start, goal)
+    decreases count - done
+
+    end = min(done + batch_size, count)
+    @work += end - done
+    if @follow(group, done, end, other, order, chains) is some(meeting) { return meeting }
+    done = end
+    if done == count { break }
+    for _ in 0..look_ahead {
+      invariant identical(@links, old @links) and @has_grown_from(old self)
+      invariant @has_marked(other.links, order, start, goal) and @is_connected()
+      invariant @expanded == old @expanded and @work == old @work + done
+      invariant @has_followed(group, 0, done, order, start, goal)
+
+      newest = @reached[@reached.size - 1]
+      few = min(@links[newest].size, look_ahead)
+      if @follow(newest, 0, few, other, order, chains) is some(meeting) { return meeting }
+    }
   }
 
-  claim if result is some(group) {
-    link(@links, expanding, group) is not none
-      and order.lies_between(group, start, goal)
-      and (other.reached.has(group)
-        or link(other.links, goal, group) is not none
-        or any far in other.reached {
-          chains.are_together(group, far) and order.lies_between(group, start, far)
-        })
-  }
+  @expanded += 1
+  none
+}
 
-  Turn { group, position } = @turns.remove(0)
+// Follows a group's links at the positions in `first..end`, unless it meets the other side first.
+fn Side.follow(
+  edit self,
+  group: Int,
+  first: Int,
+  end: Int,
+  other: Side,
+  order: Order,
+  chains: Chains,
+) -> Int? {
+  spec start = (old @reached)[0]
+  spec goal = other.reached[0]
+  proved require @reached.has(group), @can_search(other, order, chains)
+  proved require @has_marked(other.links, order, start, goal), @is_connected()
+  proved require 0 <= first <= end <= @links[group].size
+  claim never panics
+  claim identical(@links, old @links) and @is_tidy(@links.size)
+  claim @expanded == old @expanded and @work == old @work
+  claim @has_grown_from(old self)
+    and @is_connected()
+    and @has_marked(other.links, order, start, goal)
+  claim if result is none { @has_followed(group, first, end, order, start, goal) }
+  claim if result is some(meeting) { @meets_at(meeting, other, order, chains) }
+
   links = @links[group]
-  end = min(position + links_per_turn, links.size)
-  for at in position..end {
-    invariant @has_marked(other.links, order, start, goal) and (old @reached).is_prefix_of(@reached)
-    invariant every found in @reached { (old @reached).has(found) or links.has(found) }
-    invariant every index, was_reached in old @is_reached { @is_reached[index] or not was_reached }
-    invariant every done in links.keys()[position..at] {
-      not order.lies_between(done, start, goal) or @is_reached.get(done) == true
-    }
-
-    invariant @has_noted(chains) and (old @turns).items()[1..].is_prefix_of(@turns.items())
-    invariant every next in @turns.items() {
-      @reached.has(next.group) and next.position <= @links[next.group].size
-    }
-
-    invariant every found in @reached {
-      (old @reached).has(found)
-        or any next in @turns.items() { next.group == found and next.position == 0 }
-    }
-
-    invariant @work == old @work + at - position
-    invariant @steps_left() + 1 + links.size - position <= (old self).steps_left()
+  for at in first..end {
+    invariant @has_marked(other.links, order, start, goal) and @has_grown_from(old self)
+    invariant @is_connected() and @has_followed(group, first, at, order, start, goal)
 
     neighbor = links.key_at(at)
-    @work += 1
     if @is_reached[neighbor] or not order.is_between(neighbor, @reached[0], other.reached[0]) {
       continue
     }
@@ -417,19 +404,18 @@ fn Side.expand(edit self, other: Side, order: Order, chains: Chains) -> Int? {
     // The second test finds a short detour at once, even if both ends have very many links.
     if other.is_reached[neighbor] or other.links[other.reached[0]].has(neighbor) { return neighbor }
     if chains.chain_of[neighbor] is some(chain) {
-      if other.on_chain.get(chain) is some(far) and order.is_between(neighbor, @reached[0], far) {
-        return neighbor
-      }
-
+      // This may be left over from an earlier search, or from before the chains were last found.
+      far = other.on_chain[chain]
+      is_current =
+        (other.is_reached[far] or far == other.reached[0]) and chains.chain_of[far] == chain
+      if is_current and order.is_between(neighbor, @reached[0], far) { return neighbor }
       @on_chain[chain] = neighbor
     }
 
     @is_reached[neighbor] = true
     @reached.push(neighbor)
-    @turns.push_back(Turn { group: neighbor, position: 0 })
   }
 
-  if end < links.size { @turns.push_back(Turn { group, position: end }) }
   none
 }
 

@@ -20,7 +20,7 @@ spec fn GroupGraph.is_consistent(self) -> Bool {
     and (every group in @group_of { @order.has(group) and @group_of.get(group) == group })
     and are_mirrored(@forward.links, @backward.links)
     and stand_for(@forward.links, @edges, @group_of)
-    and @chains.chain_of.size == count
+    and @chains.are_for(count)
     and @chains.are_true(@edges, @group_of)
 }
 
@@ -65,6 +65,8 @@ spec fn lead_forward(links: [Links], order: Order) -> Bool {
 spec fn Side.is_tidy(self, group_count: Int) -> Bool {
   @links.size == group_count
     and @is_reached.size == group_count
+    and @on_chain.size == group_count
+    and (every group in @on_chain { 0 <= group < group_count })
     and @work >= 0
     and (every group in @reached { 0 <= group < group_count })
     and every group, is_reached in @is_reached { not is_reached or @reached.has(group) }
@@ -86,40 +88,74 @@ spec fn Side.has_marked(self, opposite: [Links], order: Order, start: Int, goal:
     }
 }
 
-// Also, a reached group's neighbors between the ends have been reached, or have a turn to come.
+// Also, an expanded group's neighbors have been reached, if they lie between the ends.
 spec fn Side.is_searching(self, opposite: [Links], order: Order, start: Int, goal: Int) -> Bool {
   @has_marked(opposite, order, start, goal)
-    and @work + @steps_left() <= (max_count + 1) * most_steps
-    and (every next in @turns.items() {
-      @reached.has(next.group) and next.position <= @links[next.group].size
-    })
-    and every group in @reached {
-      every at, neighbor in @links[group].keys() {
-        not order.lies_between(neighbor, start, goal)
-          or @is_reached.get(neighbor) == true
-          or any next in @turns.items() { next.group == group and next.position <= at }
+    and @is_connected()
+    and @expanded <= @reached.size
+    and 0 <= @work <= @expanded * (1 << 32)
+    and every i in 0..@expanded {
+      every neighbor: Int {
+        if link(@links, @reached[i], neighbor) is not none
+            and order.lies_between(neighbor, start, goal) {
+          @is_reached.get(neighbor) == true
+        }
       }
     }
 }
 
-// A group takes a step for each of its links, and one more.
-const most_steps = (1 << 32) + 1
-
-// The search can't take more steps than this, even if it reaches every group.
-spec fn Side.steps_left(self) -> Int {
-  (max_count + 1 - @reached.size) * most_steps + steps_in(@turns.items(), @links)
-}
-
-spec fn steps_in(turns: [Turn], links: [Links]) -> Int {
-  claim result >= 0
-
-  turns.sum(next => 1 + max(0, (links.get(next.group)?.size else 0) - next.position))
-}
-
-spec fn Side.has_noted(self, chains: Chains) -> Bool {
-  chains.chain_of.size == @links.size and every chain, group in @on_chain {
-    @reached.has(group) and 0 <= group < @links.size and chains.chain_of[group] == chain
+// Each group after the start was reached along a link from an earlier one.
+spec fn Side.is_connected(self) -> Bool {
+  every j in 1..@reached.size {
+    any i in 0..j { link(@links, @reached[i], @reached[j]) is not none }
   }
+}
+
+spec fn Side.has_grown_from(self, before: Side) -> Bool {
+  before.reached.is_prefix_of(@reached) and every group, was_reached in before.is_reached {
+    @is_reached.get(group) == true or not was_reached
+  }
+}
+
+// The group's neighbors at these positions have been reached, if they lie between the ends.
+spec fn Side.has_followed(
+  self,
+  group: Int,
+  first: Int,
+  end: Int,
+  order: Order,
+  start: Int,
+  goal: Int,
+) -> Bool {
+  0 <= group < @links.size and every at, neighbor in @links[group].keys() {
+    if first <= at < end and order.lies_between(neighbor, start, goal) {
+      @is_reached.get(neighbor) == true
+    }
+  }
+}
+
+spec fn Side.can_search(self, other: Side, order: Order, chains: Chains) -> Bool {
+  order.is_valid()
+    and chains.are_for(@links.size)
+    and other.is_tidy(@links.size)
+    and other.reached.size > 0
+    and (every far in other.reached { order.has(far) })
+    and every a: Int {
+      every b: Int { link(@links, a, b) is none or order.has(b) }
+    }
+}
+
+// This side has a link to the group, and the other has reached it, or has a link or a chain to it.
+spec fn Side.meets_at(self, group: Int, other: Side, order: Order, chains: Chains) -> Bool {
+  @reached.first() is some(start)
+    and other.reached.first() is some(goal)
+    and order.lies_between(group, start, goal)
+    and (any near in @reached { link(@links, near, group) is not none })
+    and (other.reached.has(group)
+      or link(other.links, goal, group) is not none
+      or any far in other.reached {
+        chains.are_together(group, far) and order.lies_between(group, start, far)
+      })
 }
 
 // No link leads out of what's been reached to a group between the ends, and only the start has one
@@ -135,11 +171,6 @@ spec fn Side.has_ended(self, opposite: [Links], order: Order, start: Int, goal: 
         }
       }
   }
-}
-
-proof fn ends_with_last_turn(side: Side, opposite: [Links], order: Order, start: Int, goal: Int) {
-  require side.is_searching(opposite, order, start, goal)
-  claim if side.turns.is_empty() { side.has_ended(opposite, order, start, goal) }
 }
 
 // A path from `from` goes on along any link, and so does a path to `to`, backward.
@@ -167,6 +198,36 @@ proof fn follows_links(graph: GroupGraph, from: Int, to: Int) {
 
   paths.starts_anywhere(edges, group_of, from)
   paths.starts_anywhere(edges, group_of, to)  // The backward side starts here.
+}
+
+proof fn reaches_along_paths(graph: GroupGraph, from: Int, to: Int) {
+  spec ahead = graph.forward.reached
+  spec behind = graph.backward.reached
+
+  require graph.is_consistent(), graph.forward.is_connected(), graph.backward.is_connected()
+  require ahead.first() == from, behind.first() == to
+
+  claim every group in ahead { leads_to(graph.edges, graph.group_of, from, group) }
+  claim every group in behind { leads_to(graph.edges, graph.group_of, group, to) }
+
+  follows_links(graph, from, to)
+  spreads(graph.forward, ahead.size, group => leads_to(graph.edges, graph.group_of, from, group))
+  spreads(graph.backward, behind.size, group => leads_to(graph.edges, graph.group_of, group, to))
+}
+
+// What holds of the start, and carries along links, holds of the first `count` groups reached.
+proof fn spreads(side: Side, count: Int, holds: fn(Int) -> Bool) {
+  require 1 <= count <= side.reached.size, side.is_connected(), holds(side.reached[0])
+  require every a: Int {
+    every b: Int {
+      if holds(a) and link(side.links, a, b) is not none { holds(b) }
+    }
+  }
+
+  decreases count
+  claim every i in 0..count { holds(side.reached[i]) }
+
+  if count > 1 { spreads(side, count - 1, holds) }
 }
 
 proof fn links_are_paths(graph: GroupGraph) {
