@@ -38,6 +38,7 @@ internal fn Chains.find(
 
   var chains = Chains.new(sources.size)
   for chain, end in ends {
+    // Each chain lies along a path, and has a number of its own.
     invariant chains.are_true(edges, group_of)
     invariant every taken in chains.chain_of {
       if taken is some(earlier) { earlier < chain }

@@ -284,8 +284,7 @@ internal proof fn refusals_survive_merge(
     }
   } by {
     if a == kept or b == kept {
-      counts_either_way(before, a, b)
-      counts_either_way(after, a, b)  // So it doesn't matter which of the two was kept.
+      counts_either_way(after, a, b)  // It doesn't matter which of the two was kept.
     } else {
       values.has_same_count(
         a,
