@@ -155,18 +155,22 @@ saved 14
 - A barrier keeps just its own two ends apart. Another edge from the same node can still be fused, so if every reader needs the rounded value, mark each of their edges.
 
 ## Speed
-With no value limit, each shape of graph in test/shapes.stet takes at most about half a second at 50,000 nodes. At a million nodes, chains, fans and residual networks take 1 to 3 seconds, a grid about 18, and a graph with random edges from anywhere about 70.
+These times are rough, and from single runs.
 
-Two things can make it about quadratic.
-- The search for a stage in the middle may visit everything between an edge's two ends. A chain of 50,000 nodes takes about 5 seconds if each node also has a costlier edge to the one that's 25,000 further on.
-- `can_share` is asked about each pair of different kinds in the two groups. A stage of 50,000 nodes that all have different kinds takes 1 to 3 seconds, even with a quick test. So leave out of a kind what your test doesn't read, such as a node's name.
+The graphs in test/workloads.stet are an unrolled softmax, a training step with and without gradient clipping, a chain with long skip connections, and chains that feed many nodes. At 250,000 nodes, each takes at most about 3 seconds. That held for each order of costs that was tried, with a size limit, with barriers, and with a value limit of up to a few dozen.
 
-Barriers cost little. A residual network of 250,000 nodes with 10,000 barriers takes under a second, with or without a value limit of 8.
+Each shape in test/shapes.stet takes at most about a second at 50,000 nodes, also with a size limit of 16, a value limit of 8 or 2,000 barriers. At a million nodes, chains, fans and residual networks take 2 to 4 seconds, and a grid about 8.
 
-With a value limit of 8, a chain or a residual network of 250,000 nodes takes under a second, and the other shapes in test/shapes.stet take up to about three times as long as with none. A limit can make these shapes much slower.
-- **A stage that grows many times while it feeds many nodes.** Each edge that's refused for its values is tried again whenever one of its stages grows, which can be quadratic. A chain of 5,000 nodes whose last feeds 5,000 more takes about 2 seconds if the later edges are the costlier ones. With 25,000 of each it takes about 40, against 0.03 with no limit. A size limit of 100 nodes brings that down to 0.2.
-- **Many edges between nodes that each read many values.** An edge's count takes a step for each value of the end that has fewer. With an edge between every two of 2,000 nodes, it takes about 7 seconds, against 0.5. Two fully connected layers of 1,000 take about as long.
-- **Many long edges that only the value limit leaves unfused.** Each needs a search for a stage in the middle, to find its reason. A graph of 250,000 nodes with random edges from anywhere takes 10 to 20 seconds, even in an order of costs that's quick with no limit.
+Other graphs can still be slow, and **a size limit, a value limit or barriers can each make a quick graph slow.** They leave more stages and unfused edges, and an edge may need a search for a stage in the middle, which may visit everything between its ends. Any of the three can bring on these cases.
+- **Long edges from several long chains into another.** The search skips along a long path, but not from one such path to another that it joins. Take two chains that both lead into a third, where each of their nodes also feeds the matching node of the third. With 50,000 nodes, that takes under 0.1 seconds if the chains are fused first. It takes 5 to 15 with mixed costs, with barriers along the chains or with a value limit of 2, and the time is quadratic.
+- **Many edges between nodes that each have very many.** Two fully connected layers of 1,000 nodes take about a second. With a size limit of 16, a value limit of 8 or a barrier on one edge in 25, they take about 20.
+- **Random edges from anywhere.** A million nodes take about 50 seconds with random costs. With equal costs, 250,000 take under a second, but about 15 with a value limit of 8.
+
+Only a value limit can bring on these two, which can be quadratic.
+- **A stage that feeds many nodes, and whose count of values falls again and again.** Each fall has all of its refused edges tried again, and so may a merge that adds a value with as many readers. A residual network of 25,000 nodes, whose first and last both feed 25,000 more, can take about 10 seconds with a limit of 3.
+- **A limit in the thousands, which stages come near.** An edge's count then takes a step for each value of the end that has fewer. The training step with clipping takes about 3 seconds with a limit of 1,000, and 50 with one of 30,000.
+
+Many different kinds are slow without any limit, since `can_share` is asked about each pair of different kinds in the two groups. A stage of 50,000 nodes that all have different kinds takes a few seconds even with a quick test, and one of 250,000 takes minutes. So leave out of a kind what your test doesn't read, such as a node's name, and give equal floats the same position.
 
 ## What's proved
 The claims are on `fuse` in fusion.stet, and their terms are in definitions.stet.
@@ -195,8 +199,8 @@ No rule rests on a check at run time. The two `panic` calls in the code are prov
 
 Your release doesn't have to prove any of this. If you write a claim that rests on these, such as `claim never panics`, Stet proves them again for your kinds, which takes about a minute (slow/importer_claims.sh has an example).
 
-**Only tested:** the wording of reasons and failures, that the demo prints the right plan, that a separate program can import the package, and that kinds such as floats are refused.
+**Only tested:** the wording of reasons and failures, that the demo and this page's examples print the right plans, that a separate program can import the package, and that kinds such as floats are refused.
 
-As a check on the claims themselves, the tests also compare plans with slow, plain versions: on every graph of four nodes with three levels of cost, on about 6,000 random graphs of up to 60 nodes, and on 63 graphs of 1,000, with and without a value limit and barriers.
+As a check on the claims themselves, the tests also compare plans with slow, plain versions: on every graph of four nodes with three levels of cost, on about 6,000 random graphs of up to 70 nodes, and on 75 graphs of 1,000, with and without a value limit and barriers.
 
-Speed is tested only on a few shapes of graph, and others can be far slower. Those in test/shapes.stet are run and timed at 50,000 nodes, and so are a chain and a residual network of 250,000 with a value limit of 8, and that network with 10,000 barriers. test/growth.sh fails if the work on those shapes, at a few thousand nodes, grows much faster than the graph, or faster than its square where each node has its own kind.
+Speed is tested only on a few shapes of graph, and others can be far slower. test/everyday_graphs.stet fails if one of seven large plans, for shapes in test/workloads.stet, takes ten seconds. Those in test/shapes.stet are run and timed at 50,000 nodes, and so are a chain and a residual network of 250,000 with a value limit of 8, and that network with 10,000 barriers. test/growth.sh fails if the work on either set of shapes, at some thousands of nodes and under various costs and limits, grows much faster than the graph, or faster than its square where each node has its own kind.
