@@ -45,7 +45,9 @@ internal fn Chains.find(
     }
 
     var next: Int? = if chains.chain_of[end] is none { end } else { none }
-    while next is some(group) {
+
+    // No path to the end is longer. With a `while`, an importer's `claim terminates` isn't proved.
+    for _ in 0..depths[end] + 1 {
       invariant if next is some(first) {
         0 <= first < sources.size
           and chains.chain_of[first] is none
@@ -54,8 +56,7 @@ internal fn Chains.find(
           }
       }
 
-      decreases chains.chain_of.count(taken => taken is none)
-
+      group = next else break
       proof paths.starts_anywhere(edges, group_of, group)
       chains.chain_of[group] = u32(chain)
       next = chains.deepest_free(sources[group], depths)
@@ -88,7 +89,7 @@ fn measure_depths(sources: [Map<Int, Size>], groups: [Int]) -> List<Int> {
   }
 
   claim never panics
-  claim result.size == sources.size and every depth in result { depth >= 0 }
+  claim result.size == sources.size and every depth in result { 0 <= depth <= groups.size }
 
   var depths = List.filled(sources.size, 0)
   for group in groups {

@@ -249,8 +249,6 @@ fn GroupGraph.search(edit self, from: Int, to: Int) -> Outcome {
   claim if result is :backward_ended { @backward.has_ended(@forward.links, @order, to, from) }
 
   @refresh_chains()
-  proof follows_links(self, from, to)
-  proof follows_chains(self, from, to)
   @forward.restart(from, @chains)
   @backward.restart(to, @chains)
   loop {
@@ -267,11 +265,8 @@ fn GroupGraph.search(edit self, from: Int, to: Int) -> Outcome {
       @backward.expand(@forward, @order, @chains)
     }
 
-    proof reaches_along_paths(self, from, to)
     if meeting is some(group) {
-      prove @group_of.get(group) == group
-      prove leads_to(@edges, @group_of, from, group)
-      prove leads_to(@edges, @group_of, group, to)
+      proof meets_on_detour(self, from, group, to)
       return :detour(group)
     }
   }

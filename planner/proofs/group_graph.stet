@@ -200,19 +200,38 @@ proof fn follows_links(graph: GroupGraph, from: Int, to: Int) {
   paths.starts_anywhere(edges, group_of, to)  // The backward side starts here.
 }
 
-proof fn reaches_along_paths(graph: GroupGraph, from: Int, to: Int) {
-  spec ahead = graph.forward.reached
-  spec behind = graph.backward.reached
+// Each side only reaches groups along paths from its end, so they meet on a path between the two.
+proof fn meets_on_detour(graph: GroupGraph, from: Int, middle: Int, to: Int) {
+  spec forward = graph.forward
+  spec backward = graph.backward
 
-  require graph.is_consistent(), graph.forward.is_connected(), graph.backward.is_connected()
-  require ahead.first() == from, behind.first() == to
+  require graph.is_valid(), graph.has_link(from, to)
+  require forward.reached.first() == from, forward.is_connected()
+  require backward.reached.first() == to, backward.is_connected()
+  require every group in forward.reached { graph.order.place(group) < graph.order.place(to) }
+  require every group in backward.reached { graph.order.place(group) > graph.order.place(from) }
+  require forward.meets_at(middle, backward, graph.order, graph.chains)
+    or backward.meets_at(middle, forward, graph.order, graph.chains)
 
-  claim every group in ahead { leads_to(graph.edges, graph.group_of, from, group) }
-  claim every group in behind { leads_to(graph.edges, graph.group_of, group, to) }
+  claim graph.is_detour(from, middle, to)
 
   follows_links(graph, from, to)
-  spreads(graph.forward, ahead.size, group => leads_to(graph.edges, graph.group_of, from, group))
-  spreads(graph.backward, behind.size, group => leads_to(graph.edges, graph.group_of, group, to))
+  follows_chains(graph, from, to)
+  spreads(
+    forward,
+    forward.reached.size,
+    group => leads_to(graph.edges, graph.group_of, from, group),
+  )
+  spreads(
+    backward,
+    backward.reached.size,
+    group => leads_to(graph.edges, graph.group_of, group, to),
+  )
+
+  // These steps only make the proof quicker.
+  prove graph.group_of.get(middle) == middle
+  prove leads_to(graph.edges, graph.group_of, from, middle)
+  prove leads_to(graph.edges, graph.group_of, middle, to)
 }
 
 // What holds of the start, and carries along links, holds of the first `count` groups reached.
