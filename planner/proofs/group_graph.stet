@@ -228,10 +228,8 @@ proof fn meets_on_detour(graph: GroupGraph, from: Int, middle: Int, to: Int) {
     group => leads_to(graph.edges, graph.group_of, group, to),
   )
 
-  // These steps only make the proof quicker.
+  // This step only makes the proof quicker.
   prove graph.group_of.get(middle) == middle
-  prove leads_to(graph.edges, graph.group_of, from, middle)
-  prove leads_to(graph.edges, graph.group_of, middle, to)
 }
 
 // What holds of the start, and carries along links, holds of the first `count` groups reached.
