@@ -1,6 +1,4 @@
-fn sized(sizes: [Int]) -> List<Node<Int>> { sizes.map(size => Node { kind: 0, size }) }
-
-fn edge(from: Int, to: Int, cost: Int) -> Edge { Edge { from, to, cost } }
+import ./tests/helpers { edge, sized }
 
 fn any_kinds(_a: Int, _b: Int) -> Bool { true }
 

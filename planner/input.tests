@@ -1,6 +1,4 @@
-fn sized(sizes: [Int]) -> List<Node<Int>> { sizes.map(size => Node { kind: 0, size }) }
-
-fn edge(from: Int, to: Int, cost: Int = 1) -> Edge { Edge { from, to, cost } }
+import ../tests/helpers { edge, sized }
 
 test "zero is allowed as a size, a cost and a limit" {
   check_ranges(sized([0, 0]), [edge(0, 1, 0)], 0)

@@ -1,25 +1,7 @@
 // Worked cases for edges that are marked as barriers.
 
-import fusion { Edge, InvalidInput, Node, Plan, Reason, Stage }
-
-// Each node has size 1, all can share a stage, and each edge is (from, to, cost).
-data Graph { node_count: Size, edges: List<(Int, Int, Int)> }
-
-fn Graph.plan(
-  self,
-  barriers: [Int],
-  results: [Int] = [],
-  max_values: Int? = none,
-  max_size: Int = 100,
-) -> Plan {
-  nodes = List.filled(@node_count, Node { kind: 0, size: 1 })
-  edges = @edges.map(((from, to, cost)) => Edge { from, to, cost })
-  fusion.fuse(nodes, edges, max_size, (_, _) => true, results, max_values, barriers)
-}
-
-fn members(plan: Plan) -> List<List<Int>> { plan.stages.map(stage => stage.nodes) }
-
-fn reasons(plan: Plan) -> List<(Int, Reason)> { plan.unfused.map(left => (left.edge, left.reason)) }
+import fusion { InvalidInput, Stage }
+import ./helpers { Graph, members, reasons }
 
 fn chain() -> Graph {
   Graph { node_count: 4, edges: [(0, 1, 5), (1, 2, 9), (2, 3, 5)] }
@@ -47,7 +29,7 @@ test "an empty list of barriers keeps nothing apart" {
 }
 
 test "a barrier is the first reason" {
-  plan = Graph { node_count: 3, edges: [(0, 1, 9), (1, 2, 1)] }.plan(barriers: [0], max_size: 2)
+  plan = Graph { node_count: 3, edges: [(0, 1, 9), (1, 2, 1)] }.plan(max_size: 2, barriers: [0])
   expect members(plan) == [[0], [1, 2]] and plan.saving == 1
   expect reasons(plan) == [(0, :barrier(0))]
 }
@@ -64,7 +46,7 @@ test "another edge that carries a barrier's value can be fused" {
 }
 
 test "a barrier's value counts toward the limit" {
-  plan = fork().plan(barriers: [0], max_values: 1)
+  plan = fork().plan(max_values: 1, barriers: [0])
   expect members(plan) == [[0], [1], [2]] and plan.saving == 0
   expect reasons(plan) == [(0, :barrier(0)), (1, :too_many_values(2))]
 }
@@ -106,7 +88,7 @@ test "a barrier has to be an edge" {
 }
 
 test "a bad barrier is the last fault to be reported" {
-  expect pair().plan(barriers: [0, 0, 1, -1], results: [5]) fails :dangling_result(0)
-  expect pair().plan(barriers: [1], max_values: -1) fails :negative_value_limit
+  expect pair().plan(results: [5], barriers: [0, 0, 1, -1]) fails :dangling_result(0)
+  expect pair().plan(max_values: -1, barriers: [1]) fails :negative_value_limit
   expect Graph { node_count: 1, edges: [(0, 0, 1)] }.plan(barriers: [0, 1]) fails :cyclic([0])
 }
