@@ -4,14 +4,9 @@
 # Run it from the top of the project.
 set -eu
 
-package=$PWD
-project=$(mktemp -d)
-trap 'rm -rf "$project"' EXIT
-cd "$project"
+. test/support/importing_project.sh
+enter_importing_project
 
-stet new . tool empty
-stet add "$package" local/fusion
-rm -f src/main.tests
 cat > src/main.stet <<'END'
 import local/fusion { Edge, Node, Plan }
 

@@ -3,14 +3,9 @@
 # the package is proved for, and its release mustn't have to prove any of the package's claims.
 set -eu
 
-package=$PWD
-project=$(mktemp -d)
-trap 'rm -rf "$project"' EXIT
-cd "$project"
+. test/support/importing_project.sh
+enter_importing_project
 
-stet new . tool empty
-stet add "$package" local/fusion
-rm -f src/main.tests
 cat > src/main.stet <<'END'
 import local/fusion { Edge, Node }
 

@@ -2,14 +2,8 @@
 # A caller's test could tell two equal values of these types apart, so they mustn't compile as kinds.
 set -eu
 
-package=$PWD
-project=$(mktemp -d)
-trap 'rm -rf "$project"' EXIT
-cd "$project"
-
-stet new . tool empty
-stet add "$package" local/fusion
-rm -f src/main.tests
+. test/support/importing_project.sh
+enter_importing_project
 
 check_kind() {
   cat > src/main.stet <<END

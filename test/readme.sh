@@ -3,14 +3,8 @@
 # take under ten seconds.
 set -eu
 
-package=$PWD
-project=$(mktemp -d)
-trap 'rm -rf "$project"' EXIT
-cd "$project"
-
-stet new . tool empty
-stet add "$package" local/fusion
-rm -f src/main.tests
+. test/support/importing_project.sh
+enter_importing_project
 
 awk '
   /^```stet$/ { file = ++count ".example"; next }
