@@ -1,7 +1,7 @@
 // Plans large everyday graphs whose answers are known, and fails if one takes ten seconds.
 
 import fusion { Edge, Node, Plan }
-import ./workloads { Workload, with_costs }
+import ./shapes { Shape }
 
 fn timed_plan(
   name: Str,
@@ -30,7 +30,7 @@ fn totals(plan: Plan) -> (Int, Int, i128) { (plan.stages.size, plan.unfused.size
 fn detour_count(plan: Plan) -> Int { plan.unfused.count(left => left.reason is :would_cycle(_)) }
 
 fn plan_softmax() {
-  edges = with_costs(Workload.softmax.edges(249_999), (at, _) => at * at % 1009)
+  edges = Shape.softmax.edges(249_999, :scattered)
   by_size = timed_plan("softmax, limit 16", 249_999, edges, max_size: 16)
   check(totals(by_size) == (101_821, 185_153, 81_573_420) and detour_count(by_size) == 48_545)
   by_values = timed_plan("softmax, 8 values", 249_999, edges, max_values: 8)
@@ -39,7 +39,7 @@ fn plan_softmax() {
 
 fn plan_training_step() {
   layers = 41_666
-  edges = with_costs(Workload.training_step.edges(6 * layers), (_, edge) => edge.to - edge.from)
+  edges = Shape.training_step.edges(6 * layers, :longest)
   whole = timed_plan("training step", 6 * layers, edges)
   check(totals(whole) == (41_667, 0, 19_096_777_775))
   check(whole.stage_of[..5 * layers].all(stage => stage == whole.stage_of[0]))
@@ -48,15 +48,17 @@ fn plan_training_step() {
 }
 
 fn plan_clipped_step() {
-  plan = timed_plan("clipped step", 249_996, Workload.clipped_step.edges(249_996))
+  plan = timed_plan("clipped step", 249_996, Shape.clipped_step.edges(249_996, :equal))
   check(totals(plan) == (1, 0, 479_154))
 }
 
 fn plan_steps_timed_apart() {
   count = 250_000
-  edges =
-    with_costs(Workload.long_skips.edges(count), (at, _) => if at < count - 1 { 2 } else { 1 })
+  var edges = Shape.long_skips.edges(count, :equal)
+
+  // The chain's own edges come first. They're the barriers, and cost more than the skips.
   barriers = List.filled_by(count - 1, at => at)
+  for at in barriers { edges[at].cost = 2 }
   plan = timed_plan("long skips, barriers", count, edges, barriers: barriers)
   check(totals(plan) == (count, 374_999, 0))
   for left in plan.unfused {
@@ -72,7 +74,7 @@ fn plan_steps_timed_apart() {
 }
 
 fn plan_broom() {
-  edges = with_costs(Workload.broom.edges(50_000), (at, _) => at)
+  edges = Shape.broom.edges(50_000, :last_listed)
   plan = timed_plan("broom, 8 values", 50_000, edges, max_values: 8)
   check(totals(plan) == (24_994, 24_993, 312_812_466))
   check((plan.stage_of[..25_000] + plan.stage_of.last_items(7)).all(stage => stage == 0))

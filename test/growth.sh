@@ -27,22 +27,30 @@ expect_growth() {
 nearly_linear=7
 quadratic=20
 
-for shape in chain fan_out fan_in fork_join residual training grid layered tangle; do
-  for costs in random longest earliest latest; do
-    expect_growth $nearly_linear shaped ":$shape, :$costs, :few, none" 2000
-    expect_growth $nearly_linear shaped ":$shape, :$costs, :few, 8" 2000
-    expect_growth $nearly_linear barred ":$shape, :$costs" 2000
-    expect_growth $quadratic shaped ":$shape, :$costs, :distinct, none" 500
-  done
+basic='chain fan_out fan_in fork_join residual nested_skips grid layered tangle'
+basic_costs='each(:random, :longest, :earliest, :latest)'
+for shape in $basic; do
+  expect_growth $nearly_linear shaped ":$shape, $basic_costs, :few, each(:unlimited, :values(8))" 2000
+  expect_growth $nearly_linear shaped ":$shape, $basic_costs, :same, :random_barriers(25)" 2000
 done
 
+everyday='softmax training_step clipped_step long_skips broom residual_broom'
+everyday_costs='each(:scattered, :longest, :earliest, :latest, :shortest, :equal)'
 limits=':unlimited, :size(4), :size(16), :size(100), :values(2), :values(8), :values(17)'
-limits="$limits, :values(1_000_000), :barriers(1), :barriers(25)"
-for workload in softmax training_step clipped_step long_skips broom residual_broom; do
-  expect_growth $nearly_linear everyday ":$workload, each(Costs.all), each($limits)" 4000
+limits="$limits, :values(1_000_000), :spaced_barriers(1), :spaced_barriers(25)"
+for shape in $everyday; do
+  expect_growth $nearly_linear shaped ":$shape, $everyday_costs, :same, each($limits)" 4000
 done
 
+# From here on, each node has a kind of its own. Every two kinds in a stage have to be compared, so
+# the work may be quadratic even for a shape, such as the broom, that's nearly linear above.
+for shape in $basic; do
+  expect_growth $quadratic shaped ":$shape, $basic_costs, :distinct, :unlimited" 500
+done
+
+# These refuse edges of a stage that goes on growing. Comparing all its kinds again at each new try
+# would make them cubic.
 for refusal in detour clash; do expect_growth $quadratic retried ":$refusal" 150; done
-expect_growth $quadratic broom 8 200
+expect_growth $quadratic shaped ':broom, :latest, :distinct, :values(8)' 200
 
 exit $status

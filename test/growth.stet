@@ -1,69 +1,54 @@
 // The calls whose work growth.sh measures. Each takes the number of nodes.
 
 import fusion { Edge, Node }
-import ./shapes { Shape }
-import ./workloads { Workload, with_costs }
-
-// Which edges are the costliest.
-pub type Costs = random | longest | earliest | latest | shortest | equal
+import ./shapes { Costs, Shape }
 
 // With `few`, one node in a hundred can't share a stage with the others. With `distinct`, each node
 // has a kind of its own, and all can share.
-pub type Kinds = few | distinct
+pub type Kinds = same | few | distinct
 
-// The edges come with random costs.
-fn costed(edges: [Edge], costs: Costs, count: Size) -> List<Edge> {
-  edges.map(edge => Edge {
-    ..edge,
-    cost: match costs {
-      :random => edge.cost
-      :longest => (edge.to - edge.from).abs()
-      :earliest => count - edge.to
-      :latest => edge.to
-      :shortest => count - (edge.to - edge.from).abs()
-      :equal => 1
-    },
-  })
-}
+// What keeps nodes apart, besides their kinds.
+pub type Limit =
+  | unlimited
+  | size(Int)
+  | values(Int)
+  | spaced_barriers(Int)  // There's one on the edge from every nth node to the next.
+  | random_barriers(Int)  // There's one for every n nodes, on any edge.
 
-pub fn shaped(shape: Shape, costs: Costs, kinds: Kinds, max_values: Int?, count: Size) -> Int {
-  edges = costed(shape.edges(count), costs, count)
-  nodes = List.filled_by(count, node => Node<Int> {
-    kind: if kinds == :distinct { node } else { Int(node % 100 == 50) },
-    size: 1,
-  })
-
-  fusion.fuse(
-    nodes,
-    edges,
-    count,
-    (a, b) => kinds == :distinct or a == b,
-    max_values: max_values,
-  ).stages.size
-}
-
-// Only the barriers keep nodes apart, and there's one for every 25 nodes.
-pub fn barred(shape: Shape, costs: Costs, count: Size) -> Int {
-  edges = costed(shape.edges(count), costs, count)
-  nodes = List.filled(count, Node { kind: 0, size: 1 })
-  barriers = shapes.pick_barriers(edges.size, count / 25)
-  fusion.fuse(nodes, edges, count, (_, _) => true, barriers: barriers).stages.size
-}
-
-// What keeps a workload's nodes apart. With `barriers(n)`, there's one on the edge from every nth
-// node to the next.
-pub type Limit = unlimited | size(Int) | values(Int) | barriers(Int)
-
-pub fn everyday(workload: Workload, costs: Costs, limit: Limit, count: Size) -> Int {
-  edges = costed(with_costs(workload.edges(count), (at, _) => at * at % 1009), costs, count)
-  nodes = List.filled(count, Node { kind: 0, size: 1 })
+pub fn shaped(shape: Shape, costs: Costs, kinds: Kinds, limit: Limit, count: Size) -> Int {
+  edges = shape.edges(count, costs)
+  nodes = List.filled_by(count, node => Node<Int> { kind: kinds.of_node(node), size: 1 })
   max_size = if limit is :size(most) { most } else { count }
   max_values: Int? = if limit is :values(most) { most } else { none }
-  barriers = List.filled_by(edges.size, at => at).filter(at => {
-    limit is :barriers(gap) and edges[at].from % gap == 0 and edges[at].to == edges[at].from + 1
-  })
+  barriers = limit.barriers(edges, count)
+  plan = fusion.fuse(
+    nodes,
+    edges,
+    max_size,
+    (a, b) => kinds == :distinct or a == b,
+    [],
+    max_values,
+    barriers,
+  )
+  plan.stages.size
+}
 
-  fusion.fuse(nodes, edges, max_size, (_, _) => true, [], max_values, barriers).stages.size
+fn Kinds.of_node(self, node: Int) -> Int {
+  match self {
+    :same => 0
+    :few => Int(node % 100 == 50)
+    :distinct => node
+  }
+}
+
+fn Limit.barriers(self, edges: [Edge], node_count: Size) -> List<Int> {
+  match self {
+    :unlimited | :size(_) | :values(_) => []
+    :spaced_barriers(gap) => List
+      .filled_by(edges.size, at => at)
+      .filter(at => edges[at].from % gap == 0 and edges[at].to == edges[at].from + 1)
+    :random_barriers(gap) => shapes.pick_barriers(edges.size, node_count / gap)
+  }
 }
 
 // Two chains become groups, and then the edge between them is refused again and again, as the other
@@ -93,17 +78,4 @@ pub fn retried(refusal: Refusal, count: Size) -> Int {
     count,
     (a, b) => refusal != :clash or (a, b) != (end_of_first, end_of_second),
   ).stages.size
-}
-
-// A chain's last node feeds the other half of the nodes. Those edges are refused for their values,
-// and then its group grows back along the chain. Each node has a kind of its own.
-pub fn broom(max_values: Int, count: Size) -> Int {
-  end_of_chain = count / 2
-  var edges = List<Edge>()
-  for to in 1..count {
-    edges.push(Edge { from: min(to - 1, end_of_chain), to, cost: to })
-  }
-
-  nodes = List.filled_by(count, kind => Node<Int> { kind, size: 1 })
-  fusion.fuse(nodes, edges, count, (a, b) => a != b, max_values: max_values).stages.size
 }

@@ -1,14 +1,15 @@
-// Fuses large graphs of each shape, and prints the times. An argument sets the number of nodes.
+// Fuses large graphs of each basic shape, and prints the times. An argument sets the number of
+// nodes.
 
 import fusion { Node, Stage }
-import ./shapes { Shape }
+import ./shapes { Family, Shape }
 
 fn has_too_many_values(stage: Stage, max_values: Int?) -> Bool {
   max_values is some(most) and stage.reads.size + stage.writes.size > most
 }
 
 fn run(shape: Shape, count: Size, max_size: Int, max_values: Int? = none, barrier_count: Size = 0) {
-  edges = shape.edges(count)
+  edges = shape.edges(count, :random)
   barriers = shapes.pick_barriers(edges.size, barrier_count)
 
   // One node in a hundred can't share a stage with the others.
@@ -47,7 +48,7 @@ fn main() {
     count = Size.of(argument.to_int() else -1) else panic("the argument is a count")
   }
 
-  for shape in Shape.all {
+  for shape in Family.basic.shapes() {
     for max_size in [16, count] { run(shape, count, max_size) }
     run(shape, count, count, max_values: 8)
     run(shape, count, count, barrier_count: count / 25)

@@ -3,8 +3,7 @@
 
 import fusion { Edge, Node }
 import random
-import ./shapes { Shape }
-import ./workloads { Workload, with_costs }
+import ./shapes { Family }
 
 const node_count = 1_000
 
@@ -137,17 +136,17 @@ fn compare(
 }
 
 fn main() {
-  for shape in Shape.all {
-    edges = shape.edges(node_count)
+  for shape in Family.basic.shapes() {
+    edges = shape.edges(node_count, :random)
     for max_size in [8, 100, 3 * node_count] { compare(shape.name, edges, max_size) }
     for max_values in [3, 8] { compare(shape.name, edges, 100, max_values) }
     compare(shape.name, edges, 3 * node_count, barrier_count: 40)
     compare(shape.name, edges, 100, max_values: 8, barrier_count: 40)
   }
 
-  for workload in Workload.all {
-    edges = with_costs(workload.edges(node_count), (at, _) => at)
-    compare(workload.name, edges, 16, barrier_count: 40)
-    compare(workload.name, edges, 3 * node_count, max_values: 8)
+  for shape in Family.everyday.shapes() {
+    edges = shape.edges(node_count, :last_listed)
+    compare(shape.name, edges, 16, barrier_count: 40)
+    compare(shape.name, edges, 3 * node_count, max_values: 8)
   }
 }
