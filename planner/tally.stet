@@ -12,10 +12,16 @@ import ./values
 // The values that a group reads or writes, each with the number of its uses in that group.
 type Boundary = Map<Int, Int>
 
+// A value can only end up inside two merging groups and a third if no more than those hold it.
+const max_holders_to_enclose = 3
+
+// The groups whose counts together with a growing one may fall.
+internal type Helped = any_group | only(List<Int>)
+
 internal type Tally {
   total_uses: List<Int>,
   boundaries: List<Boundary>,
-  // The groups that have each value on their boundaries. It's empty until it's first needed.
+  // The groups that have each value on their boundaries. It's empty until `index_holders`.
   holders: List<Set<Int>> = [],
   // The counts are for these edges and results, with the nodes in these groups.
   pub readonly edges: ProofOnly<List<Edge>>,
@@ -111,27 +117,38 @@ internal fn Tally.count_apart(self, from: Int, to: Int) -> Int {
   @boundaries[from].size + @boundaries[to].size
 }
 
-// Returns the groups whose count together with `kept` may fall, if that takes in `absorbed`.
-// Returns none if any group's may, or if the list would be longer than `most`.
-//
-// Unless the kept group's own count falls, it takes a value that's new to that group, so that the
-// two now have it in common, or one that only the two now hold, so that it would stay inside.
-internal fn Tally.list_helped(edit self, kept: Int, absorbed: Int, most: Size) -> List<Int>? {
+// Returns whether `kept` would have fewer values than it has now, if it took in `absorbed`.
+internal fn Tally.would_shrink(self, kept: Int, absorbed: Int) -> Bool {
   proved require @is_valid(), @has_two(kept, absorbed)
   claim never panics
-  claim @is_for(old @edges, old @results, old @group_of)
-  claim if result is some(listed) {
-    every other in 0..@group_of.size {
-      other == kept
-        or other == absorbed
-        or listed.has(other)
-        or not is_helped(other, kept, absorbed, @group_of, @edges, @results)
-    }
-  }
+  claim result == @shrinks(kept, absorbed)
+
+  @count_together(kept, absorbed) < @boundaries[kept].size
+}
+
+// Lists each value's holders, unless that's been done. Merges then have to keep the lists up to
+// date, so it's left until they're needed, which for most graphs is never.
+internal fn Tally.index_holders(edit self) {
+  proved require @is_valid()
+  claim never panics
+  claim @is_valid() and @is_indexed()
+  claim identical(self, Tally { ..old self, holders: @holders })
+
+  if @holders.is_empty() { @holders = list_holders(@boundaries) }
+}
+
+// Returns the groups whose count together with `kept` may fall, if that takes in `absorbed` and
+// doesn't shrink. It gives up, and says that any may, if it would list more than `max_listed`.
+//
+// Such a group holds one of the absorbed group's values. Either that value is new to `kept`, so
+// that the two would now count it once between them, or no fourth group holds it, so that it may
+// end up inside the three.
+internal fn Tally.find_helped(self, kept: Int, absorbed: Int, max_listed: Size) -> Helped {
+  proved require @is_valid(), @has_two(kept, absorbed), @is_indexed(), not @shrinks(kept, absorbed)
+  claim never panics
+  claim result.covers(kept, absorbed, @group_of, @edges, @results)
 
   proof has_bounded_entries(self, absorbed)
-  if @count_together(kept, absorbed) < @boundaries[kept].size { return none }
-  if @holders.is_empty() { @holders = list_holders(@boundaries) }
   var helped = List<Int>()
   moved = @boundaries[absorbed]
   for value, _ in moved {
@@ -142,8 +159,8 @@ internal fn Tally.list_helped(edit self, kept: Int, absorbed: Int, most: Size) -
     }
 
     holders = @holders[value]
-    if @boundaries[kept].has(value) and holders.size > 3 { continue }
-    if helped.size + holders.size > most { return none }
+    if @boundaries[kept].has(value) and holders.size > max_holders_to_enclose { continue }
+    if helped.size + holders.size > max_listed { return :any_group }
     helped.extend(holders.keys())
   }
 
@@ -155,7 +172,7 @@ internal fn Tally.list_helped(edit self, kept: Int, absorbed: Int, most: Size) -
     helps_only_holders(self, kept, absorbed, other)
   }
 
-  helped
+  :only(helped)
 }
 
 internal fn Tally.merge(edit self, kept: Int, absorbed: Int) {
@@ -334,6 +351,32 @@ internal spec fn Tally.is_for(self, edges: [Edge], results: [Int], group_of: [In
 
 internal spec fn Tally.has_two(self, one: Int, other: Int) -> Bool {
   one != other and 0 <= one < @group_of.size and 0 <= other < @group_of.size
+}
+
+internal spec fn Tally.is_indexed(self) -> Bool { @holders.size == @boundaries.size }
+
+internal spec fn Tally.shrinks(self, kept: Int, absorbed: Int) -> Bool {
+  0 <= kept < @boundaries.size
+    and value_count(kept, after_merge(@group_of, kept, absorbed, kept), @edges, @results)
+      < @boundaries[kept].size
+}
+
+// No third group that the merge helps is left out.
+internal spec fn Helped.covers(
+  self,
+  kept: Int,
+  absorbed: Int,
+  group_of: [Int],
+  edges: [Edge],
+  results: [Int],
+) -> Bool {
+  :only(listed) = self else return true
+  every other in 0..group_of.size {
+    other == kept
+      or other == absorbed
+      or listed.has(other)
+      or not is_helped(other, kept, absorbed, group_of, edges, results)
+  }
 }
 
 // The other group's count together with `kept` falls, if that takes in `absorbed`.

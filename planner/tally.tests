@@ -22,9 +22,11 @@ test "a value is written until its last reader has joined" {
 
 test "growing back along a chain doesn't help the nodes that it feeds" {
   var tally = tally_of(6, [(0, 1), (1, 2), (2, 3), (2, 4), (2, 5), (0, 5)])
-  expect tally.list_helped(2, 1, most: 9) is some(helped)
+  tally.index_holders()
+  expect not tally.would_shrink(2, 1)
+  expect tally.find_helped(2, 1, max_listed: 9) is :only(helped)
     and helped.filter(group => group > 2) == [5]
-  expect tally.list_helped(2, 1, most: 1) is none
+  expect tally.find_helped(2, 1, max_listed: 1) is :any_group
 }
 
 type Small = Int where 0 <= it < 8
@@ -34,11 +36,17 @@ test "every group whose count falls is listed as helped" (drawn: List<(Small, Sm
   var tally = tally_of(8, pairs)
   for absorbed in 1..8 {
     before = tally
-    helped = tally.list_helped(0, absorbed, most: 99)
+    helped: Helped = if tally.would_shrink(0, absorbed) {
+      :any_group
+    } else {
+      tally.index_holders()
+      tally.find_helped(0, absorbed, max_listed: 99)
+    }
+
     tally.merge(0, absorbed)
     for other in absorbed + 1..8 {
       has_fallen = tally.count_together(0, other) < before.count_together(0, other)
-      if helped is some(listed) and has_fallen { expect listed.has(other) }
+      if helped is :only(listed) and has_fallen { expect listed.has(other) }
     }
   }
 }

@@ -7,7 +7,7 @@
 import ../fusion { Edge, after_merge, is_within, value_count }
 import ./groups { Partition }
 import ./input { are_among, max_count }
-import ./tally { Tally, is_helped }
+import ./tally { Helped, Tally, is_helped }
 import ./values
 
 // It costs less to try this many edges again than to find out which of them need it.
@@ -103,29 +103,54 @@ internal fn ValueLimit.merge(edit self, kept: Int, absorbed: Int) -> List<Size> 
   proof stays_within(self, kept, absorbed)
   @group_of = proof_only(after_merge(@group_of, kept, absorbed, kept))
   if @max_values is none { return [] }
-  count = @refused[kept].size
-  helped = if count > few_refusals { @tally.list_helped(kept, absorbed, most: count) } else { none }
+  helped = choose_retries(edit @tally, kept, absorbed, refusal_count: @refused[kept].size)
   @tally.merge(kept, absorbed)
-  ours = release(edit @refused[kept], helped)
-  ours + release(edit @refused[absorbed], none)
+  ours = match helped {
+    :any_group => release_all(edit @refused[kept])
+    :only(groups) => release_with(edit @refused[kept], groups)
+  }
+
+  ours + release_all(edit @refused[absorbed])
 }
 
-// Removes the refusals with the given groups, or else all of them, and returns their ranks.
-fn release(edit refusals: Refusals, groups: List<Int>?) -> List<Size> {
+// Returns the groups whose refusals with `kept` are to be tried again once it has taken in
+// `absorbed`. It only narrows them down where that costs less than trying them all.
+fn choose_retries(edit tally: Tally, kept: Int, absorbed: Int, refusal_count: Size) -> Helped {
+  proved require tally.is_valid(), tally.has_two(kept, absorbed)
+  claim never panics
+  claim tally.is_for(old tally.edges, old tally.results, old tally.group_of)
+  claim result.covers(kept, absorbed, tally.group_of, tally.edges, tally.results)
+
+  if refusal_count <= few_refusals or tally.would_shrink(kept, absorbed) { return :any_group }
+  tally.index_holders()
+  tally.find_helped(kept, absorbed, max_listed: refusal_count)
+}
+
+// Removes all the refusals, and returns their ranks.
+fn release_all(edit refusals: Refusals) -> List<Size> {
   claim never panics
   claim every group: Int {
-    if groups is some(given) and not given.has(group) {
+    not refusals.has(group) and if (old refusals).get(group) is some(rank) { result.has(rank) }
+  }
+
+  replace(edit refusals, Map()).values()
+}
+
+// Removes the refusals with the given groups, and returns their ranks.
+fn release_with(edit refusals: Refusals, groups: [Int]) -> List<Size> {
+  claim never panics
+  claim every group: Int {
+    if not groups.has(group) {
       refusals.get(group) == (old refusals).get(group)
     } else {
       not refusals.has(group) and if (old refusals).get(group) is some(rank) { result.has(rank) }
     }
   }
 
-  listed = groups else return replace(edit refusals, Map()).values()
   var ranks = List<Size>()
-  for at, group in listed {
+  for at, group in groups {
     invariant every other: Int {
-      if not listed[..at].has(other) {
+      if not groups[..at].has(other) {
         refusals.get(other) == (old refusals).get(other)
       } else {
         not refusals.has(other) and if (old refusals).get(other) is some(rank) { ranks.has(rank) }

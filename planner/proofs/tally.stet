@@ -148,7 +148,8 @@ spec fn are_holders(holders: [Set<Int>], boundaries: [Boundary]) -> Bool {
 }
 
 spec fn Tally.may_help(self, value: Int, kept: Int) -> Bool {
-  0 <= value < @holders.size and (not holds(@boundaries, kept, value) or @holders[value].size <= 3)
+  0 <= value < @holders.size
+    and (not holds(@boundaries, kept, value) or @holders[value].size <= max_holders_to_enclose)
 }
 
 spec fn Tally.crosses(self, value: Int, group: Int, group_of: [Int]) -> Bool {
