@@ -6,21 +6,58 @@
 
 import ../fusion { Edge, after_merge, leads_to }
 import ./input { max_count }
+import ./links { Neighbors }
 import ./order { Order }
 import ./paths
 
-internal type Chains { pub readonly chain_of: List<u32?> }
+// The searches may cost as much as this many passes over the graph before the chains are found.
+const passes_allowed = 4
+
+internal type Chains {
+  pub readonly chain_of: List<u32?>,
+  allowance: Int,  // How much work the searches may do between one finding and the next.
+  work_left: Int,
+}
+
+// Returns how much work a graph's searches may do before its chains are found.
+internal fn allowance_for(node_count: Size, edge_count: Size) -> Int {
+  passes_allowed * (node_count + edge_count)
+}
 
 // No group is on a chain at first.
-internal fn Chains.new(group_count: Size) -> Chains {
-  Chains { chain_of: List<u32?>.filled(group_count, none) }
+internal fn Chains.new(group_count: Size, allowance: Int) -> Chains {
+  Chains { chain_of: List<u32?>.filled(group_count, none), allowance, work_left: allowance }
+}
+
+// Counts a search's work against the allowance, and finds the chains afresh if that's used up.
+internal fn Chains.pay_for(
+  edit self,
+  work: Int,
+  sources: [Neighbors],
+  order: Order,
+  edges: ProofOnly<List<Edge>>,
+  group_of: ProofOnly<List<Int>>,
+) {
+  proved require sources.size == group_of.size == order.capacity(), sources.size <= max_count
+  proved require are_sources(sources, edges, group_of), work >= 0
+  proved require @are_for(sources.size), @are_true(edges, group_of)
+  claim never panics
+  claim terminates
+  claim @are_for(sources.size) and @are_true(edges, group_of)
+
+  if work <= @work_left {
+    @work_left -= work
+  } else {
+    self = Chains.find(sources, order, @allowance, edges, group_of)
+  }
 }
 
 // Cuts the groups into chains, starting with the longest path. `sources` has the groups that each
 // one waits for.
-internal fn Chains.find(
-  sources: [Map<Int, Size>],
+fn Chains.find(
+  sources: [Neighbors],
   order: Order,
+  allowance: Int,
   edges: ProofOnly<List<Edge>>,
   group_of: ProofOnly<List<Int>>,
 ) -> Chains {
@@ -36,7 +73,7 @@ internal fn Chains.find(
   depths = measure_depths(sources, ends)
   ends.sort_by_int(group => -depths[group])
 
-  var chains = Chains.new(sources.size)
+  var chains = Chains.new(sources.size, allowance)
   for chain, end in ends {
     // Each chain lies along a path, and has a number of its own.
     invariant chains.are_true(edges, group_of)
@@ -82,7 +119,7 @@ internal fn Chains.merge(edit self, kept: Int, absorbed: Int) {
 }
 
 // Returns the length of the longest path to each group, given the groups in running order.
-fn measure_depths(sources: [Map<Int, Size>], groups: [Int]) -> List<Int> {
+fn measure_depths(sources: [Neighbors], groups: [Int]) -> List<Int> {
   proved require every group in groups { 0 <= group < sources.size }
   proved require every links in sources {
     every source, _ in links { 0 <= source < sources.size }
@@ -102,7 +139,7 @@ fn measure_depths(sources: [Map<Int, Size>], groups: [Int]) -> List<Int> {
 }
 
 // Returns the deepest of the groups that isn't on a chain yet.
-fn Chains.deepest_free(self, groups: Map<Int, Size>, depths: [Int]) -> Int? {
+fn Chains.deepest_free(self, groups: Neighbors, depths: [Int]) -> Int? {
   proved require depths.size == @chain_of.size
   proved require every group, _ in groups { 0 <= group < depths.size }
   claim never panics
@@ -119,7 +156,7 @@ fn Chains.deepest_free(self, groups: Map<Int, Size>, depths: [Int]) -> Int? {
 
 // The rest is for proofs.
 
-internal spec fn are_sources(sources: [Map<Int, Size>], edges: [Edge], group_of: [Int]) -> Bool {
+internal spec fn are_sources(sources: [Neighbors], edges: [Edge], group_of: [Int]) -> Bool {
   every group, links in sources {
     every source, _ in links {
       0 <= source < sources.size and leads_to(edges, group_of, source, group)

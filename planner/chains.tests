@@ -1,10 +1,16 @@
 // The nodes run in the order of their numbers.
 fn chains_of(node_count: Size, pairs: [(Int, Int)]) -> Chains {
-  var sources = List.filled(node_count, Map<Int, Size>())
+  var sources = List.filled(node_count, Neighbors())
   for position, (from, to) in pairs { sources[to][from] = position }
   edges = pairs.map(((from, to)) => Edge { from, to, cost: 1 })
   order = Order.new(List.filled_by(node_count, node => u32(node)))
-  Chains.find(sources, order, proof_only(edges), proof_only(range_list(0, node_count)))
+  Chains.find(
+    sources,
+    order,
+    allowance: 0,
+    proof_only(edges),
+    proof_only(range_list(0, node_count)),
+  )
 }
 
 test "the longest path is one chain, whatever passes over it or branches off it" {

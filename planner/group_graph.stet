@@ -1,50 +1,28 @@
 // The graph of groups, which stays acyclic as they merge.
 //
 // Two linked groups can merge unless there's a detour, which is a path from one to the other
-// through a third. The groups are kept in an order that they can run in, so a search for a detour
-// only has to look between its two ends. It stops as soon as both ends have reached one chain.
+// through a third. This module keeps the links, the order and the chains in step through each
+// merge.
 
 part proofs/group_graph, proofs/detours
 
 import ../fusion { Edge, after_merge, feeds, has_detour, is_acyclic, leads_to, runs_between }
 import ./chains { Chains }
 import ./input { are_among, comes_before, lists_each_once, max_count }
+import ./links { Links, Neighbors, are_joined, link, lists_combined, stand_for }
 import ./order { Order }
 import ./paths
-
-// A group's neighbors on one side. All the edges between two groups count as one link, which holds
-// the position of the first of them.
-type Links = Map<Int, Size>
-
-// After each batch of a group's links, a search looks a few steps further, along a few links at
-// each step. So it soon finds a short detour, even between two groups that have very many links.
-const batch_size = 64
-const look_ahead = 4
-
-// The links in one direction, and the state of the latest search along them.
-type Side {
-  links: List<Links>,
-  is_reached: List<Bool>,
-  on_chain: List<Int>,      // The latest group on each chain that any search has reached.
-  reached: List<Int> = [],  // The first is where the search began.
-  expanded: Size = 0,       // How many of those have had their links followed.
-  work: Int = 0,            // How many links that was.
-}
+import ./search { Outcome, Search, Side, lead_forward }
 
 internal type GroupGraph {
-  forward: Side,
-  backward: Side,
-  order: Order,
+  links: Links,
+  order: Order,  // The groups, in an order that they can run in.
   chains: Chains,
-  allowance: Int,  // The chains are found afresh whenever one side's searches have done this much.
-  work_left: Int,
+  search: Search,
   // The links stand for these edges, with the nodes in these groups.
   pub readonly edges: ProofOnly<List<Edge>>,
   pub readonly group_of: ProofOnly<List<Int>>,
 }
-
-// A search that finds no detour ends as soon as one side has reached all that it can.
-type Outcome = detour(Int) | forward_ended | backward_ended
 
 // Makes a group for each node. Every edge has to lead to a later node in the run order.
 internal fn GroupGraph.new(edges: [Edge], run_order: [u32]) -> GroupGraph {
@@ -55,27 +33,13 @@ internal fn GroupGraph.new(edges: [Edge], run_order: [u32]) -> GroupGraph {
   claim result.is_valid() and result.edges == edges
   claim result.group_of == range_list(0, run_order.size)
 
-  var forward = Side.new(run_order.size), backward = Side.new(run_order.size)
-  spec group_of = range_list(0, run_order.size)
-  for position, edge in edges {
-    invariant forward.is_tidy(run_order.size) and backward.is_tidy(run_order.size)
-    invariant are_mirrored(forward.links, backward.links)
-    invariant stand_for(forward.links, edges[..position], group_of)
-
-    _ = forward.links[edge.from].get_or_insert(edge.to, position)
-    _ = backward.links[edge.to].get_or_insert(edge.from, position)
-  }
-
-  allowance = 4 * (run_order.size + edges.size)
   GroupGraph {
-    forward,
-    backward,
+    links: Links.new(run_order.size, edges),
     order: Order.new(run_order),
-    chains: Chains.new(run_order.size),
-    allowance,
-    work_left: allowance,
+    chains: Chains.new(run_order.size, chains.allowance_for(run_order.size, edges.size)),
+    search: Search.new(run_order.size),
     edges: proof_only(edges),
-    group_of: proof_only(group_of),
+    group_of: proof_only(range_list(0, run_order.size)),
   }
 }
 
@@ -90,7 +54,7 @@ internal fn GroupGraph.first_edge(self, from: Int, to: Int) -> Int? {
     }
   }
 
-  @forward.links[from].get(to)
+  @links.forward[from].get(to)
 }
 
 // Returns a group that has to run after `from` and before `to`, if there is one.
@@ -101,7 +65,7 @@ internal fn GroupGraph.find_detour(edit self, from: Int, to: Int) -> Int? {
   claim (result is not none) == has_detour(@edges, @group_of, from, to)
   claim if result is some(middle) { @is_detour(from, middle, to) }
 
-  if @search(from, to) is :detour(group) { group } else { none }
+  if @search_between(from, to) is :detour(group) { group } else { none }
 }
 
 // Merges two linked groups into `kept`, which is one of them. Returns the first edge of each link
@@ -117,17 +81,17 @@ internal fn GroupGraph.try_merge(edit self, from: Int, to: Int, kept: Int) -> Li
     == if result is none { old @group_of } else { after_merge(old @group_of, from, to, kept) }
 
   // One end moves next to the other, and takes along all that has to stay on its side.
-  match @search(from, to) {
+  match @search_between(from, to) {
     :detour(_) => return none
     :forward_ended => {
       spec before = @order
-      @order.move_after(@forward.reached, to)
-      proof meets_after_forward(@forward, @backward, before, @order, from, to)
+      @order.move_after(@search.forward.reached, to)
+      proof meets_after_forward(@search.forward, @links, before, @order, from, to)
     }
     :backward_ended => {
       spec before = @order
-      @order.move_before(@backward.reached, from)
-      proof meets_after_backward(@forward, @backward, before, @order, from, to)
+      @order.move_before(@search.backward.reached, from)
+      proof meets_after_backward(@search.backward, @links, before, @order, from, to)
     }
   }
 
@@ -139,279 +103,49 @@ internal fn GroupGraph.try_merge(edit self, from: Int, to: Int, kept: Int) -> Li
 // Merges two linked groups that are next to each other in the order.
 fn GroupGraph.join(edit self, from: Int, to: Int, kept: Int) -> List<Size> {
   proved require @is_consistent(), @has_link(from, to), kept == from or kept == to
-  proved require can_join(@forward.links, @order, from, to), not @has_link(to, from)
+  proved require can_join(@links.forward, @order, from, to), not @has_link(to, from)
   claim never panics
   claim @is_valid()
     and @edges == old @edges
     and @group_of == after_merge(old @group_of, from, to, kept)
-  claim lists_combined(result, old @forward.links, from, to)
+  claim lists_combined(result, old @links.forward, from, to)
 
   absorbed = if kept == from { to } else { from }
   @order.remove(absorbed)
   @chains.merge(kept, absorbed)
-  @forward.links[from].swap_remove(to)
-  @backward.links[to].swap_remove(from)
-
-  var combined = List<Size>()
-  spec unlinked = @forward.links
-  move_links(edit @forward.links, edit @backward.links, kept, absorbed, edit combined)
-  spec halfway = @forward.links
-  spec halfway_back = @backward.links
-  move_links(edit @backward.links, edit @forward.links, kept, absorbed, edit combined)
+  combined = @links.join(from, to, kept)
   @group_of = proof_only(after_merge(@group_of, from, to, kept))
 
-  proof both_moves_join(
-    old @forward.links,
-    unlinked,
-    halfway,
-    halfway_back,
-    @backward.links,
-    @forward.links,
-    kept,
-    absorbed,
-  )
   proof chains.survive_merge(old @chains, @chains, @edges, old @group_of, from, to, kept)
-  proof still_stand_for(@forward.links, old self, from, to, kept)
-  proof still_lead_forward(@forward.links, old @forward.links, @order, old @order, kept, absorbed)
+  proof still_stand_for(@links.forward, old self, from, to, kept)
+  proof still_lead_forward(@links.forward, old @links.forward, @order, old @order, kept, absorbed)
   combined
 }
 
-fn move_links(
-  edit links: [Links],
-  edit opposite: [Links],
-  kept: Int,
-  absorbed: Int,
-  edit combined: List<Size>,
-) {
-  proved require are_mirrored(links, opposite), 0 <= kept < links.size, 0 <= absorbed < links.size
-  proved require kept != absorbed
-  claim never panics
-  claim are_mirrored(links, opposite)
-  claim are_moved(links, old links, kept, absorbed)
-  claim every first in old combined { combined.has(first) }
-  claim every b: Int {
-    if link(old links, kept, b) is some(one) and link(old links, absorbed, b) is some(other) {
-      combined.has(min(one, other))
-    }
-  }
-
-  moved = replace(edit links[absorbed], Map())
-  for neighbor, edge in moved {
-    invariant every a: Int {
-      every b: Int {
-        link(links, a, b)
-          == if a == absorbed {
-            none
-          } else if a == kept and not _rest.has(b) {
-            earliest(link(old links, kept, b), link(old links, absorbed, b))
-          } else {
-            link(old links, a, b)
-          }
-      }
-    }
-
-    invariant every a: Int {
-      every b: Int {
-        link(opposite, b, a)
-          == if a == absorbed and _rest.has(b) { moved.get(b) } else { link(links, a, b) }
-      }
-    }
-
-    invariant every b: Int {
-      if link(old links, kept, b) is some(one) and link(old links, absorbed, b) is some(other) {
-        _rest.has(b) or combined.has(min(one, other))
-      }
-    }
-
-    var first = edge
-    if links[kept].get(neighbor) is some(other) {
-      first = min(edge, other)
-      combined.push(first)
-    }
-
-    links[kept][neighbor] = first
-    opposite[neighbor].swap_remove(absorbed)
-    opposite[neighbor][kept] = first
-  }
-}
-
-// Searches from both ends. The side with less work goes next, so that a group with very many links
-// is cheap to test against one with few.
-fn GroupGraph.search(edit self, from: Int, to: Int) -> Outcome {
+fn GroupGraph.search_between(edit self, from: Int, to: Int) -> Outcome {
   proved require @is_valid(), @has_link(from, to)
   claim never panics
   claim terminates
   claim @is_valid() and @edges == old @edges and @group_of == old @group_of
-  claim identical(@forward.links, old @forward.links)
+  claim identical(@links, old @links)
   claim (result is :detour(_)) == has_detour(@edges, @group_of, from, to)
   claim if result is :detour(middle) { @is_detour(from, middle, to) }
-  claim if result is :forward_ended { @forward.has_ended(@backward.links, @order, from, to) }
-  claim if result is :backward_ended { @backward.has_ended(@forward.links, @order, to, from) }
+  claim if result is :forward_ended { @has_ended_forward(from, to) }
+  claim if result is :backward_ended { @has_ended_backward(from, to) }
 
-  @refresh_chains()
-  @forward.restart(from, @chains)
-  @backward.restart(to, @chains)
-  loop {
-    invariant @forward.is_searching(@backward.links, @order, from, to)
-    invariant @backward.is_searching(@forward.links, @order, to, from)
-    decreases 2 * max_count + 2 - @forward.expanded - @backward.expanded
+  // A search is paid for when the next begins, so that any new chains take in the merge it led to.
+  proof links_are_paths(self)
+  @chains.pay_for(@search.work(), @links.backward, @order, @edges, @group_of)
 
-    proof ending_rules_out_detours(self, from, to)
-    forward_work = @forward.work_after_next() else return :forward_ended
-    backward_work = @backward.work_after_next() else return :backward_ended
-    meeting = if forward_work <= backward_work {
-      @forward.expand(@backward, @order, @chains)
-    } else {
-      @backward.expand(@forward, @order, @chains)
-    }
-
-    if meeting is some(group) {
-      proof meets_on_detour(self, from, group, to)
-      return :detour(group)
-    }
-  }
-}
-
-// Counts the latest search against the allowance, and finds the chains afresh if that's used up.
-fn GroupGraph.refresh_chains(edit self) {
-  proved require @is_valid()
-  claim never panics
-  claim terminates
-  claim @is_valid()
-  claim identical(self, GroupGraph { ..old self, chains: @chains, work_left: @work_left })
-
-  if @forward.work <= @work_left {
-    @work_left -= @forward.work
+  outcome = @search.run(from, to, @links, @order, @chains)
+  prove @is_valid()
+  proof if outcome is :detour(middle) {
+    meets_on_detour(self, from, middle, to)
   } else {
-    proof links_are_paths(self)
-    @chains = Chains.find(@backward.links, @order, @edges, @group_of)
-    @work_left = @allowance
-  }
-}
-
-fn Side.new(group_count: Size) -> Side {
-  Side {
-    links: List.filled_by(group_count, _ => Links()),
-    is_reached: List.filled(group_count, false),
-    on_chain: List.filled(group_count, 0),
-  }
-}
-
-fn Side.restart(edit self, start: Int, chains: Chains) {
-  proved require @is_tidy(@links.size), 0 <= start < @links.size, chains.are_for(@links.size)
-  claim never panics
-  claim identical(@links, old @links) and @is_reached.size == @on_chain.size == @links.size
-  claim every is_reached in @is_reached { not is_reached }
-  claim @reached == [start] and @expanded == 0 and @work == 0
-
-  for group in @reached { @is_reached[group] = false }
-  @reached.clear()
-  @reached.push(start)
-  @expanded = 0
-  @work = 0
-  if chains.chain_of[start] is some(chain) { @on_chain[chain] = start }
-}
-
-// Returns none if there's no group left to expand.
-fn Side.work_after_next(self) -> Int? { @work + @links[try @reached.get(@expanded)].size }
-
-// Follows the next group's links. Returns a group that the other side can reach too, if it meets
-// one.
-fn Side.expand(edit self, other: Side, order: Order, chains: Chains) -> Int? {
-  spec start = (old @reached)[0]
-  spec goal = other.reached[0]
-  proved require @expanded < @reached.size, @can_search(other, order, chains)
-  proved require @is_searching(other.links, order, start, goal)
-  claim never panics
-  claim identical(@links, old @links) and @is_tidy(@links.size)
-  claim if result is none {
-    @is_searching(other.links, order, start, goal) and @expanded == old @expanded + 1
+    ending_rules_out_detours(self, from, to)
   }
 
-  claim (old @reached).is_prefix_of(@reached) and @is_connected()
-  claim if result is some(group) { @meets_at(group, other, order, chains) }
-
-  group = @reached[@expanded]
-  count = @links[group].size
-  var done = 0
-  while done < count {
-    invariant identical(@links, old @links) and @has_grown_from(old self) and 0 <= done <= count
-    invariant @has_marked(other.links, order, start, goal) and @is_connected()
-    invariant @expanded == old @expanded and @work == old @work + done
-    invariant @has_followed(group, 0, done, order, start, goal)
-    decreases count - done
-
-    end = min(done + batch_size, count)
-    @work += end - done
-    if @follow(group, done, end, other, order, chains) is some(meeting) { return meeting }
-    done = end
-    if done == count { break }
-    for _ in 0..look_ahead {
-      invariant identical(@links, old @links) and @has_grown_from(old self)
-      invariant @has_marked(other.links, order, start, goal) and @is_connected()
-      invariant @expanded == old @expanded and @work == old @work + done
-      invariant @has_followed(group, 0, done, order, start, goal)
-
-      newest = @reached[@reached.size - 1]
-      few = min(@links[newest].size, look_ahead)
-      if @follow(newest, 0, few, other, order, chains) is some(meeting) { return meeting }
-    }
-  }
-
-  @expanded += 1
-  none
-}
-
-// Follows a group's links at the positions in `first..end`, unless it meets the other side first.
-fn Side.follow(
-  edit self,
-  group: Int,
-  first: Int,
-  end: Int,
-  other: Side,
-  order: Order,
-  chains: Chains,
-) -> Int? {
-  spec start = (old @reached)[0]
-  spec goal = other.reached[0]
-  proved require @reached.has(group), @can_search(other, order, chains)
-  proved require @has_marked(other.links, order, start, goal), @is_connected()
-  proved require 0 <= first <= end <= @links[group].size
-  claim never panics
-  claim identical(@links, old @links) and @is_tidy(@links.size)
-  claim @expanded == old @expanded and @work == old @work
-  claim @has_grown_from(old self)
-    and @is_connected()
-    and @has_marked(other.links, order, start, goal)
-  claim if result is none { @has_followed(group, first, end, order, start, goal) }
-  claim if result is some(meeting) { @meets_at(meeting, other, order, chains) }
-
-  links = @links[group]
-  for at in first..end {
-    invariant @has_marked(other.links, order, start, goal) and @has_grown_from(old self)
-    invariant @is_connected() and @has_followed(group, first, at, order, start, goal)
-
-    neighbor = links.key_at(at)
-    if @is_reached[neighbor] or not order.is_between(neighbor, @reached[0], other.reached[0]) {
-      continue
-    }
-
-    // The second test finds a short detour at once, even if both ends have very many links.
-    if other.is_reached[neighbor] or other.links[other.reached[0]].has(neighbor) { return neighbor }
-    if chains.chain_of[neighbor] is some(chain) {
-      // This may be left over from an earlier search, or from before the chains were last found.
-      far = other.on_chain[chain]
-      is_current =
-        (other.is_reached[far] or far == other.reached[0]) and chains.chain_of[far] == chain
-      if is_current and order.is_between(neighbor, @reached[0], far) { return neighbor }
-      @on_chain[chain] = neighbor
-    }
-
-    @is_reached[neighbor] = true
-    @reached.push(neighbor)
-  }
-
-  none
+  outcome
 }
 
 // Callers' proofs use these definitions.
@@ -419,12 +153,10 @@ fn Side.follow(
 // The links are those of the edges, and each leads to a later group. So there's no cycle.
 internal spec fn GroupGraph.is_valid(self) -> Bool {
   opaque
-  @is_consistent() and lead_forward(@forward.links, @order)
+  @is_consistent() and lead_forward(@links.forward, @order)
 }
 
-internal spec fn GroupGraph.has_link(self, from: Int, to: Int) -> Bool {
-  link(@forward.links, from, to) is not none
-}
+internal spec fn GroupGraph.has_link(self, from: Int, to: Int) -> Bool { @links.has(from, to) }
 
 internal spec fn GroupGraph.is_detour(self, from: Int, middle: Int, to: Int) -> Bool {
   @group_of.get(middle) == middle and runs_between(@edges, @group_of, from, middle, to)

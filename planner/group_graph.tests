@@ -50,7 +50,7 @@ test "every link leads to a later group, whatever is merged" (drawn: List<(Small
 fn GroupGraph.has_path(self, from: Int, to: Int) -> Bool {
   var pending: List<Int> = [from], seen = Set<Int>()
   while pending.pop() is some(group) {
-    pending.extend(@forward.links[group].keys().filter(next => seen.add(next)))
+    pending.extend(@links.forward[group].keys().filter(next => seen.add(next)))
   }
 
   seen.has(to)
@@ -67,8 +67,10 @@ test "a search finds just the real detours, however often the chains are found" 
     })
 
     var graph = graph_of(40, pairs), group_of = List.filled_by(40, node => node)
-    graph.allowance = allowance
-    graph.work_left = 0
+    graph.chains = Chains.new(40, allowance)
+
+    // This uses up the first allowance, so that the chains are found early on.
+    graph.chains.pay_for(allowance, graph.links.backward, graph.order, graph.edges, graph.group_of)
     for (a, b) in pairs {
       (from, to) = (group_of[a], group_of[b])
       if from == to { continue }
@@ -77,7 +79,7 @@ test "a search finds just the real detours, however often the chains are found" 
         continue
       }
 
-      expect graph.forward.links[from].all((next, _) => not graph.has_path(next, to))
+      expect graph.links.forward[from].all((next, _) => not graph.has_path(next, to))
       kept = if rng.below(2) == 0 { from } else { to }
       expect graph.try_merge(from, to, kept) is not none
       group_of = group_of.map(group => if group == from or group == to { kept } else { group })

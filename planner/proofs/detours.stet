@@ -3,18 +3,6 @@
 
 part of group_graph
 
-// Wherever both groups have a link to or from a third, the first of their edges is listed.
-spec fn lists_combined(listed: [Int], links: [Links], one: Int, other: Int) -> Bool {
-  every third: Int {
-    (if link(links, one, third) is some(a) and link(links, other, third) is some(b) {
-      listed.has(min(a, b))
-    })
-      and if link(links, third, one) is some(a) and link(links, third, other) is some(b) {
-        listed.has(min(a, b))
-      }
-  }
-}
-
 proof fn detours_remain(
   before: GroupGraph,
   after: GroupGraph,
@@ -28,7 +16,7 @@ proof fn detours_remain(
   require before.is_valid(), before.has_link(from, to), kept == from or kept == to
   require 0 <= from < max_count, 0 <= to < max_count
   require after.group_of == after_merge(before.group_of, from, to, kept)
-  require lists_combined(combined, before.forward.links, from, to)
+  require lists_combined(combined, before.links.forward, from, to)
 
   claim keeps_detours(edges, before.group_of, after.group_of, combined)
 
@@ -40,17 +28,17 @@ proof fn detours_remain(
   } by {
     start = before.group_of[edge.from]
     end = before.group_of[edge.to]
-    prove before.has_link(start, end) and link(before.forward.links, start, end) == position
+    prove before.has_link(start, end) and link(before.links.forward, start, end) == position
     detour_remains(before, start, end, from, to, kept)
 
     // No link that's combined with this one has an earlier edge.
     prove 0 <= start < max_count and 0 <= end < max_count
     if start == from or start == to {
-      prove if link(before.forward.links, from, end) is some(first) { position <= first }
-      prove if link(before.forward.links, to, end) is some(first) { position <= first }
+      prove if link(before.links.forward, from, end) is some(first) { position <= first }
+      prove if link(before.links.forward, to, end) is some(first) { position <= first }
     } else if end == from or end == to {
-      prove if link(before.forward.links, start, from) is some(first) { position <= first }
-      prove if link(before.forward.links, start, to) is some(first) { position <= first }
+      prove if link(before.links.forward, start, from) is some(first) { position <= first }
+      prove if link(before.links.forward, start, to) is some(first) { position <= first }
     }
   }
 }
