@@ -1,10 +1,32 @@
 // The terms that the claims on `fuse` are written in. None of this is compiled.
-//
-// A term that ends in `_with_barriers` covers every call. Its `_with_values` form is for a call
-// that gives no barriers, and its plain form for one that gives no results and no value limit
-// either.
 
 part of fusion
+
+// The arguments of a call of `fuse`.
+pub spec data Problem<Kind> {
+  nodes: List<Node<Kind>>,
+  edges: List<Edge>,
+  max_size: Int,
+  can_share: List<List<Bool>> = [],  // What the test of kinds says of each node and each other.
+  results: List<Int> = [],
+  max_values: Int? = none,
+  barriers: List<Int> = [],
+}
+
+// The rules read the test's answers from a table, and don't take the test itself. An importer's
+// proof of `is_greedy` needs that, since it can then just compare its table with the call's.
+pub spec fn Problem.new(
+  nodes: [Node<Kind>],
+  edges: [Edge],
+  max_size: Int,
+  can_share: pure fn(Kind, Kind) -> Bool,
+  results: [Int],
+  max_values: Int?,
+  barriers: [Int],
+) -> Problem<Kind> {
+  answers = nodes.map(first => nodes.map(second => can_share(first.kind, second.kind)))
+  Problem { nodes, edges, max_size, can_share: answers, results, max_values, barriers }
+}
 
 pub spec fn are_in_range<Kind>(nodes: [Node<Kind>], edges: [Edge], max_size: Int) -> Bool {
   have_valid_numbers(nodes, edges, max_size) and nodes.size <= 1 << 30 and edges.size <= 1 << 30
@@ -33,12 +55,9 @@ pub spec fn is_within(count: Int, max_values: Int?) -> Bool {
 }
 
 // The input has this fault, and none that would be reported before it.
-pub spec fn is_first_fault<Kind>(
-  fault: InvalidInput,
-  nodes: [Node<Kind>],
-  edges: [Edge],
-  max_size: Int,
-) -> Bool {
+pub spec fn Problem.is_first_fault(self, fault: InvalidInput) -> Bool {
+  Problem { nodes, edges, max_size, can_share: _, results, max_values, barriers } = self
+  is_graph_valid = are_in_range(nodes, edges, max_size) and is_acyclic(edges)
   match fault {
     :negative_limit => max_size < 0
     :negative_size(at) =>
@@ -53,47 +72,16 @@ pub spec fn is_first_fault<Kind>(
     :graph_too_large =>
       have_valid_numbers(nodes, edges, max_size) and not are_in_range(nodes, edges, max_size)
     :cyclic(cycle) => are_in_range(nodes, edges, max_size) and is_cycle(cycle, edges)
-    :negative_value_limit | :dangling_result(_) | :dangling_barrier(_) => false
-  }
-}
-
-pub spec fn is_first_fault_with_values<Kind>(
-  fault: InvalidInput,
-  nodes: [Node<Kind>],
-  edges: [Edge],
-  max_size: Int,
-  results: [Int],
-  max_values: Int?,
-) -> Bool {
-  is_graph_valid = are_in_range(nodes, edges, max_size) and is_acyclic(edges)
-  match fault {
     :negative_value_limit => is_graph_valid and max_values is some(most) and most < 0
     :dangling_result(at) => is_graph_valid
       and 0 <= at < results.size
       and are_values_in_range(nodes.size, results[..at], max_values)
       and not (0 <= results[at] < nodes.size)
-    else => is_first_fault(fault, nodes, edges, max_size)
-  }
-}
-
-pub spec fn is_first_fault_with_barriers<Kind>(
-  fault: InvalidInput,
-  nodes: [Node<Kind>],
-  edges: [Edge],
-  max_size: Int,
-  results: [Int],
-  max_values: Int?,
-  barriers: [Int],
-) -> Bool {
-  if fault is :dangling_barrier(at) {
-    are_in_range(nodes, edges, max_size)
-      and is_acyclic(edges)
+    :dangling_barrier(at) => is_graph_valid
       and are_values_in_range(nodes.size, results, max_values)
       and 0 <= at < barriers.size
       and are_barriers_in_range(edges.size, barriers[..at])
       and not (0 <= barriers[at] < edges.size)
-  } else {
-    is_first_fault_with_values(fault, nodes, edges, max_size, results, max_values)
   }
 }
 
@@ -275,105 +263,15 @@ pub spec fn has_detour(edges: [Edge], stage_of: [Int], from: Int, to: Int) -> Bo
   any middle in stage_of { runs_between(edges, stage_of, from, middle, to) }
 }
 
-pub spec fn UnfusedEdge.is_explained<Kind>(
-  self,
-  stage_of: [Int],
-  nodes: [Node<Kind>],
-  edges: [Edge],
-  max_size: Int,
-  can_share: pure fn(Kind, Kind) -> Bool,
-) -> Bool {
-  edges.get(@edge) is some(edge)
-    and stage_of.get(edge.from) is some(from)
-    and stage_of.get(edge.to) is some(to)
-    and is_first_reason(@reason, from, to, stage_of, nodes, edges, max_size, can_share)
+// The edge at this position leads from the one stage to the other.
+pub spec fn crosses(position: Int, edges: [Edge], stage_of: [Int], from: Int, to: Int) -> Bool {
+  edges.get(position) is some(edge)
+    and stage_of.get(edge.from) == from
+    and stage_of.get(edge.to) == to
 }
 
-pub spec fn UnfusedEdge.is_explained_with_values<Kind>(
-  self,
-  stage_of: [Int],
-  nodes: [Node<Kind>],
-  edges: [Edge],
-  max_size: Int,
-  can_share: pure fn(Kind, Kind) -> Bool,
-  results: [Int],
-  max_values: Int?,
-) -> Bool {
-  if @reason is :too_many_values(count) {
-    edges.get(@edge) is some(edge)
-      and edge.can_fuse(stage_of, nodes, edges, max_size, can_share)
-      and count == edge.merged_count(stage_of, edges, results)
-      and not is_within(count, max_values)
-  } else {
-    @is_explained(stage_of, nodes, edges, max_size, can_share)
-  }
-}
-
-pub spec fn UnfusedEdge.is_explained_with_barriers<Kind>(
-  self,
-  stage_of: [Int],
-  nodes: [Node<Kind>],
-  edges: [Edge],
-  max_size: Int,
-  can_share: pure fn(Kind, Kind) -> Bool,
-  results: [Int],
-  max_values: Int?,
-  barriers: [Int],
-) -> Bool {
-  edge = edges.get(@edge) else return false
-  if @reason is :barrier(named) {
-    barriers.has(named)
-      and edge.is_beside(named, stage_of, edges)
-      and if barriers.has(@edge) {
-        named == @edge
-      } else {
-        every other in barriers { named <= other or not edge.is_beside(other, stage_of, edges) }
-      }
-  } else {
-    not edge.is_barred(stage_of, edges, barriers)
-      and @is_explained_with_values(
-        stage_of, nodes, edges, max_size, can_share, results, max_values,
-      )
-  }
-}
-
-// This edge starts in the same stage as the one at that position, and ends in the same stage too.
-pub spec fn Edge.is_beside(self, position: Int, stage_of: [Int], edges: [Edge]) -> Bool {
-  edges.get(position) is some(other)
-    and stage_of.get(other.from) == stage_of.get(@from)
-    and stage_of.get(other.to) == stage_of.get(@to)
-}
-
-// Fusing this edge would fuse a barrier, which may be the edge itself.
-pub spec fn Edge.is_barred(self, stage_of: [Int], edges: [Edge], barriers: [Int]) -> Bool {
-  any barrier in barriers { @is_beside(barrier, stage_of, edges) }
-}
-
-// The reason is true of the two stages, and none that would be given before it is.
-pub spec fn is_first_reason<Kind>(
-  reason: Reason,
-  from: Int,
-  to: Int,
-  stage_of: [Int],
-  nodes: [Node<Kind>],
-  edges: [Edge],
-  max_size: Int,
-  can_share: pure fn(Kind, Kind) -> Bool,
-) -> Bool {
-  opaque
-  fits = stage_size(nodes, stage_of, from) + stage_size(nodes, stage_of, to) <= max_size
-  match reason {
-    :too_large => not fits
-    :incompatible(a, b) => fits
-      and stage_of.get(a) == from
-      and stage_of.get(b) == to
-      and not can_pair(a, b, nodes, can_share)
-    :would_cycle(middle) => fits
-      and can_mix(nodes, stage_of, from, to, can_share)
-      and stage_of.has(middle)
-      and runs_between(edges, stage_of, from, middle, to)
-    :barrier(_) | :too_many_values(_) => false
-  }
+pub spec fn Problem.has_barrier(self, stage_of: [Int], from: Int, to: Int) -> Bool {
+  any barrier in @barriers { crosses(barrier, @edges, stage_of, from, to) }
 }
 
 pub spec fn stage_size<Kind>(nodes: [Node<Kind>], stage_of: [Int], stage: Int) -> Int {
@@ -382,31 +280,16 @@ pub spec fn stage_size<Kind>(nodes: [Node<Kind>], stage_of: [Int], stage: Int) -
 }
 
 // Every node of one stage can be with every node of the other.
-pub spec fn can_mix<Kind>(
-  nodes: [Node<Kind>],
-  stage_of: [Int],
-  from: Int,
-  to: Int,
-  can_share: pure fn(Kind, Kind) -> Bool,
-) -> Bool {
+pub spec fn Problem.can_mix(self, stage_of: [Int], from: Int, to: Int) -> Bool {
   every a, first in stage_of {
     every b, second in stage_of {
-      if first == from and second == to { can_pair(a, b, nodes, can_share) }
+      if first == from and second == to { @can_pair(a, b) }
     }
   }
 }
 
-pub spec fn can_pair<Kind>(
-  a: Int,
-  b: Int,
-  nodes: [Node<Kind>],
-  can_share: pure fn(Kind, Kind) -> Bool,
-) -> Bool {
-  if nodes.get(a) is some(first) and nodes.get(b) is some(second) {
-    can_share(first.kind, second.kind) and can_share(second.kind, first.kind)
-  } else {
-    false
-  }
+pub spec fn Problem.can_pair(self, a: Int, b: Int) -> Bool {
+  @can_share.get(a)?.get(b) == true and @can_share.get(b)?.get(a) == true
 }
 
 pub spec fn is_result(node: Int, edges: [Edge], results: [Int]) -> Bool {
@@ -451,50 +334,61 @@ pub spec fn are_same_stages(stage_of: [Int], other: [Int]) -> Bool {
   }
 }
 
+// The reason is true of the two stages, and none that would be given before it is.
+pub spec fn Problem.is_first_reason(
+  self,
+  reason: Reason,
+  from: Int,
+  to: Int,
+  stage_of: [Int],
+) -> Bool {
+  opaque
+
+  // Each of these includes the ones above it.
+  passes_barriers = not @has_barrier(stage_of, from, to)
+  passes_size = passes_barriers
+    and stage_size(@nodes, stage_of, from) + stage_size(@nodes, stage_of, to) <= @max_size
+  passes_kinds = passes_size and @can_mix(stage_of, from, to)
+  passes_cycles = passes_kinds and not has_detour(@edges, stage_of, from, to)
+  match reason {
+    :barrier(named) => @barriers.has(named) and crosses(named, @edges, stage_of, from, to)
+    :too_large => passes_barriers and not passes_size
+    :incompatible(a, b) =>
+      passes_size and stage_of.get(a) == from and stage_of.get(b) == to and not @can_pair(a, b)
+    :would_cycle(middle) =>
+      passes_kinds and stage_of.has(middle) and runs_between(@edges, stage_of, from, middle, to)
+    :too_many_values(count) => passes_cycles
+      and from != to
+      and count == value_count(from, after_merge(stage_of, from, to, from), @edges, @results)
+      and not is_within(count, @max_values)
+  }
+}
+
+// The edge has the first reason that's true of its two stages. A barrier names itself, and any
+// other edge names the first barrier between those stages.
+pub spec fn Problem.is_explained(self, left: UnfusedEdge, stage_of: [Int]) -> Bool {
+  edge = @edges.get(left.edge) else return false
+  from = stage_of.get(edge.from) else return false
+  to = stage_of.get(edge.to) else return false
+  @is_first_reason(left.reason, from, to, stage_of) and match left.reason {
+    :barrier(named) if @barriers.has(left.edge) => named == left.edge
+    :barrier(named) => every other in @barriers {
+      named <= other or not crosses(other, @edges, stage_of, from, to)
+    }
+    else => true
+  }
+}
+
 // The edge leads from one stage to another, and there's no reason to keep them apart.
-pub spec fn Edge.can_fuse<Kind>(
-  self,
-  stage_of: [Int],
-  nodes: [Node<Kind>],
-  edges: [Edge],
-  max_size: Int,
-  can_share: pure fn(Kind, Kind) -> Bool,
-) -> Bool {
-  stage_of.get(@from) is some(from)
-    and stage_of.get(@to) is some(to)
+pub spec fn Problem.can_fuse(self, edge: Edge, stage_of: [Int]) -> Bool {
+  stage_of.get(edge.from) is some(from)
+    and stage_of.get(edge.to) is some(to)
     and from != to
-    and stage_size(nodes, stage_of, from) + stage_size(nodes, stage_of, to) <= max_size
-    and can_mix(nodes, stage_of, from, to, can_share)
-    and not has_detour(edges, stage_of, from, to)
-}
-
-pub spec fn Edge.can_fuse_with_values<Kind>(
-  self,
-  stage_of: [Int],
-  nodes: [Node<Kind>],
-  edges: [Edge],
-  max_size: Int,
-  can_share: pure fn(Kind, Kind) -> Bool,
-  results: [Int],
-  max_values: Int?,
-) -> Bool {
-  @can_fuse(stage_of, nodes, edges, max_size, can_share)
-    and is_within(@merged_count(stage_of, edges, results), max_values)
-}
-
-pub spec fn Edge.can_fuse_with_barriers<Kind>(
-  self,
-  stage_of: [Int],
-  nodes: [Node<Kind>],
-  edges: [Edge],
-  max_size: Int,
-  can_share: pure fn(Kind, Kind) -> Bool,
-  results: [Int],
-  max_values: Int?,
-  barriers: [Int],
-) -> Bool {
-  @can_fuse_with_values(stage_of, nodes, edges, max_size, can_share, results, max_values)
-    and not @is_barred(stage_of, edges, barriers)
+    and not @has_barrier(stage_of, from, to)
+    and stage_size(@nodes, stage_of, from) + stage_size(@nodes, stage_of, to) <= @max_size
+    and @can_mix(stage_of, from, to)
+    and not has_detour(@edges, stage_of, from, to)
+    and is_within(edge.merged_count(stage_of, @edges, @results), @max_values)
 }
 
 // The stages at the edge's ends have become one, with the number of either. No other has changed.
@@ -512,94 +406,29 @@ pub spec fn after_merge(stage_of: [Int], from: Int, to: Int, kept: Int) -> [Int]
 pub spec data History { states: List<List<Int>> }
 
 // Starting from a stage for each node, the best merge at each point leads to these stages.
-pub spec fn is_greedy<Kind>(
-  stage_of: [Int],
-  nodes: [Node<Kind>],
-  edges: [Edge],
-  max_size: Int,
-  can_share: pure fn(Kind, Kind) -> Bool,
-) -> Bool {
-  is_greedy_with_values(stage_of, nodes, edges, max_size, can_share, [], none)
-}
-
-pub spec fn is_greedy_with_values<Kind>(
-  stage_of: [Int],
-  nodes: [Node<Kind>],
-  edges: [Edge],
-  max_size: Int,
-  can_share: pure fn(Kind, Kind) -> Bool,
-  results: [Int],
-  max_values: Int?,
-) -> Bool {
-  is_greedy_with_barriers(stage_of, nodes, edges, max_size, can_share, results, max_values, [])
-}
-
-pub spec fn is_greedy_with_barriers<Kind>(
-  stage_of: [Int],
-  nodes: [Node<Kind>],
-  edges: [Edge],
-  max_size: Int,
-  can_share: pure fn(Kind, Kind) -> Bool,
-  results: [Int],
-  max_values: Int?,
-  barriers: [Int],
-) -> Bool {
+pub spec fn Problem.is_greedy(self, stage_of: [Int]) -> Bool {
   any history: History {
-    history.is_greedy(nodes, edges, max_size, can_share, results, max_values, barriers)
+    @is_greedy_history(history)
       and history.states.last() is some(end)
       and are_same_stages(end, stage_of)
   }
 }
 
-pub spec fn History.is_greedy<Kind>(
-  self,
-  nodes: [Node<Kind>],
-  edges: [Edge],
-  max_size: Int,
-  can_share: pure fn(Kind, Kind) -> Bool,
-  results: [Int],
-  max_values: Int?,
-  barriers: [Int],
-) -> Bool {
-  @states.size > 0 and @states[0] == range_list(0, nodes.size) and every i in 1..@states.size {
-    is_best_merge(
-      @states[i - 1],
-      @states[i],
-      nodes,
-      edges,
-      max_size,
-      can_share,
-      results,
-      max_values,
-      barriers,
-    )
-  }
+pub spec fn Problem.is_greedy_history(self, history: History) -> Bool {
+  states = history.states
+  states.size > 0
+    and states[0] == range_list(0, @nodes.size)
+    and every i in 1..states.size { @is_best_merge(states[i - 1], states[i]) }
 }
 
 // The merge is across the costliest edge that can be fused, or the first of those that tie.
-pub spec fn is_best_merge<Kind>(
-  before: [Int],
-  after: [Int],
-  nodes: [Node<Kind>],
-  edges: [Edge],
-  max_size: Int,
-  can_share: pure fn(Kind, Kind) -> Bool,
-  results: [Int],
-  max_values: Int?,
-  barriers: [Int],
-) -> Bool {
+pub spec fn Problem.is_best_merge(self, before: [Int], after: [Int]) -> Bool {
   opaque
-  any index, edge in edges {
-    edge.was_fused(before, after)
-      and edge.can_fuse_with_barriers(
-        before, nodes, edges, max_size, can_share, results, max_values, barriers,
-      )
-      and every other, rival in edges {
-        if rival.cost > edge.cost or (rival.cost == edge.cost and other < index) {
-          not rival.can_fuse_with_barriers(
-            before, nodes, edges, max_size, can_share, results, max_values, barriers,
-          )
-        }
+  any index, edge in @edges {
+    edge.was_fused(before, after) and @can_fuse(edge, before) and every other, rival in @edges {
+      if rival.cost > edge.cost or (rival.cost == edge.cost and other < index) {
+        not @can_fuse(rival, before)
       }
+    }
   }
 }

@@ -4,7 +4,7 @@
 
 pub module
 
-part definitions
+part definitions, shorthands
 
 import ./planner/planning
 
@@ -102,6 +102,8 @@ pub fn fuse<Kind: Key>(
   max_values: Int? = none,
   barriers: [Int] = [],
 ) -> Plan fails InvalidInput {
+  spec problem = Problem(nodes, edges, max_size, can_share, results, max_values, barriers)
+
   claim never panics
   claim terminates
   claim succeeds
@@ -109,9 +111,7 @@ pub fn fuse<Kind: Key>(
       and is_acyclic(edges)
       and are_values_in_range(nodes.size, results, max_values)
       and are_barriers_in_range(edges.size, barriers))
-  claim if fails fault {
-    is_first_fault_with_barriers(fault, nodes, edges, max_size, results, max_values, barriers)
-  }
+  claim if fails fault { problem.is_first_fault(fault) }
 
   claim if succeeds { result.has_each_node_once(nodes.size) }
   claim if succeeds {
@@ -171,18 +171,10 @@ pub fn fuse<Kind: Key>(
   claim if succeeds { result.moves_only_what_is_needed(edges, results) }
 
   claim if succeeds {
-    every left in result.unfused {
-      left.is_explained_with_barriers(
-        result.stage_of, nodes, edges, max_size, can_share, results, max_values, barriers,
-      )
-    }
+    every left in result.unfused { problem.is_explained(left, result.stage_of) }
   }
 
-  claim if succeeds {
-    is_greedy_with_barriers(
-      result.stage_of, nodes, edges, max_size, can_share, results, max_values, barriers,
-    )
-  }
+  claim if succeeds { problem.is_greedy(result.stage_of) }
 
   planning.make_plan(nodes, edges, max_size, can_share, results, max_values, barriers)
 }

@@ -6,8 +6,8 @@
 part proofs/merging
 
 import ../fusion {
-  Edge, History, Node, after_merge, are_barriers_in_range, are_in_range, can_mix, has_detour,
-  is_best_merge, is_greedy_with_barriers, stage_size,
+  Edge, History, Node, Problem, after_merge, are_barriers_in_range, are_in_range, can_mix,
+  has_detour, stage_size,
 }
 import ./comparisons { Comparisons }
 import ./group_graph { GroupGraph, is_bypassed, is_first_edge, keeps_detours }
@@ -27,6 +27,7 @@ internal fn merge_all<Kind: Key>(
 ) -> (Partition, GroupGraph) {
   spec results = old limit.results
   spec max_values = old limit.max_values
+  spec problem = Problem(nodes, edges, max_size, can_share, results, max_values, barriers)
   proved require are_in_range(nodes, edges, max_size), are_barriers_in_range(edges.size, barriers)
   proved require lists_each_once(run_order, nodes.size)
   proved require every edge in edges { comes_before(run_order, edge.from, edge.to) }
@@ -39,15 +40,8 @@ internal fn merge_all<Kind: Key>(
   claim limit.is_for(edges, results, max_values) and limit.group_of == result.0.group_of
   claim result.0.is_legal(nodes, max_size, can_share)
   claim every barrier in barriers { is_handoff(edges[barrier], result.0.group_of) }
-  claim every edge in edges {
-    not edge.can_fuse_with_barriers(
-      result.0.group_of, nodes, edges, max_size, can_share, results, max_values, barriers,
-    )
-  }
-
-  claim is_greedy_with_barriers(
-    result.0.group_of, nodes, edges, max_size, can_share, results, max_values, barriers,
-  )
+  claim every edge in edges { not problem.can_fuse(edge, result.0.group_of) }
+  claim problem.is_greedy(result.0.group_of)
 
   (ranked, barrier_count, positions) = rank_edges(edges, barriers)
   var partition = Partition.new(nodes), graph = GroupGraph.new(ranked, run_order), due = Heap<Int>()
@@ -59,8 +53,7 @@ internal fn merge_all<Kind: Key>(
     invariant graph.is_for(ranked, partition.group_of) and due.size == 0
     invariant limit.is_for(edges, results, max_values) and limit.group_of == partition.group_of
     invariant limit.refusals_stand()  // No refusal has been undone by a merge.
-    invariant history.is_greedy(nodes, edges, max_size, can_share, results, max_values, barriers)
-      and history.states.last() == partition.group_of
+    invariant problem.is_greedy_history(history) and history.states.last() == partition.group_of
     invariant every rank in barrier_count..newest {
       not needs_try(rank, limit, nodes, ranked, max_size, can_share)
     }
@@ -69,8 +62,7 @@ internal fn merge_all<Kind: Key>(
     while due.pop(is_better) is some(rank) {
       // The links follow the groups, and never form a cycle.
       invariant graph.is_for(ranked, partition.group_of)
-      invariant history.is_greedy(nodes, edges, max_size, can_share, results, max_values, barriers)
-        and history.states.last() == partition.group_of
+      invariant problem.is_greedy_history(history) and history.states.last() == partition.group_of
       invariant is_heap(due.items(), is_better)
       invariant every waiting in due.items() { barrier_count <= waiting <= newest }
 
@@ -113,8 +105,7 @@ internal fn merge_all<Kind: Key>(
       ) else continue
 
       proof chose_best(
-        rank, before, partition.group_of, nodes, ranked, barrier_count, positions, edges, barriers,
-        max_size, can_share,
+        rank, problem, ranked, barrier_count, positions, before, partition.group_of, can_share,
       )
       spec history = History { states: history.states + [partition.group_of] }
 
@@ -133,10 +124,7 @@ internal fn merge_all<Kind: Key>(
     }
   }
 
-  proof none_can_fuse(
-    ranked.size, limit, nodes, ranked, barrier_count, positions, edges, barriers, max_size,
-    can_share,
-  )
+  proof none_can_fuse(ranked.size, problem, ranked, barrier_count, positions, limit, can_share)
   proof ranks_barriers_first(ranked, barrier_count, positions, edges, barriers)
   (partition, graph)
 }

@@ -2,9 +2,8 @@
 // since a group that was in the way at the time may have joined one of the edge's ends later.
 
 import ../fusion {
-  Edge, Node, Reason, UnfusedEdge, after_merge, are_barriers_in_range, are_edges_in_order,
-  are_same_stages, can_mix, has_detour, is_first_reason, is_within, runs_between, stage_size,
-  value_count,
+  Edge, Node, Problem, Reason, UnfusedEdge, after_merge, are_barriers_in_range, are_edges_in_order,
+  are_same_stages, can_mix, has_detour, stage_size,
 }
 import ./group_graph { GroupGraph }
 import ./groups { Partition }
@@ -24,17 +23,15 @@ internal fn list_unfused<Kind: Key>(
   limit: ValueLimit,
   barriers: [Int],
 ) -> List<UnfusedEdge> {
+  spec problem =
+    Problem(nodes, edges, max_size, can_share, limit.results, limit.max_values, barriers)
+
   proved require graph.is_valid(), graph.group_of == partition.group_of
   proved require is_permutation(graph.edges, edges), are_same_stages(partition.group_of, stage_of)
   proved require partition.is_accurate(nodes)
   proved require limit.is_valid(), limit.edges == edges, limit.group_of == partition.group_of
   proved require are_barriers_in_range(edges.size, barriers)
-  proved require every edge in edges {
-    not edge.can_fuse_with_barriers(
-      partition.group_of, nodes, edges, max_size, can_share, limit.results, limit.max_values,
-      barriers,
-    )
-  }
+  proved require every edge in edges { not problem.can_fuse(edge, partition.group_of) }
 
   claim never panics
   claim every index, edge in edges {
@@ -43,28 +40,22 @@ internal fn list_unfused<Kind: Key>(
   }
 
   claim are_edges_in_order(result.map(left => left.edge), edges.size)
-  claim every left in result {
-    left.is_explained_with_barriers(
-      stage_of, nodes, edges, max_size, can_share, limit.results, limit.max_values, barriers,
-    )
-  }
+  claim every left in result { problem.is_explained(left, stage_of) }
 
   proof group_graph.names_groups(graph)
   given: ProofOnly<List<Edge>> = proof_only(edges)
+  marked: ProofOnly<List<Int>> = proof_only(barriers)
   is_barrier = input.mark_barriers(edges.size, barriers)
   first_barriers = find_first_barriers(edges, is_barrier, stage_of)
   var unfused = List<UnfusedEdge>(), known = Map<(Int, Int), Reason>()
   for index, edge in edges {
-    invariant every left in unfused {
-      left.is_explained_with_barriers(
-        stage_of, nodes, edges, max_size, can_share, limit.results, limit.max_values, barriers,
-      )
-    }
+    invariant every left in unfused { problem.is_explained(left, stage_of) }
 
     invariant every ends, reason in known {
       stage_of.get(ends.0) is some(from)
         and stage_of.get(ends.1) is some(to)
-        and applies_first(reason, from, to, stage_of, nodes, edges, max_size, can_share, limit)
+        and problem.is_first_reason(reason, from, to, stage_of)
+        and reason is not :barrier(_)
     }
 
     proof group_graph.links_edge(graph, edge)
@@ -76,9 +67,21 @@ internal fn list_unfused<Kind: Key>(
     } else if first_barriers.get((stage_of[edge.from], stage_of[edge.to])) is some(first) {
       :barrier(first)
     } else {
-      prove not edge.is_barred(stage_of, edges, barriers)
+      prove not problem.has_barrier(stage_of, stage_of[from], stage_of[to])
       known.get_or_insert_by((from, to), () => {
-        explain(from, to, nodes, given, partition, edit graph, stage_of, max_size, can_share, limit)
+        explain(
+          from,
+          to,
+          nodes,
+          given,
+          partition,
+          edit graph,
+          stage_of,
+          max_size,
+          can_share,
+          limit,
+          marked,
+        )
       })
     }
 
@@ -125,33 +128,27 @@ fn explain<Kind: Key>(
   max_size: Int,
   can_share: pure fn(Kind, Kind) -> Bool,
   limit: ValueLimit,
+  barriers: ProofOnly<List<Int>>,
 ) -> Reason {
+  spec problem =
+    Problem(nodes, edges, max_size, can_share, limit.results, limit.max_values, barriers)
+
   proved require graph.is_valid(), graph.group_of == partition.group_of, graph.has_link(from, to)
   proved require is_permutation(graph.edges, edges), are_same_stages(partition.group_of, stage_of)
   proved require partition.is_accurate(nodes)
   proved require limit.is_valid(), limit.edges == edges, limit.group_of == partition.group_of
   proved require partition.group_of.get(from) == from, partition.group_of.get(to) == to
+  proved require not problem.has_barrier(stage_of, stage_of[from], stage_of[to])
   proved require any edge in edges {
     partition.group_of.get(edge.from) == from
       and partition.group_of.get(edge.to) == to
-      and not edge.can_fuse_with_values(
-        partition.group_of, nodes, edges, max_size, can_share, limit.results, limit.max_values,
-      )
+      and not problem.can_fuse(edge, partition.group_of)
   }
 
   claim never panics
   claim graph.is_valid() and graph.edges == old graph.edges and graph.group_of == partition.group_of
-  claim applies_first(
-    result,
-    stage_of[from],
-    stage_of[to],
-    stage_of,
-    nodes,
-    edges,
-    max_size,
-    can_share,
-    limit,
-  )
+  claim problem.is_first_reason(result, stage_of[from], stage_of[to], stage_of)
+  claim result is not :barrier(_)
 
   // Each group has the same nodes and size as its stage.
   proof {
@@ -205,30 +202,6 @@ fn count_over_limit(limit: ValueLimit, from: Int, to: Int) -> Int {
 }
 
 // The rest is for proofs.
-
-// The reason is true of the two stages, and none that would be given before it is.
-spec fn applies_first<Kind>(
-  reason: Reason,
-  from: Int,
-  to: Int,
-  stage_of: [Int],
-  nodes: [Node<Kind>],
-  edges: [Edge],
-  max_size: Int,
-  can_share: pure fn(Kind, Kind) -> Bool,
-  limit: ValueLimit,
-) -> Bool {
-  opaque
-  if reason is :too_many_values(count) {
-    stage_size(nodes, stage_of, from) + stage_size(nodes, stage_of, to) <= max_size
-      and can_mix(nodes, stage_of, from, to, can_share)
-      and not has_detour(edges, stage_of, from, to)
-      and count == value_count(from, after_merge(stage_of, from, to, from), edges, limit.results)
-      and not is_within(count, limit.max_values)
-  } else {
-    is_first_reason(reason, from, to, stage_of, nodes, edges, max_size, can_share)
-  }
-}
 
 proof fn has_no_new_detour(edges: [Edge], group_of: [Int], stage_of: [Int], from: Int, to: Int) {
   require are_same_stages(group_of, stage_of), group_of.get(from) == from, group_of.get(to) == to

@@ -72,10 +72,30 @@ fn plan_with_barriers(nodes: [Node<Text>], edges: [Edge], barriers: [Int]) -> Pl
   fusion.fuse(nodes, edges, 8, are_same, barriers: barriers)
 }
 
+// These terms hold of every call.
+fn plan_with_all(nodes: [Node<Text>], edges: [Edge], results: [Int], barriers: [Int]) -> Plan {
+  claim if fails fault {
+    fusion.is_first_fault_with_barriers(fault, nodes, edges, 8, results, 4, barriers)
+  }
+
+  claim if succeeds {
+    fusion.is_greedy_with_barriers(result.stage_of, nodes, edges, 8, are_same, results, 4, barriers)
+  }
+
+  claim if succeeds {
+    every left in result.unfused {
+      left.is_explained_with_barriers(result.stage_of, nodes, edges, 8, are_same, results, 4, barriers)
+    }
+  }
+
+  fusion.fuse(nodes, edges, 8, are_same, results, 4, barriers)
+}
+
 fn main() {
   Console.print("{plan_by_name([], []).saving + plan_by_device([], []).saving}")
   Console.print("{plan_with_limit([], [], []).saving}")
   Console.print("{plan_with_values([], [], []).saving + plan_with_barriers([], [], []).saving}")
+  Console.print("{plan_with_all([], [], [], []).saving}")
 }
 END
 

@@ -14,7 +14,11 @@ spec fn is_open<Kind>(
   opaque
   is_first_edge(ranked, group_of, rank)
     and ranked.get(rank) is some(edge)
-    and edge.can_fuse(group_of, nodes, ranked, max_size, can_share)
+    and group_of.get(edge.from) is some(from)
+    and group_of.get(edge.to) is some(to)
+    and stage_size(nodes, group_of, from) + stage_size(nodes, group_of, to) <= max_size
+    and can_mix(nodes, group_of, from, to, can_share)
+    and not has_detour(ranked, group_of, from, to)
 }
 
 // The edge is open, and hasn't been set aside for its values.
@@ -90,34 +94,44 @@ proof fn only_grows<Kind>(nodes: [Node<Kind>], before: [Int], after: [Int], part
   claim stage_size(nodes, before, part) <= stage_size(nodes, after, whole)
 }
 
+// The problem has this limit on values, and this test of kinds.
+spec fn has_rules<Kind>(
+  problem: Problem<Kind>,
+  limit: ValueLimit,
+  can_share: pure fn(Kind, Kind) -> Bool,
+) -> Bool {
+  Problem { nodes, max_size, barriers, .. } = problem
+  identical(
+    problem,
+    Problem(nodes, limit.edges, max_size, can_share, limit.results, limit.max_values, barriers),
+  )
+}
+
 // If only barriers need a try among the first `count` ranks, none of those edges can be fused.
 proof fn none_can_fuse<Kind>(
   count: Int,
-  limit: ValueLimit,
-  nodes: [Node<Kind>],
+  problem: Problem<Kind>,
   ranked: [Edge],
   barrier_count: Int,
   positions: [Int],
-  edges: [Edge],
-  barriers: [Int],
-  max_size: Int,
+  limit: ValueLimit,
   can_share: pure fn(Kind, Kind) -> Bool,
 ) {
+  spec nodes = problem.nodes
+  spec edges = problem.edges
+  spec max_size = problem.max_size
+  spec barriers = problem.barriers
   spec group_of = limit.group_of
 
   require 0 <= count <= ranked.size, is_permutation(ranked, edges)
-  require limit.refusals_stand(), limit.edges == edges
+  require limit.refusals_stand(), has_rules(problem, limit, can_share)
   require every group in group_of { 0 <= group < max_count }
   require is_ranking(ranked, barrier_count, positions, edges, barriers)
   require every rank in barrier_count..count {
     not needs_try(rank, limit, nodes, ranked, max_size, can_share)
   }
 
-  claim every rank in 0..count {
-    not ranked[rank].can_fuse_with_barriers(
-      group_of, nodes, edges, max_size, can_share, limit.results, limit.max_values, barriers,
-    )
-  } by {
+  claim every rank in 0..count { not problem.can_fuse(ranked[rank], group_of) } by {
     edge = ranked[rank]
     first = ranked.find_where(
       other => group_of.get(other.from) == group_of.get(edge.from)
@@ -128,6 +142,10 @@ proof fn none_can_fuse<Kind>(
     prove 0 <= first <= rank and is_first_edge(ranked, group_of, first)
     prove first < barrier_count or not needs_try(first, limit, nodes, ranked, max_size, can_share)
     paths.ignores_order(ranked, edges, group_of)
+    prove first >= barrier_count
+    prove can_mix(nodes, group_of, group_of[edge.from], group_of[edge.to], can_share)
+    prove is_open(first, group_of, nodes, ranked, max_size, can_share)
+    prove limit.has_refused(first, ranked)
   }
 }
 
@@ -170,20 +188,21 @@ proof fn ranks_barriers_first(
 
 proof fn chose_best<Kind>(
   rank: Int,
-  limit: ValueLimit,
-  after: [Int],
-  nodes: [Node<Kind>],
+  problem: Problem<Kind>,
   ranked: [Edge],
   barrier_count: Int,
   positions: [Int],
-  edges: [Edge],
-  barriers: [Int],
-  max_size: Int,
+  limit: ValueLimit,
+  after: [Int],
   can_share: pure fn(Kind, Kind) -> Bool,
 ) {
+  spec nodes = problem.nodes
+  spec edges = problem.edges
+  spec max_size = problem.max_size
+  spec barriers = problem.barriers
   spec before = limit.group_of
 
-  require limit.refusals_stand(), limit.edges == edges
+  require limit.refusals_stand(), has_rules(problem, limit, can_share)
   require every group in before { 0 <= group < max_count }
   require is_ranking(ranked, barrier_count, positions, edges, barriers),
     is_permutation(ranked, edges),
@@ -196,13 +215,9 @@ proof fn chose_best<Kind>(
     limit.fits(ranked[rank]),
     ranked[rank].was_fused(before, after)
 
-  claim is_best_merge(
-    before, after, nodes, edges, max_size, can_share, limit.results, limit.max_values, barriers,
-  )
+  claim problem.is_best_merge(before, after)
 
-  none_can_fuse(
-    rank, limit, nodes, ranked, barrier_count, positions, edges, barriers, max_size, can_share,
-  )
+  none_can_fuse(rank, problem, ranked, barrier_count, positions, limit, can_share)
   paths.ignores_order(ranked, edges, before)
   index = positions[rank]
   prove not ranked[rank].is_barred(before, edges, barriers) by {
@@ -210,16 +225,10 @@ proof fn chose_best<Kind>(
   }
 
   // This is the edge that `is_best_merge` asks for.
-  prove edges.get(index) == ranked[rank]
-    and ranked[rank].can_fuse(before, nodes, ranked, max_size, can_share)
-    and edges[index].can_fuse_with_barriers(
-      before, nodes, edges, max_size, can_share, limit.results, limit.max_values, barriers,
-    )
+  prove edges.get(index) == ranked[rank] and problem.can_fuse(edges[index], before)
   prove every other, rival in edges {
     if rival.cost > edges[index].cost or (rival.cost == edges[index].cost and other < index) {
-      not rival.can_fuse_with_barriers(
-        before, nodes, edges, max_size, can_share, limit.results, limit.max_values, barriers,
-      )
+      not problem.can_fuse(rival, before)
     }
   } by {
     // These steps only make the proof quicker.
