@@ -43,18 +43,6 @@ internal fn check_barriers(edge_count: Int, barriers: [Int]) fails InvalidInput 
   }
 }
 
-// Returns whether each edge is a barrier.
-internal fn mark_barriers(edge_count: Size, barriers: [Int]) -> List<Bool> {
-  proved require are_barriers_in_range(edge_count, barriers)
-  claim never panics
-  claim result.size == edge_count
-  claim every edge, mark in result { mark == barriers.has(edge) }
-
-  var marks = List.filled(edge_count, false)
-  for edge in barriers { marks[edge] = true }
-  marks
-}
-
 // Where a node is in the search for a run order. The numbers are positions in those lists.
 type Visit = unseen | on_path(Int) | in_order(Int)
 

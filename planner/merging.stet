@@ -1,37 +1,35 @@
 // Chooses the merges: always across the costliest edge that can be fused, until there's none.
-//
-// Only the best-ranked edge between two groups can merge them. Barriers are ranked ahead of all the
-// other edges, and are never tried, so two groups with one between them stay apart.
 
 part proofs/merging
 
 import ../fusion {
-  Edge, History, Node, Problem, after_merge, are_barriers_in_range, are_in_range, can_mix,
-  has_detour, stage_size,
+  Edge, History, Node, Problem, after_merge, are_in_range, can_mix, has_detour, stage_size,
 }
 import ./comparisons { Comparisons }
 import ./group_graph { GroupGraph, is_bypassed, is_first_edge, keeps_detours }
 import ./groups { Partition }
 import ./input { comes_before, lists_each_once, max_count }
 import ./paths
+import ./ranking { Ranking, puts_barriers_first }
 import ./value_limit { ValueLimit }
 
 internal fn merge_all<Kind: Key>(
   nodes: [Node<Kind>],
-  edges: [Edge],
+  ranking: Ranking,
   run_order: [u32],
   max_size: Int,
   can_share: pure fn(Kind, Kind) -> Bool,
   edit limit: ValueLimit,
-  barriers: [Int],
 ) -> (Partition, GroupGraph) {
+  spec edges = old limit.edges
+  spec barriers = ranking.given_barriers
   spec results = old limit.results
   spec max_values = old limit.max_values
   spec problem = Problem(nodes, edges, max_size, can_share, results, max_values, barriers)
-  proved require are_in_range(nodes, edges, max_size), are_barriers_in_range(edges.size, barriers)
+  proved require are_in_range(nodes, edges, max_size), ranking.is_for(edges)
   proved require lists_each_once(run_order, nodes.size)
   proved require every edge in edges { comes_before(run_order, edge.from, edge.to) }
-  proved require limit.is_valid(), limit.edges == edges, limit.has_refused_nothing()
+  proved require limit.is_valid(), limit.has_refused_nothing()
   proved require limit.group_of == range_list(0, nodes.size)
   claim never panics
   claim terminates
@@ -43,7 +41,8 @@ internal fn merge_all<Kind: Key>(
   claim every edge in edges { not problem.can_fuse(edge, result.0.group_of) }
   claim problem.is_greedy(result.0.group_of)
 
-  (ranked, barrier_count, positions) = rank_edges(edges, barriers)
+  ranked = ranking.edges
+  barrier_count = ranking.barriers.size
   var partition = Partition.new(nodes), graph = GroupGraph.new(ranked, run_order), due = Heap<Int>()
   var compared = Comparisons.new()
   spec var history = History { states: [partition.group_of] }
@@ -104,9 +103,7 @@ internal fn merge_all<Kind: Key>(
         can_share,
       ) else continue
 
-      proof chose_best(
-        rank, problem, ranked, barrier_count, positions, before, partition.group_of, can_share,
-      )
+      proof chose_best(rank, problem, ranking, before, partition.group_of, can_share)
       spec history = History { states: history.states + [partition.group_of] }
 
       // Groups only grow, so a refusal for size or kinds is final. A detour ends when its last
@@ -124,41 +121,9 @@ internal fn merge_all<Kind: Key>(
     }
   }
 
-  proof none_can_fuse(ranked.size, problem, ranked, barrier_count, positions, limit, can_share)
-  proof ranks_barriers_first(ranked, barrier_count, positions, edges, barriers)
+  proof none_can_fuse(ranked.size, problem, ranking, limit, can_share)
+  proof puts_barriers_first(ranking, edges)
   (partition, graph)
-}
-
-// Returns the edges with the barriers first and then the costliest, how many are barriers, and
-// where each came from. An edge's rank is its position in that list.
-fn rank_edges(edges: [Edge], barriers: [Int]) -> (List<Edge>, Int, ProofOnly<List<Int>>) {
-  proved require every edge in edges { edge.cost >= 0 }, are_barriers_in_range(edges.size, barriers)
-  claim never panics
-  claim is_permutation(result.0, edges)
-    and is_ranking(result.0, result.1, result.2, edges, barriers)
-
-  is_barrier = input.mark_barriers(edges.size, barriers)
-
-  // The sort is stable, so a tie goes to the earlier edge.
-  var positions = List.filled_by(edges.size, index => index)
-  spec indexes = positions
-  positions.sort_by(index => if is_barrier[index] { Int.min_value() } else { -edges[index].cost })
-  barrier_count = positions.partition_point(index => is_barrier[index])
-  ranked = positions.map(index => edges[index])
-  proof permutation_map(positions, indexes, index => edges.get(index)
-    else Edge { from: 0, to: 0, cost: 0 })
-  prove every index in 0..edges.size { indexes[index] == index and positions.has(index) }
-  prove every j in 0..positions.size {
-    every i in barrier_count..j { ranked[i].cost >= ranked[j].cost }
-  }
-
-  prove every j in 0..positions.size {
-    every i in barrier_count..j {
-      ranked[i].cost != ranked[j].cost or positions[i] < positions[j]
-    }
-  }
-
-  (ranked, barrier_count, proof_only(positions))
 }
 
 // Merges the groups at an edge's ends, if they can be. Returns the edges to try again, which are

@@ -4,7 +4,8 @@ fn merged(node_count: Size, triples: [(Int, Int, Int)], max_size: Int) -> List<L
   edges = triples.map(((from, to, cost)) => Edge { from, to, cost })
   run_order = List.filled_by(node_count, node => u32(node))
   var limit = ValueLimit.new(node_count, edges, [], none)
-  (partition, _) = merge_all(nodes, edges, run_order, max_size, (_, _) => true, edit limit, [])
+  ranking = Ranking.new(edges, [])
+  (partition, _) = merge_all(nodes, ranking, run_order, max_size, (_, _) => true, edit limit)
   partition.groups
     .map(group => group.members.sorted())
     .filter(members => not members.is_empty())

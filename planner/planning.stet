@@ -5,6 +5,7 @@
 import ../fusion { Edge, InvalidInput, Node, Plan, is_within, total_size }
 import ./input
 import ./merging
+import ./ranking { Ranking }
 import ./reasons
 import ./staging
 import ./value_limit { ValueLimit }
@@ -29,9 +30,10 @@ pub inline fn make_plan<Kind: Key>(
   proof input.ordered_graph_is_acyclic(edges, run_order)
   input.check_values(nodes.size, results, max_values)
   input.check_barriers(edges.size, barriers)
+  ranking = Ranking.new(edges, barriers)
   var limit = ValueLimit.new(nodes.size, edges, results, max_values)
   var (partition, graph) =
-    merging.merge_all(nodes, edges, run_order, max_size, can_share, edit limit, barriers)
+    merging.merge_all(nodes, ranking, run_order, max_size, can_share, edit limit)
 
   group_order = staging.order_groups(partition, edges, graph)
   stage_of = staging.number_stages(partition, group_order)
@@ -61,7 +63,7 @@ pub inline fn make_plan<Kind: Key>(
     max_size,
     can_share,
     limit,
-    barriers,
+    ranking,
   )
   saving = staging.saving(edges, stage_of)
   plan = Plan { stages, stage_of, unfused, saving }

@@ -2,15 +2,19 @@
 // since a group that was in the way at the time may have joined one of the edge's ends later.
 
 import ../fusion {
-  Edge, Node, Problem, Reason, UnfusedEdge, after_merge, are_barriers_in_range, are_edges_in_order,
-  are_same_stages, can_mix, has_detour, stage_size,
+  Edge, Node, Problem, Reason, UnfusedEdge, after_merge, are_edges_in_order, are_same_stages,
+  can_mix, crosses, has_detour, stage_size,
 }
 import ./group_graph { GroupGraph }
 import ./groups { Partition }
 import ./input { are_among }
 import ./paths
+import ./ranking { Ranking }
 import ./value_limit { ValueLimit }
 import ./values
+
+// The key is the stage that some edges lead from, and the one that they lead to.
+type ReasonsByStages = Map<(Int, Int), Reason>
 
 internal fn list_unfused<Kind: Key>(
   nodes: [Node<Kind>],
@@ -21,8 +25,9 @@ internal fn list_unfused<Kind: Key>(
   max_size: Int,
   can_share: pure fn(Kind, Kind) -> Bool,
   limit: ValueLimit,
-  barriers: [Int],
+  ranking: Ranking,
 ) -> List<UnfusedEdge> {
+  spec barriers = ranking.given_barriers
   spec problem =
     Problem(nodes, edges, max_size, can_share, limit.results, limit.max_values, barriers)
 
@@ -30,7 +35,7 @@ internal fn list_unfused<Kind: Key>(
   proved require is_permutation(graph.edges, edges), are_same_stages(partition.group_of, stage_of)
   proved require partition.is_accurate(nodes)
   proved require limit.is_valid(), limit.edges == edges, limit.group_of == partition.group_of
-  proved require are_barriers_in_range(edges.size, barriers)
+  proved require ranking.lists_barriers(edges.size)
   proved require every edge in edges { not problem.can_fuse(edge, partition.group_of) }
 
   claim never panics
@@ -43,44 +48,45 @@ internal fn list_unfused<Kind: Key>(
   claim every left in result { problem.is_explained(left, stage_of) }
 
   proof group_graph.names_groups(graph)
-  given: ProofOnly<List<Edge>> = proof_only(edges)
-  marked: ProofOnly<List<Int>> = proof_only(barriers)
-  is_barrier = input.mark_barriers(edges.size, barriers)
-  first_barriers = find_first_barriers(edges, is_barrier, stage_of)
-  var unfused = List<UnfusedEdge>(), known = Map<(Int, Int), Reason>()
+
+  // The reason for each pair of stages. Those that have a barrier are known from the start, and the
+  // others are worked out at their first edge.
+  var known = name_first_barriers(edges, ranking, stage_of)
+  var unfused = List<UnfusedEdge>(), barriers_passed = 0
   for index, edge in edges {
     invariant every left in unfused { problem.is_explained(left, stage_of) }
-
+    invariant 0 <= barriers_passed <= ranking.barriers.size
+    invariant every at, barrier in ranking.barriers { (at < barriers_passed) == (barrier < index) }
+    invariant has_first_barriers(known, edges, barriers, stage_of)
     invariant every ends, reason in known {
-      stage_of.get(ends.0) is some(from)
-        and stage_of.get(ends.1) is some(to)
-        and problem.is_first_reason(reason, from, to, stage_of)
-        and reason is not :barrier(_)
+      reason is :barrier(_) or problem.is_first_reason(reason, ends.0, ends.1, stage_of)
     }
 
+    is_barrier = ranking.barriers.get(barriers_passed) == index
+    prove is_barrier == barriers.has(index)
+    if is_barrier { barriers_passed += 1 }
+
     proof group_graph.links_edge(graph, edge)
-    if stage_of[edge.from] == stage_of[edge.to] { continue }
+    ends = (stage_of[edge.from], stage_of[edge.to])
+    if ends.0 == ends.1 { continue }
     from = partition.group_of[edge.from]
     to = partition.group_of[edge.to]
-    reason: Reason = if is_barrier[index] {
+    reason: Reason = if is_barrier {
       :barrier(index)
-    } else if first_barriers.get((stage_of[edge.from], stage_of[edge.to])) is some(first) {
-      :barrier(first)
     } else {
-      prove not problem.has_barrier(stage_of, stage_of[from], stage_of[to])
-      known.get_or_insert_by((from, to), () => {
+      prove known.has(ends) or not problem.has_barrier(stage_of, ends.0, ends.1)
+      known.get_or_insert_by(ends, () => {
         explain(
           from,
           to,
           nodes,
-          given,
           partition,
           edit graph,
           stage_of,
           max_size,
           can_share,
           limit,
-          marked,
+          ranking.given_barriers,
         )
       })
     }
@@ -91,29 +97,22 @@ internal fn list_unfused<Kind: Key>(
   unfused
 }
 
-// Returns the first barrier that leads from one stage to another, for each two that have one.
-fn find_first_barriers(edges: [Edge], is_barrier: [Bool], stage_of: [Int]) -> Map<(Int, Int), Int> {
-  proved require are_among(edges, stage_of.size), is_barrier.size == edges.size
+// Returns the reason for each two stages that have a barrier between them, which names the first.
+fn name_first_barriers(edges: [Edge], ranking: Ranking, stage_of: [Int]) -> ReasonsByStages {
+  proved require are_among(edges, stage_of.size), ranking.lists_barriers(edges.size)
   claim never panics
-  claim every ends, first in result {
-    edges.get(first) is some(edge)
-      and is_barrier[first]
-      and ends == (stage_of[edge.from], stage_of[edge.to])
+  claim has_first_barriers(result, edges, ranking.given_barriers, stage_of)
+  claim every _, reason in result { reason is :barrier(_) }
+
+  var known = ReasonsByStages()
+  for at, barrier in ranking.barriers {
+    invariant has_first_barriers(known, edges, ranking.barriers[..at], stage_of)
+
+    edge = edges[barrier]
+    _ = known.get_or_insert((stage_of[edge.from], stage_of[edge.to]), :barrier(barrier))
   }
 
-  claim every index, edge in edges {
-    if is_barrier[index] {
-      result.get((stage_of[edge.from], stage_of[edge.to])) is some(first) and first <= index
-    }
-  }
-
-  var firsts = Map<(Int, Int), Int>()
-  for index, edge in edges {
-    if not is_barrier[index] { continue }
-    _ = firsts.get_or_insert((stage_of[edge.from], stage_of[edge.to]), index)
-  }
-
-  firsts
+  known
 }
 
 // Returns the first reason that two linked groups can't merge, if there's no barrier between them.
@@ -121,7 +120,6 @@ fn explain<Kind: Key>(
   from: Int,
   to: Int,
   nodes: [Node<Kind>],
-  edges: ProofOnly<List<Edge>>,
   partition: Partition,
   edit graph: GroupGraph,
   stage_of: [Int],
@@ -130,13 +128,14 @@ fn explain<Kind: Key>(
   limit: ValueLimit,
   barriers: ProofOnly<List<Int>>,
 ) -> Reason {
+  spec edges = limit.edges
   spec problem =
     Problem(nodes, edges, max_size, can_share, limit.results, limit.max_values, barriers)
 
   proved require graph.is_valid(), graph.group_of == partition.group_of, graph.has_link(from, to)
   proved require is_permutation(graph.edges, edges), are_same_stages(partition.group_of, stage_of)
   proved require partition.is_accurate(nodes)
-  proved require limit.is_valid(), limit.edges == edges, limit.group_of == partition.group_of
+  proved require limit.is_valid(), limit.group_of == partition.group_of
   proved require partition.group_of.get(from) == from, partition.group_of.get(to) == to
   proved require not problem.has_barrier(stage_of, stage_of[from], stage_of[to])
   proved require any edge in edges {
@@ -202,6 +201,27 @@ fn count_over_limit(limit: ValueLimit, from: Int, to: Int) -> Int {
 }
 
 // The rest is for proofs.
+
+// Two stages have a barrier as their reason just if there's one between them, and it's the first.
+spec fn has_first_barriers(
+  known: ReasonsByStages,
+  edges: [Edge],
+  barriers: [Int],
+  stage_of: [Int],
+) -> Bool {
+  (every ends, reason in known {
+    if reason is :barrier(first) {
+      barriers.has(first) and crosses(first, edges, stage_of, ends.0, ends.1)
+    }
+  })
+    and every barrier in barriers {
+      edges.get(barrier) is some(edge)
+        and stage_of.get(edge.from) is some(from)
+        and stage_of.get(edge.to) is some(to)
+        and known.get((from, to)) is some(:barrier(first))
+        and first <= barrier
+    }
+}
 
 proof fn has_no_new_detour(edges: [Edge], group_of: [Int], stage_of: [Int], from: Int, to: Int) {
   require are_same_stages(group_of, stage_of), group_of.get(from) == from, group_of.get(to) == to

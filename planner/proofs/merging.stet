@@ -94,13 +94,15 @@ proof fn only_grows<Kind>(nodes: [Node<Kind>], before: [Int], after: [Int], part
   claim stage_size(nodes, before, part) <= stage_size(nodes, after, whole)
 }
 
-// The problem has this limit on values, and this test of kinds.
+// The problem has these barriers, this limit on values and this test of kinds.
 spec fn has_rules<Kind>(
   problem: Problem<Kind>,
+  ranking: Ranking,
   limit: ValueLimit,
   can_share: pure fn(Kind, Kind) -> Bool,
 ) -> Bool {
-  Problem { nodes, max_size, barriers, .. } = problem
+  Problem { nodes, max_size, .. } = problem
+  barriers = ranking.given_barriers
   identical(
     problem,
     Problem(nodes, limit.edges, max_size, can_share, limit.results, limit.max_values, barriers),
@@ -111,23 +113,20 @@ spec fn has_rules<Kind>(
 proof fn none_can_fuse<Kind>(
   count: Int,
   problem: Problem<Kind>,
-  ranked: [Edge],
-  barrier_count: Int,
-  positions: [Int],
+  ranking: Ranking,
   limit: ValueLimit,
   can_share: pure fn(Kind, Kind) -> Bool,
 ) {
   spec nodes = problem.nodes
   spec edges = problem.edges
   spec max_size = problem.max_size
-  spec barriers = problem.barriers
+  spec ranked = ranking.edges
   spec group_of = limit.group_of
 
-  require 0 <= count <= ranked.size, is_permutation(ranked, edges)
-  require limit.refusals_stand(), has_rules(problem, limit, can_share)
+  require 0 <= count <= ranked.size, ranking.is_for(edges)
+  require limit.refusals_stand(), has_rules(problem, ranking, limit, can_share)
   require every group in group_of { 0 <= group < max_count }
-  require is_ranking(ranked, barrier_count, positions, edges, barriers)
-  require every rank in barrier_count..count {
+  require every rank in ranking.barriers.size..count {
     not needs_try(rank, limit, nodes, ranked, max_size, can_share)
   }
 
@@ -140,58 +139,20 @@ proof fn none_can_fuse<Kind>(
 
     // The first edge between the same two groups is a barrier, or needs no try.
     prove 0 <= first <= rank and is_first_edge(ranked, group_of, first)
-    prove first < barrier_count or not needs_try(first, limit, nodes, ranked, max_size, can_share)
+    prove first < ranking.barriers.size
+      or not needs_try(first, limit, nodes, ranked, max_size, can_share)
     paths.ignores_order(ranked, edges, group_of)
-    prove first >= barrier_count
+    prove first >= ranking.barriers.size
     prove can_mix(nodes, group_of, group_of[edge.from], group_of[edge.to], can_share)
     prove is_open(first, group_of, nodes, ranked, max_size, can_share)
     prove limit.has_refused(first, ranked)
   }
 }
 
-// The ranked edges are at these positions among the caller's. The barriers are first. Then come
-// the costliest, and those that tie are in the same order.
-spec fn is_ranking(
-  ranked: [Edge],
-  barrier_count: Int,
-  positions: [Int],
-  edges: [Edge],
-  barriers: [Int],
-) -> Bool {
-  opaque
-  0 <= barrier_count <= positions.size == ranked.size
-    and (every index in 0..edges.size { positions.has(index) })
-    and every j, index in positions {
-      edges.get(index) == ranked[j]
-        and barriers.has(index) == (j < barrier_count)
-        and every i in barrier_count..j {
-          ranked[i].cost > ranked[j].cost
-            or (ranked[i].cost == ranked[j].cost and positions[i] < index)
-        }
-    }
-}
-
-proof fn ranks_barriers_first(
-  ranked: [Edge],
-  barrier_count: Int,
-  positions: [Int],
-  edges: [Edge],
-  barriers: [Int],
-) {
-  require is_ranking(ranked, barrier_count, positions, edges, barriers)
-  claim every barrier in barriers {
-    if edges.get(barrier) is some(edge) {
-      any rank in 0..barrier_count { ranked[rank] == edge }
-    }
-  }
-}
-
 proof fn chose_best<Kind>(
   rank: Int,
   problem: Problem<Kind>,
-  ranked: [Edge],
-  barrier_count: Int,
-  positions: [Int],
+  ranking: Ranking,
   limit: ValueLimit,
   after: [Int],
   can_share: pure fn(Kind, Kind) -> Bool,
@@ -199,15 +160,13 @@ proof fn chose_best<Kind>(
   spec nodes = problem.nodes
   spec edges = problem.edges
   spec max_size = problem.max_size
-  spec barriers = problem.barriers
+  spec ranked = ranking.edges
   spec before = limit.group_of
 
-  require limit.refusals_stand(), has_rules(problem, limit, can_share)
+  require limit.refusals_stand(), has_rules(problem, ranking, limit, can_share)
   require every group in before { 0 <= group < max_count }
-  require is_ranking(ranked, barrier_count, positions, edges, barriers),
-    is_permutation(ranked, edges),
-    barrier_count <= rank < ranked.size
-  require every better in barrier_count..rank {
+  require ranking.is_for(edges), ranking.barriers.size <= rank < ranked.size
+  require every better in ranking.barriers.size..rank {
     not needs_try(better, limit, nodes, ranked, max_size, can_share)
   }
 
@@ -217,11 +176,11 @@ proof fn chose_best<Kind>(
 
   claim problem.is_best_merge(before, after)
 
-  none_can_fuse(rank, problem, ranked, barrier_count, positions, limit, can_share)
+  none_can_fuse(rank, problem, ranking, limit, can_share)
   paths.ignores_order(ranked, edges, before)
-  index = positions[rank]
-  prove not ranked[rank].is_barred(before, edges, barriers) by {
-    ranks_barriers_first(ranked, barrier_count, positions, edges, barriers)
+  index = ranking.positions[rank]
+  prove not problem.has_barrier(before, before[ranked[rank].from], before[ranked[rank].to]) by {
+    puts_barriers_first(ranking, edges)
   }
 
   // This is the edge that `is_best_merge` asks for.
@@ -232,7 +191,7 @@ proof fn chose_best<Kind>(
     }
   } by {
     // These steps only make the proof quicker.
-    at = positions.find(other) else 0
-    prove 0 <= at < ranked.size and positions[at] == other and ranked[at] == rival
+    at = ranking.positions.find(other) else 0
+    prove 0 <= at < ranked.size and ranking.positions[at] == other and ranked[at] == rival
   }
 }
