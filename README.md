@@ -1,7 +1,17 @@
 # fusion
-A Stet package that merges neighboring nodes of an acyclic graph into larger stages, to save the cost of handing data between them. It merges across the costliest edges first, and refuses any merge that would cross a barrier, be too large, join incompatible kinds, make stages wait on each other or need too many values.
+This Stet package decides which steps of a computation to run together. Running two steps as one *stage* saves the cost of handing data between them, as when a compiler fuses two GPU kernels. But that's impossible if a third step has to run in the middle.
 
-Add it with `stet add PATH_TO_THIS_FOLDER local/fusion`.
+You describe the work as a graph with no cycles. Each *node* is a step, and has a kind and a size. Each *edge* hands data from one node to another, and has a cost. The package merges nodes across the costliest edges first. It refuses any merge that would be too large, join kinds that you keep apart or make stages wait on each other. You get back the stages in an order that they can run in, the cost that was saved, and a reason for each edge that wasn't fused.
+
+## A first plan
+Start in an empty folder. These commands make a program there, and add the package to it. They take the package to be in `../fusion`, so change that path if yours is elsewhere.
+
+```sh
+stet new . tool empty
+stet add ../fusion local/fusion
+```
+
+Replace the text of src/main.stet with this program. It plans four steps, of which only those on the same device may share a stage.
 
 ```stet
 import local/fusion { Edge, Node }
@@ -23,6 +33,12 @@ fn main() {
   Console.print("saved {plan.saving}")
 }
 ```
+
+Then run it, and it prints the plan.
+
+```sh
+stet run
+```
 ```text
 run [0]
 run [1]
@@ -33,7 +49,9 @@ edge 2: stage 1 has to run in between
 saved 40
 ```
 
-demo/main.stet is a longer example, which plans a neural network's kernels. Build it with `stet build demo/main.stet -o tmp/demo`, and run `tmp/demo`.
+Nodes 2 and 3 were fused, which saves 40. Edge 2 would save more, but its ends can't be one stage, since node 1 has to run on the CPU after node 0 and before node 2.
+
+A longer example, in demo/main.stet, plans a neural network's kernels. To see its plan, run `stet run demo/main.stet` in the package's own folder.
 
 ## Using it
 There's one function, `fuse(nodes, edges, max_size, can_share)`, which also takes an optional `results`, `max_values` and `barriers`. Nodes, edges and stages are known by their positions in their lists.
@@ -41,10 +59,14 @@ There's one function, `fuse(nodes, edges, max_size, can_share)`, which also take
 - Every two nodes in a stage have to pass `can_share` in both orders, even if they're of the same kind. So a test can say "at most one matrix product in a stage".
 - A kind is any type that can be a Map's key, such as an integer, a text, or a variant, record or list of those. A float, a Map, a Set or a type with its own `equals` is refused when you compile, since your test could tell two equal ones apart, and only one would be asked about. "Kinds that hold floats", below, shows how to use those.
 - A stage's size is the sum of its nodes' sizes, and may equal `max_size`. A node that's over that limit by itself gets a stage of its own.
-- Of two edges with the same cost, the one that's listed first is tried first. Parallel edges are allowed, and edges that cost nothing are fused last.
+- Of two edges with the same cost, the one that's listed first is tried first. Edges that cost nothing are fused last.
+- Parallel edges are allowed. Several edges between two stages are each ranked by their own cost, though a merge saves them all.
+- An edge that's refused for a step in the middle is tried again once that step has joined one of its ends. It then goes ahead of every cheaper edge.
 - The choice is greedy, so another plan may save more.
 
-| In the `Plan` | What it holds |
+The result is a `Plan`, which has four fields.
+
+| Field | What it holds |
 |-|-|
 | `stages` | The stages, in an order that they can run in. Each has its `nodes`, also in running order, its `size`, the edges that are its `inputs` and `outputs`, and the values that it `reads` and `writes`. |
 | `stage_of` | Each node's stage. |
@@ -155,32 +177,32 @@ saved 14
 - A barrier keeps just its own two ends apart. Another edge from the same node can still be fused, so if every reader needs the rounded value, mark each of their edges.
 
 ## Speed
-These times are rough, and from single runs.
+Most graphs that we've tried are planned in seconds, but some are far slower, and those are listed below. All these times are rough, and come from single runs.
 
-The graphs in test/workloads.stet are an unrolled softmax, a training step with and without gradient clipping, a chain with long skip connections, and chains that feed many nodes. At 250,000 nodes, each takes at most about 3 seconds. That held for each order of costs that was tried, with a size limit, with barriers, and with a value limit of up to a few dozen.
+Graphs like those that a compiler meets take at most about 3 seconds at 250,000 nodes. We tried an unrolled softmax, a neural network's training step with and without gradient clipping, a chain of steps with edges that skip far ahead, and chains that feed many nodes. That time held for each order of costs that we tried, with a size limit, with barriers, and with a value limit of up to a few dozen.
 
-Each shape in test/shapes.stet takes at most about a second at 50,000 nodes, also with a size limit of 16, a value limit of 8 or 2,000 barriers. At a million nodes, chains, fans and residual networks take 2 to 4 seconds, and a grid about 8.
+We also tried simpler shapes: chains, fans (where one node feeds or reads all the others), residual networks (chains with an edge that skips every few steps), grids and graphs with a few random edges for each node. Each takes at most about a second at 50,000 nodes, even with a size limit of 16, a value limit of 8 or 2,000 barriers. At a million nodes, chains, fans and residual networks take 2 to 4 seconds, and a grid takes about 8.
 
-Other graphs can still be slow, and **a size limit, a value limit or barriers can each make a quick graph slow.** They leave more stages and unfused edges, and an edge may need a search for a stage in the middle, which may visit everything between its ends. Any of the three can bring on these cases.
-- **Long edges from several long chains into another.** The search skips along a long path, but not from one such path to another that it joins. Take two chains that both lead into a third, where each of their nodes also feeds the matching node of the third. With 50,000 nodes, that takes under 0.1 seconds if the chains are fused first. It takes 5 to 15 with mixed costs, with barriers along the chains or with a value limit of 2, and the time is quadratic.
-- **Many edges between nodes that each have very many.** Two fully connected layers of 1,000 nodes take about a second. With a size limit of 16, a value limit of 8 or a barrier on one edge in 25, they take about 20.
-- **Random edges from anywhere.** A million nodes take about 50 seconds with random costs. With equal costs, 250,000 take under a second, but about 15 with a value limit of 8.
+**A size limit, a value limit or barriers can each make a quick graph slow.** They leave more stages and more unfused edges. Each such edge may need a search for a stage in the middle, which may visit everything between its ends. Any of the three can bring on these cases.
+- **Long edges lead from several long chains into another.** Take two chains that both lead into a third, where each of their nodes also feeds the matching node of the third. With 50,000 nodes, that takes under 0.1 seconds if the chains are fused first. It takes 5 to 15 seconds with mixed costs, with barriers along the chains or with a value limit of 2. The time is then quadratic, so twice the nodes take four times as long.
+- **Many edges join nodes that each have very many.** Two layers of 1,000 nodes, where each node of the first feeds each of the second, take about a second. With a size limit of 16, a value limit of 8 or a barrier on one edge in 25, they take about 20 seconds.
+- **A large graph has random edges from anywhere.** A million nodes take about 50 seconds with random costs. With equal costs, 250,000 nodes take under a second, but they take about 15 seconds with a value limit of 8.
 
-Only a value limit can bring on these two, which can be quadratic.
-- **A stage that feeds many nodes, and whose count of values falls again and again.** Each fall has all of its refused edges tried again, and so may a merge that adds a value with as many readers. A residual network of 25,000 nodes, whose first and last both feed 25,000 more, can take about 10 seconds with a limit of 3.
-- **A limit in the thousands, which stages come near.** An edge's count then takes a step for each value of the end that has fewer. The training step with clipping takes about 3 seconds with a limit of 1,000, and 50 with one of 30,000.
+Only a value limit can bring on the next two cases, which can be quadratic too.
+- **A stage feeds many nodes, and its count of values falls again and again.** Each time it falls, all of the stage's refused edges are tried again. That can also happen when a merge adds a value that has as many readers. A residual network of 25,000 nodes, whose first and last nodes both feed 25,000 more, can take about 10 seconds with a limit of 3.
+- **The limit is in the thousands, and stages come near it.** To count the values for an edge, the package goes through all those of the end that has fewer. A training step of 250,000 nodes with gradient clipping takes about 3 seconds with a limit of 1,000, and 50 seconds with a limit of 30,000.
 
-Many different kinds are slow without any limit, since `can_share` is asked about each pair of different kinds in the two groups. A stage of 50,000 nodes that all have different kinds takes a few seconds even with a quick test, and one of 250,000 takes minutes. So leave out of a kind what your test doesn't read, such as a node's name, and give equal floats the same position.
+**Many different kinds are slow even without a limit,** since `can_share` is asked about each pair of different kinds in a stage. A stage of 50,000 nodes that all have different kinds takes a few seconds even with a quick test, and one of 250,000 takes minutes. So leave out of a kind what your test doesn't read, such as a node's name, and give equal floats the same position.
 
 ## What's proved
-The claims are on `fuse` in fusion.stet, and their terms are in definitions.stet.
+Stet's compiler proves the statements below for every graph, and not just for those that were tested. They're written as claims on `fuse`, in fusion.stet.
 
-Of every call:
+These hold of every call.
 - It ends, and doesn't panic.
 - It returns a plan if the input is valid, and fails if it isn't. A graph with a cycle isn't valid.
 - A failure names a fault that the input has. If there are several, it's the first in this order: the size limit, the nodes, the edges, the graph's size, a cycle, the value limit, the results, the barriers. A `:cyclic` list is a real cycle with no node twice, though it may be any of the graph's cycles.
 
-Of every plan:
+These hold of every plan.
 - Every edge leads to a later stage, or to a later node of its own stage. So stages never wait on each other.
 - Every node is in exactly one stage, which is the one that `stage_of` names. No stage is empty.
 - A stage's size is the sum of its nodes' sizes, and no stage of several nodes is over the size limit.
@@ -195,12 +217,20 @@ Of every plan:
 
 No rule rests on a check at run time. The two `panic` calls in the code are proved never to be reached.
 
-**Where the proofs stop.** They cover Int kinds with any `can_share` that returns (proved.stet), and the kinds and tests in demo/ and test/. Other kinds run the same code, but the package's proofs aren't made for them. A panic in your `can_share` is a panic in `fuse`. The proofs assume that memory doesn't run out, and that Stet's standard library works as it says. They say nothing of speed.
+### Where the proofs stop
+The proofs cover Int kinds with any `can_share` that returns (proved.stet), and the kinds and tests in demo/ and test/. Other kinds run the same code, but the package's proofs aren't made for them. A panic in your `can_share` is a panic in `fuse`. The proofs assume that memory doesn't run out, and that Stet's standard library works as it says. They say nothing of speed.
 
-Your release doesn't have to prove any of this. If you write a claim that rests on these, such as `claim never panics`, Stet proves them again for your kinds, which takes about a minute (slow/importer_claims.sh has an example).
+### Using the proofs in your own program
+Your release doesn't have to prove any of this. If you write a claim that rests on these, such as `claim never panics`, Stet proves them again for your kinds, which takes about a minute. Your claims can use the terms in definitions.stet and shorthands.stet, and slow/importer_claims.sh has examples. There are two limits.
 
-**Only tested:** the wording of reasons and failures, that the demo and this page's examples print the right plans, that a separate program can import the package, and that kinds such as floats are refused.
+- A file that says `must not panic` can't release a call of `fuse`, though one that says `must only panic explicitly` can.
+- `claim never panics` needs a test of kinds that can't panic. If your kinds are positions in a list called `layouts`, have the test use `layouts.get(a)` in place of `layouts[a]`.
 
-As a check on the claims themselves, the tests also compare plans with slow, plain versions: on every graph of four nodes with three levels of cost, on about 6,000 random graphs of up to 70 nodes, and on 75 graphs of 1,000, with and without a value limit and barriers.
+## What's only tested
+The wording of reasons and failures is only tested. Tests also show that the demo and this page's examples print the right plans, that a separate program can import the package, and that kinds such as floats are refused.
 
-Speed is tested only on a few shapes of graph, and others can be far slower. test/everyday_graphs.stet fails if one of seven large plans, for shapes in test/workloads.stet, takes ten seconds. Those in test/shapes.stet are run and timed at 50,000 nodes, and so are a chain and a residual network of 250,000 with a value limit of 8, and that network with 10,000 barriers. test/growth.sh fails if the work on either set of shapes, at some thousands of nodes and under various costs and limits, grows much faster than the graph, or faster than its square where each node has its own kind.
+As a check on the claims themselves, the tests compare plans with those of slow, plain planners. They do that on every graph of four nodes with three levels of cost, on about 6,000 random graphs of up to 70 nodes, and on 75 graphs of 1,000 nodes, with and without a value limit and barriers.
+
+Speed is tested only on the quick shapes that "Speed" begins with, and others can be far slower. One test fails if any of seven plans, of up to 250,000 nodes, takes ten seconds. Another plans the simpler shapes at 50,000 nodes, and a few at 250,000, but only prints their times. A third counts the work on graphs of up to 16,000 nodes, under various costs and limits. It fails if the work grows much faster than the graph, or faster than its square where each node has its own kind.
+
+To check the package yourself, run `stet prove --thorough` and `stet test --thorough --scripts` in its folder. If you change the planner or the claims, run `sh slow/importer_claims.sh` too.
