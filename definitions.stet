@@ -24,6 +24,14 @@ pub spec fn Problem.new(
   max_values: Int?,
   barriers: [Int],
 ) -> Problem<Kind> {
+  // An importer's proof needs this, to get from the table back to its own test.
+  claim every a, first in nodes {
+    every b, second in nodes {
+      result.can_pair(a, b)
+        == (can_share(first.kind, second.kind) and can_share(second.kind, first.kind))
+    }
+  }
+
   answers = nodes.map(first => nodes.map(second => can_share(first.kind, second.kind)))
   Problem { nodes, edges, max_size, can_share: answers, results, max_values, barriers }
 }
