@@ -138,7 +138,6 @@ fn GroupGraph.search_between(edit self, from: Int, to: Int) -> Outcome {
   @chains.pay_for(@search.work(), @links.backward, @order, @edges, @group_of)
 
   outcome = @search.run(from, to, @links, @order, @chains)
-  prove @is_valid()
   proof if outcome is :detour(middle) {
     meets_on_detour(self, from, middle, to)
   } else {

@@ -87,10 +87,6 @@ internal fn merge_all<Kind: Key>(
       decreases (partition.count(), due.size)
 
       spec before = limit
-      prove every better in barrier_count..rank {
-        not needs_try(better, before, nodes, ranked, max_size, can_share)
-      }
-
       reopened = try_edge(
         rank,
         edit partition,

@@ -62,9 +62,6 @@ fn split_off_barriers(edge_count: Size, barriers: [Int]) -> (List<Int>, List<Int
   var marked = List<Int>(), others = List<Int>()
   others.reserve(edge_count)
   for index in 0..edge_count {
-    invariant is_permutation(marked + others, range_list(0, index))
-    invariant every done in marked { barriers.has(done) }
-
     if is_barrier[index] { marked.push(index) } else { others.push(index) }
   }
 

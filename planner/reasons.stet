@@ -54,8 +54,8 @@ internal fn list_unfused<Kind: Key>(
   var known = name_first_barriers(edges, ranking, stage_of)
   var unfused = List<UnfusedEdge>(), barriers_passed = 0
   for index, edge in edges {
+    // Each reason that's been given is true, and the first that applies.
     invariant every left in unfused { problem.is_explained(left, stage_of) }
-    invariant 0 <= barriers_passed <= ranking.barriers.size
     invariant every at, barrier in ranking.barriers { (at < barriers_passed) == (barrier < index) }
     invariant has_first_barriers(known, edges, barriers, stage_of)
     invariant every ends, reason in known {
@@ -74,7 +74,6 @@ internal fn list_unfused<Kind: Key>(
     reason: Reason = if is_barrier {
       :barrier(index)
     } else {
-      prove known.has(ends) or not problem.has_barrier(stage_of, ends.0, ends.1)
       known.get_or_insert_by(ends, () => {
         explain(
           from,

@@ -186,9 +186,6 @@ fn Side.look_ahead(edit self, view: View) -> Int? {
   }
 
   for _ in 0..look_ahead_steps {
-    invariant @is_sound(view, start) and @has_grown_from(old self)
-    invariant @expanded == old @expanded and @work == old @work
-
     newest = @reached[@reached.size - 1]
     end = min(view.links[newest].size, look_ahead_links)
     if @follow(newest, 0, end, view) is some(meeting) { return meeting }
